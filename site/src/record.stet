@@ -1,0 +1,153 @@
+// The logger's memory is a ring of eight-byte slots, and each slot holds one record.
+//
+//     F3 A2   38 4B 1C   FF 2E   9D
+//     |\__/   \______/   \___/   |
+//     | counter  clock   value   check
+//     kind: F is a full reading, C a change, D a door event and B a restart
+
+pub const slot_size = 8
+pub const counter_range = 4096
+
+// While it has power, the logger never waits longer than this many minutes between two records.
+pub const longest_wait = 5
+
+pub type Counter = Int where 0 <= it < counter_range
+
+// A clock counts minutes from the start of 2020, and goes back to zero if it's lost.
+pub type ClockTime = Int where 0 <= it < 0x100_0000
+
+// Temperatures are in tenths of a degree Celsius.
+pub type SensorValue = Int where -600 <= it <= 600
+pub type Change = Int where -128 <= it <= 127
+
+pub type Event =
+  | full(temperature: SensorValue)
+  | change(amount: Change)
+  | door(amount: Change, is_open: Bool)
+  | restart(is_clock_lost: Bool)
+
+pub data Record { counter: Counter, clock: ClockTime, event: Event }
+
+pub type Damage = failed_check | unknown_kind | impossible_value | cut_short | shared_counter
+pub type Slot = erased | damaged(Damage) | intact(Record)
+
+// How far the temperature has moved since the record before, if this kind of record says.
+pub fn Event.amount(self) -> Change? {
+  match self {
+    :change(amount) | :door(amount, _) => amount
+    :full(_) | :restart(_) => none
+  }
+}
+
+pub fn Slot.record(self) -> Record? {
+  if self is :intact(record) { record } else { none }
+}
+
+// Reads one slot's bytes. Only the last slot of a dump can have too few.
+pub fn decode(bytes: [u8]) -> Slot {
+  if bytes.size == slot_size and bytes[7] == checksum(bytes[..7]) { return decode_body(bytes[..7]) }
+  if bytes.all(byte => byte == 0xFF) { return :erased }
+  :damaged(if bytes.size < slot_size { :cut_short } else { :failed_check })
+}
+
+fn decode_body(body: [u8]) -> Slot {
+  require body.size == 7
+
+  [head, count, clock_high, clock_middle, clock_low, high, low] =
+    body else return :damaged(:cut_short)
+
+  kind = head / 16
+  if kind is not (0xB | 0xC | 0xD | 0xF) { return :damaged(:unknown_kind) }
+  event = decode_event(kind, high, low) else return :damaged(:impossible_value)
+
+  :intact(Record {
+    counter: Int(head % 16) * 256 + count,
+    clock: (Int(clock_high) * 256 + clock_middle) * 256 + clock_low,
+    event,
+  })
+}
+
+fn decode_event(kind: u8, high: u8, low: u8) -> Event? {
+  match kind {
+    0xF => :full(try SensorValue.of(signed(high) * 256 + low))
+    0xC if low == 0 => :change(signed(high))
+    0xD if low <= 1 => :door(signed(high), low == 1)
+    0xB if high == 0 and low <= 1 => :restart(low == 1)
+    else => none
+  }
+}
+
+fn signed(byte: u8) -> Change {
+  if byte < 128 { Int(byte) } else { Int(byte) - 256 }
+}
+
+pub fn encode(record: Record) -> List<u8> {
+  body = encode_body(record)
+  body + [checksum(body)]
+}
+
+fn encode_body(record: Record) -> List<u8> {
+  (kind, high, low) = match record.event {
+    :full(temperature) => (0xF, temperature.floor_div(256), temperature)
+    :change(amount) => (0xC, amount, 0)
+    :door(amount, is_open) => (0xD, amount, if is_open { 1 } else { 0 })
+    :restart(is_clock_lost) => (0xB, 0, if is_clock_lost { 1 } else { 0 })
+  }
+
+  [
+    u8(kind * 16 + record.counter / 256),
+    u8(record.counter % 256),
+    u8(record.clock / 65536),
+    u8(record.clock / 256 % 256),
+    u8(record.clock % 256),
+    u8(high.floor_mod(256)),
+    u8(low.floor_mod(256)),
+  ]
+}
+
+// This is CRC-8 with the polynomial 0x07.
+pub fn checksum(body: [u8]) -> u8 {
+  claim result == crc_of(body)
+
+  var crc: u8 = 0
+  for at, byte in body {
+    invariant crc == crc_of(body[..at])
+
+    crc = mix(crc ^ byte)
+  }
+
+  crc
+}
+
+// Takes one byte through all eight rounds of the CRC at once.
+fn mix(byte: u8) -> u8 {
+  carried = (byte >> 6) ^ (byte >> 7)
+  both = byte ^ carried
+  both ^ (both <<% 1) ^ (both <<% 2)
+}
+
+spec fn crc_of(body: [u8]) -> u8 {
+  last = body.last() else return 0
+  mix(crc_of(body[..body.size - 1]) ^ last)
+}
+
+spec fn differ_only_at(at: Int, good: [u8], bad: [u8]) -> Bool {
+  good.size == bad.size and every i in 0..good.size { (good[i] == bad[i]) == (i != at) }
+}
+
+pub proof fn reads_back(record: Record) { claim decode(encode(record)) == :intact(record) }
+
+pub proof fn one_wrong_byte_is_caught(at: Int, good: [u8], bad: [u8]) {
+  require decode(good) is :intact(_)
+  require 0 <= at < slot_size and differ_only_at(at, good, bad)
+  claim decode(bad) is not :intact(_)
+
+  crc_notices(at, good[..7], bad[..7])
+}
+
+proof fn crc_notices(at: Int, good: [u8], bad: [u8]) {
+  require differ_only_at(at, good, bad)
+  claim (crc_of(good) != crc_of(bad)) == (0 <= at < good.size)
+
+  if good.size > 0 { crc_notices(at, good[..good.size - 1], bad[..bad.size - 1]) }
+}
