@@ -1,0 +1,115 @@
+// Puts the slots of a dump in the order in which they were written. Nothing here reads a clock.
+import ./record { Counter, Slot, counter_range, slot_size }
+
+// Two counters can only be compared if they're less than half of their range apart.
+pub const half_range = counter_range / 2
+
+// A slot that isn't erased. `position` counts slots from the start of the memory.
+pub data Entry { position: Size, slot: Slot }
+
+// Decodes every slot. If two records have one counter, there's no telling which of them belongs in
+// the sequence, so both count as damaged.
+pub fn read_slots(bytes: [u8]) -> List<Slot> {
+  slots = bytes.chunks(slot_size).map(record.decode)
+  counters = slots.filter_map(counter_of)
+  slots.map(slot => {
+    is_shared = counter_of(slot) is some(counter) and counters.count(other => other == counter) > 1
+    if is_shared { :damaged(:shared_counter) } else { slot }
+  })
+}
+
+pub fn counter_of(slot: Slot) -> Counter? {
+  if slot is :intact(found) { found.counter } else { none }
+}
+
+// How many times the counter has to go up to get from one value to another.
+pub fn steps_between(from: Counter, to: Counter) -> Counter {
+  claim (from + result) % counter_range == to
+
+  if from <= to { to - from } else { to + counter_range - from }
+}
+
+// Whether counting up from `first` reaches all of the counters within half of their range.
+fn leads(first: Counter, counters: [Counter]) -> Bool {
+  counters.all(counter => steps_between(first, counter) < half_range)
+}
+
+// One logger's counters always lie close enough together for this to find the oldest.
+fn oldest_of(counters: [Counter]) -> Counter? {
+  claim every first in counters {
+    if leads(first, counters) { result == first }
+  }
+
+  counters.first_where(first => leads(first, counters))
+}
+
+// Returns the entries from oldest to newest, or none if their counters are spread so widely that
+// they could be read in more than one order.
+pub fn oldest_first(slots: [Slot]) -> List<Entry>? {
+  spec counters = slots.filter_map(counter_of)
+  claim (result is none)
+    == (counters.size > 0 and not any first in counters { leads(first, counters) })
+
+  // No slot is dropped, repeated or altered.
+  claim if result is some(entries) { is_permutation(entries, written(slots)) }
+
+  // A record never comes after one whose counter is ahead of its own, across a rollover or not.
+  claim if result is some(entries) {
+    every later in 0..entries.size {
+      every earlier in 0..later {
+        if counter_of(entries[earlier].slot) is some(a)
+            and counter_of(entries[later].slot) is some(b) {
+          steps_between(a, b) < half_range
+        }
+      }
+    }
+  }
+
+  found = slots.filter_map(counter_of)
+  oldest = if found.is_empty() { 0 } else { try oldest_of(found) }
+  written(slots).sorted_by(entry => rank(entry, slots, oldest))
+}
+
+pub fn written(slots: [Slot]) -> List<Entry> {
+  claim every entry in result {
+    entry.position < slots.size and entry.slot == slots[entry.position] and entry.slot != :erased
+  }
+
+  claim result.size == slots.count(slot => slot != :erased)
+  claim every i in 1..result.size { result[i - 1].position < result[i].position }
+
+  var entries = List<Entry>()
+  for position, slot in slots {
+    if slot != :erased { entries.push(Entry { position, slot }) }
+  }
+
+  entries
+}
+
+fn rank(entry: Entry, slots: [Slot], oldest: Counter) -> (Int, Int) {
+  (counter, offset) = match counter_of(entry.slot) {
+    some(own) => (own, 0)
+    none => neighbor(entry.position, slots) else (oldest, 0)
+  }
+
+  (steps_between(oldest, counter), offset)
+}
+
+// A damaged slot's counter can't be believed, so it goes with the intact record before it in the
+// ring. If only erased memory is before it, it goes with the one after it. This returns that
+// record's counter, and how many slots later the damaged one is.
+fn neighbor(position: Size, slots: [Slot]) -> (Counter, Int)? {
+  for back in 1..slots.size {
+    slot = slots[(position - back).floor_mod(slots.size)]
+    if slot == :erased { break }
+    if counter_of(slot) is some(counter) { return (counter, back) }
+  }
+
+  for ahead in 1..slots.size {
+    if counter_of(slots[(position + ahead) % slots.size]) is some(counter) {
+      return (counter, -ahead)
+    }
+  }
+
+  none
+}
