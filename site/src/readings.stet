@@ -1,0 +1,95 @@
+// Works out the temperature at each entry, by adding changes to the last full reading.
+import ./order { Entry, counter_of, steps_between }
+import ./record { Slot }
+
+// Why a temperature isn't known. It stays unknown until the next full reading.
+pub type Loss = no_start | damage | missing_records | restart
+
+// `base` is the index of the full reading that a temperature is counted from.
+pub type Reading = known(temperature: Int, base: Size) | lost(Loss)
+
+pub data Point { position: Size, slot: Slot, reading: Reading }
+
+pub fn Point.temperature(self) -> Int? {
+  if @reading is :known(temperature, _) { temperature } else { none }
+}
+
+pub fn full_temperature(slot: Slot) -> Int? {
+  if slot is :intact(found) and found.event is :full(temperature) { temperature } else { none }
+}
+
+pub fn change_in(slot: Slot) -> Int? {
+  if slot is :intact(found) and found.event.amount() is some(amount) { amount } else { none }
+}
+
+// Whether both records are intact, and the logger wrote nothing between them.
+pub fn is_next(before: Slot, after: Slot) -> Bool {
+  counter_of(before) is some(a) and counter_of(after) is some(b) and steps_between(a, b) == 1
+}
+
+// Whether the point at `base` is a full reading, and every one from there to `last` is an intact
+// change with the very next counter.
+pub spec fn is_unbroken(points: [Point], base: Int, last: Int) -> Bool {
+  0 <= base <= last < points.size
+    and full_temperature(points[base].slot) is not none
+    and every k in base + 1..=last {
+      change_in(points[k].slot) is not none and is_next(points[k - 1].slot, points[k].slot)
+    }
+}
+
+pub fn rebuild(entries: [Entry]) -> List<Point> {
+  claim result.size == entries.size
+  claim every i in 0..result.size {
+    result[i].position == entries[i].position and result[i].slot == entries[i].slot
+  }
+
+  // A full reading gives its own temperature, and a change moves a known one by its amount.
+  claim every i in 0..result.size {
+    result[i].temperature()
+      == if full_temperature(result[i].slot) is some(temperature) {
+        some(temperature)
+      } else if i > 0
+          and is_next(result[i - 1].slot, result[i].slot)
+          and result[i - 1].temperature() is some(before)
+          and change_in(result[i].slot) is some(amount) {
+            some(before + amount)
+          } else {
+            none
+          }
+  }
+
+  claim every i in 0..result.size {
+    if result[i].reading is :known(_, base) { is_unbroken(result, base, i) }
+  }
+
+  // After a damaged record, no temperature is given until the next full reading.
+  claim every i in 0..result.size {
+    every damaged in 0..=i {
+      if result[damaged].slot is :damaged(_) and result[i].reading is :known(_, base) {
+        damaged < base <= i and full_temperature(result[base].slot) is not none
+      }
+    }
+  }
+
+  var points = List<Point>()
+  for index, entry in entries {
+    reading = next_reading(points.last(), entry.slot, index)
+    points.push(Point { position: entry.position, slot: entry.slot, reading })
+  }
+
+  points
+}
+
+fn next_reading(previous: Point?, slot: Slot, index: Size) -> Reading {
+  :intact(found) = slot else return :lost(:damage)
+  if found.event is :full(temperature) { return :known(temperature, index) }
+  amount = found.event.amount() else return :lost(:restart)
+  before = previous else return :lost(:no_start)
+  if before.slot is not :intact(_) { return :lost(:damage) }
+  if not is_next(before.slot, slot) { return :lost(:missing_records) }
+
+  match before.reading {
+    :known(temperature, base) => :known(temperature + amount, base)
+    :lost(loss) => :lost(loss)
+  }
+}
