@@ -1,0 +1,114 @@
+// Adds the spans up into what the supervisor needs to know.
+import ./readings { Point, is_next }
+import ./spans { Span, covers, is_judged_fairly }
+
+pub data Totals { warm: Int, cold: Int, unknown: Int, gaps: Int }
+
+// A stretch is a run of neighboring spans that are in the same state.
+pub data Report { limit: Int, spans: List<Span>, stretches: List<Span>, totals: Totals }
+
+pub fn build(points: [Point], limit: Int) -> Report {
+  claim result.limit == limit
+  claim covers(result.spans, points.size) and covers(result.stretches, points.size)
+  claim every span in result.spans { is_judged_fairly(span, points, limit) }
+  claim sums(result.stretches) == sums(result.spans)
+  claim sums(result.spans)
+    == (result.totals.warm, result.totals.cold, result.totals.unknown, result.totals.gaps)
+
+  // Unknown time is never counted as cold time.
+  claim every stretch in result.stretches { is_honest(stretch, points, limit) }
+
+  judged = spans.divide(points, limit)
+  var stretches = List<Span>()
+  for done, span in judged {
+    invariant sums(stretches) == sums(judged[..done])
+    invariant if done == 0 {
+      stretches.is_empty()
+    } else {
+      covers(stretches, judged[done - 1].to + 1)
+    }
+
+    invariant every stretch in stretches { is_honest(stretch, points, limit) }
+
+    extend(edit stretches, span)
+  }
+
+  Report { limit, spans: judged, stretches, totals: totals_of(judged) }
+}
+
+fn extend(edit stretches: List<Span>, span: Span) {
+  if stretches.last() is some(last) and last.state == span.state {
+    joined = Span {
+      ..last,
+      to: span.to,
+      minutes: last.minutes + span.minutes,
+      gaps: last.gaps + span.gaps,
+    }
+
+    _ = stretches.pop()
+    stretches.push(joined)
+  } else {
+    stretches.push(span)
+  }
+}
+
+// A stretch that's called cold has a known temperature, within the limit, at every point. No record
+// in it is missing, and all of its time is measured.
+spec fn is_honest(stretch: Span, points: [Point], limit: Int) -> Bool {
+  stretch.from < stretch.to < points.size
+    and if stretch.state == :cold {
+      stretch.gaps == 0
+        and (every i in stretch.from..=stretch.to {
+          points[i].temperature() is some(temperature) and temperature <= limit
+        })
+        and (every i in stretch.from..stretch.to { is_next(points[i].slot, points[i + 1].slot) })
+        and stretch.minutes <= 5 * (stretch.to - stretch.from)
+    }
+}
+
+spec fn sums(parts: [Span]) -> (Int, Int, Int, Int) {
+  (
+    parts.sum(warm_minutes),
+    parts.sum(cold_minutes),
+    parts.sum(unknown_minutes),
+    parts.sum(part => part.gaps),
+  )
+}
+
+fn totals_of(parts: [Span]) -> Totals {
+  claim result.warm + result.cold + result.unknown == parts.sum(part => part.minutes)
+
+  Totals {
+    warm: parts.sum(warm_minutes),
+    cold: parts.sum(cold_minutes),
+    unknown: parts.sum(unknown_minutes),
+    gaps: parts.sum(part => part.gaps),
+  }
+}
+
+fn warm_minutes(span: Span) -> Int {
+  if span.state == :warm { span.minutes } else { 0 }
+}
+
+fn cold_minutes(span: Span) -> Int {
+  if span.state == :cold { span.minutes } else { 0 }
+}
+
+fn unknown_minutes(span: Span) -> Int {
+  if span.state is :unknown(_) { span.minutes } else { 0 }
+}
+
+// The point that has the highest known temperature.
+pub fn warmest(points: [Point]) -> Point? {
+  claim every point in points {
+    if point.temperature() is some(temperature) {
+      result?.temperature() is some(highest) and temperature <= highest
+    }
+  }
+
+  claim if result is some(found) { points.has(found) and found.temperature() is not none }
+
+  points
+    .filter(point => point.temperature() is not none)
+    .max_by(point => point.temperature() else 0)
+}
