@@ -1,0 +1,150 @@
+// Reads the text of a hex dump. That can be bare hex, or what `xxd` or `hexdump -C` prints.
+import codec
+import ./order { half_range }
+import ./record { slot_size }
+
+// The counter can't put more records than this in order.
+pub const largest_dump = half_range * slot_size
+
+const bytes_per_line = 16
+
+pub type Mistake =
+  | not_hex(word: Text)
+  | odd_digits(word: Text)
+  | wrong_address(expected: Int)
+  | open_repeat
+  | too_large
+
+// Lines count from 1, and `start` and `end` are offsets in the line.
+pub data Problem { mistake: Mistake, line: Size, start: Size, end: Size }
+
+data Word { text: Str, line: Size, start: Size }
+
+fn Word.problem(self, take mistake: Mistake) -> Problem {
+  Problem { mistake, line: @line, start: @start, end: @start + @text.size }
+}
+
+// Nothing that isn't understood is skipped, since one lost byte would shift every record after it.
+pub fn parse(text: Str) -> List<u8> fails Problem {
+  claim if succeeds { result.size <= largest_dump }
+
+  var reader = Reader {}
+  for index, line in text.lines() { reader.read_line(line, index + 1) }
+  if reader.open_repeat is some(problem) { fail problem }
+  reader.bytes
+}
+
+type Reader {
+  bytes: List<u8> = [],
+  last_row: List<u8> = [],
+  has_addresses: Bool = false,
+  // A line with only a star stands for copies of the row above, up to the next address.
+  open_repeat: Problem? = none,
+}
+  claim @bytes.size <= largest_dump
+
+fn Reader.read_line(edit self, line: Str, number: Size) {
+  words = split_words(line, number)
+  first = words.first() else return
+  if first.text.starts_with("#") { return }
+  if first.text == "*" and words.size == 1 {
+    @open_repeat = first.problem(:open_repeat)
+    return
+  }
+
+  address = address_in(words, @has_addresses)
+  if address is some(stated) { @go_to(stated, first) }
+  if @open_repeat is some(problem) { fail problem }
+
+  var row = List<u8>()
+  for word in words[if address is none { 0 } else { 1 }..] {
+    if address is not none and is_text_column(line, word.start, row) { break }
+    row.append(bytes_of(word))
+  }
+
+  if @bytes.size + row.size > largest_dump { fail first.problem(:too_large) }
+  @bytes.extend(row)
+  @last_row = row
+}
+
+fn Reader.go_to(edit self, address: Int, word: Word) {
+  @has_addresses = true
+  if @open_repeat.take() is not none and not @last_row.is_empty() {
+    while @bytes.size + @last_row.size <= address {
+      if @bytes.size + @last_row.size > largest_dump { fail word.problem(:too_large) }
+      @bytes.extend(@last_row)
+    }
+  }
+
+  if address != @bytes.size { fail word.problem(:wrong_address(@bytes.size)) }
+}
+
+// A browser or a mail program may have turned some spaces into no-break spaces.
+fn split_words(line: Str, number: Size) -> List<Word> {
+  var words = List<Word>(), start: Size = 0, at: Size = 0
+  for char in line.chars {
+    next = at + "{char}".size
+    if char is ' ' | '\t' | '\r' | ',' | '\u{A0}' {
+      if start < at {
+        words.push(Word { text: line[start..at], line: number, start })
+      }
+
+      start = next
+    }
+
+    at = next
+  }
+
+  if start < at {
+    words.push(Word { text: line[start..], line: number, start })
+  }
+
+  words
+}
+
+// An address ends with a colon, except in `hexdump -C`. There it has eight digits, and is followed
+// by single bytes or, on the last line, by nothing.
+fn address_in(words: [Word], has_addresses: Bool) -> Int? {
+  first = (try words.first()).text
+  if first.strip_suffix(":") is some(digits) { return without_prefix(digits).parse_digits(16) }
+  is_address = if words.get(1) is some(second) { second.text.size == 2 } else { has_addresses }
+  if first.size == 8 and is_address { first.parse_digits(16) } else { none }
+}
+
+// Whether the rest of a line only shows its bytes again as text. That can look like more hex.
+fn is_text_column(line: Str, start: Size, row: [u8]) -> Bool {
+  rest = line[start..].trim()
+  if rest.starts_with("|") and rest.ends_with("|") { return true }
+  if not line[..start].ends_with("  ") { return false }
+  as_text = row.map(byte => if byte is 0x20..=0x7E { byte } else { '.' })
+  has_other_text = rest.bytes.any(byte => byte != ' ' and byte.to_digit(16) is none)
+  rest.bytes == as_text.trim()
+    or (row.size == bytes_per_line and rest.size <= bytes_per_line and has_other_text)
+}
+
+fn bytes_of(word: Word) -> List<u8> {
+  digits = without_prefix(word.text)
+  if digits.is_empty() or digits.bytes.any(byte => byte.to_digit(16) is none) {
+    fail word.problem(:not_hex(word.text))
+  }
+
+  codec.from_hex(digits) else fail word.problem(:odd_digits(word.text))
+}
+
+fn without_prefix(word: Str) -> Str {
+  word.strip_prefix("0x") else word.strip_prefix("0X") else word
+}
+
+pub fn byte_text(byte: u8) -> Text { byte.hex(2).upper_ascii() }
+
+pub fn address_text(address: Int) -> Text { address.hex(4).upper_ascii() }
+
+// Writes a dump with a record on each line.
+pub fn format(bytes: [u8]) -> Text {
+  var text = ""
+  for position, slot in bytes.chunks(slot_size) {
+    text.add("{address_text(position * slot_size)}: {slot.map(byte_text).join(" ")}\n")
+  }
+
+  text
+}

@@ -1,0 +1,69 @@
+test "bare hex is read however it's spaced" {
+  for text in ["f3a20b", "F3 A2\r\n0B\n", "0xF3, 0xa2,\t0X0B", "# Freezer 2\n\nF3\u{A0}A20B"] {
+    expect parse(text) == [0xF3, 0xA2, 0x0B]
+  }
+}
+
+test "groups of eight digits aren't taken for addresses" {
+  expect parse("00000000 01020304\n05060708") == [0, 0, 0, 0, 1, 2, 3, 4, 5, 6, 7, 8]
+}
+
+test "xxd's text column is left out, even where it looks like hex" {
+  text = """
+    00000000: 2023 7c00 0102 0304 0506 0708 090a 0b0c   #|.............
+    00000010: 4142 3132                                AB12
+    """
+
+  expect parse(text)
+    == [0x20, 0x23, 0x7C, 0, 1, 2, 3, 4, 5, 6, 7, 8, 9, 10, 11, 12, 0x41, 0x42, 0x31, 0x32]
+}
+
+test "a byte of xxd's can be corrected without correcting its text" {
+  expect parse("00000000: 4100 0000 0000 0000 0000 0000 0000 0000  ................")[0] == 0x41
+}
+
+test "a wide space between bytes doesn't begin a text column" {
+  expect parse("0000: 01 02 03 04 05 06 07 08  09 0A") == [1, 2, 3, 4, 5, 6, 7, 8, 9, 10]
+}
+
+test "hexdump's star repeats the line above it" {
+  text = """
+    00000000  01 02 03 04 05 06 07 08  09 0a 0b 0c 0d 0e 0f 10  |................|
+    00000010  ff ff ff ff ff ff ff ff  ff ff ff ff ff ff ff ff  |................|
+    *
+    00000040
+    """
+
+  expect parse(text) == List.filled_by(16, i => u8(i + 1)) + List.filled(48, u8(0xFF))
+}
+
+test "a mistake is reported where it is" {
+  expect parse("F3 A2\n00 O1 02") fails Problem {
+    mistake: :not_hex("O1"),
+    line: 2,
+    start: 3,
+    end: 5,
+  }
+
+  expect parse("F3 A 02") fails Problem { mistake: :odd_digits("A"), line: 1, start: 3, end: 4 }
+  expect parse("é F3") fails Problem { mistake: :not_hex("é"), line: 1, start: 0, end: 2 }
+}
+
+test "a line that's been lost or repeated is noticed" {
+  expect parse("0000: 01 02\n0004: 05 06") fails Problem { mistake: :wrong_address(2), line: 2, .. }
+  expect parse("0000: 01 02\n0000: 01 02") fails Problem { mistake: :wrong_address(2), line: 2, .. }
+  expect parse("0000: 01 02\n*") fails Problem { mistake: :open_repeat, line: 2, .. }
+  expect parse("0000: 01 02\n*\n03 04") fails Problem { mistake: :open_repeat, line: 2, .. }
+}
+
+test "a dump can have 16,384 bytes and no more" {
+  expect parse("FF".repeat(16_384)).size == 16_384
+  expect parse("FF".repeat(16_385)) fails Problem { mistake: :too_large, .. }
+  expect parse("0000: FF\n*\nFFFFFFFFFF: 00") fails Problem { mistake: :too_large, .. }
+}
+
+test "what's written reads back" (bytes: List<u8>) { expect parse(format(bytes)) == bytes }
+
+test "no text causes a panic" (text: Text) {
+  _ = parse(text) catch _ { [] }
+}
