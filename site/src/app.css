@@ -1,0 +1,31 @@
+.top-bar {
+  display: flex;
+  flex-wrap: wrap;
+  align-items: center;
+  gap: 0.5rem;
+  padding: 0.625rem max(1rem, 50% - 47rem);
+  background: var(--night);
+}
+
+h1 {
+  display: flex;
+  align-items: center;
+  gap: 0.5rem;
+  margin: 0 auto 0 0;
+  color: white;
+  font-size: 1.0625rem;
+}
+
+h1 :global(svg) { color: var(--frost) }
+
+.top-bar select { width: auto }
+
+main {
+  display: grid;
+  gap: 1rem;
+  max-width: 96rem;
+  margin: 0 auto;
+  padding: 1rem;
+}
+
+.findings { display: grid; gap: 1rem; min-width: 0 }

@@ -1,0 +1,38 @@
+.summary { --tone: var(--foreground) }
+.is-warm { --tone: var(--warm) }
+.is-cold { --tone: var(--cold) }
+
+.summary > header { align-items: start }
+hgroup { flex: 1 1 20rem; display: grid; gap: 0.125rem }
+hgroup p { margin: 0; color: var(--muted-foreground) }
+.source { font-size: 0.8125rem; font-weight: 600; overflow-wrap: anywhere }
+
+#headline {
+  color: var(--tone);
+  font-size: clamp(1.375rem, 2.4vw, 2rem);
+  line-height: 1.2;
+  letter-spacing: -0.02em;
+}
+
+.limit { display: grid; gap: 0.25rem; width: 10.5rem }
+.limit label { font-size: 0.8125rem }
+.stepper { display: flex; gap: 0.25rem }
+.stepper input { min-width: 0; text-align: center; font-weight: 600 }
+.stepper button { flex: none }
+
+.figures {
+  display: grid;
+  grid-template-columns: repeat(4, auto);
+  gap: 0.75rem 1rem;
+  margin: 0.875rem 0 0;
+  padding-top: 0.875rem;
+  border-top: 1px solid var(--border);
+}
+
+dt { display: flex; align-items: center; gap: 0.375rem; color: var(--muted-foreground); font-size: 0.8125rem }
+dd { margin: 0; font-size: 1.125rem; font-weight: 600; font-variant-numeric: tabular-nums }
+
+@media (max-width: 40rem) {
+  .figures { grid-template-columns: 1fr 1fr }
+  dd { font-size: 1rem }
+}

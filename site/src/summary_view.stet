@@ -1,0 +1,84 @@
+// The answer: how long the room was above the limit, and how much can't be known.
+import icons { Icon }
+import ./record { SensorValue }
+import ./report
+import ./session
+import ./verdict
+import ./words { degrees, duration }
+
+pub view Summary() {
+  live points = session.dump.points
+  live finding = verdict.finding(@points, session.summary)
+
+  <section class="panel summary is-{@finding.name}" aria-label="Summary">
+    <header>
+      <hgroup>
+        <p class="source">{session.title}</p>
+        <h2 id="headline">{verdict.headline(@points, session.summary)}</h2>
+        <p id="caveat">{verdict.caveat(session.summary)}</p>
+      </hgroup>
+      <LimitField/>
+    </header>
+    <Figures/>
+  </section>
+}
+
+view Figures() {
+  live totals = session.summary.totals
+  live warmest = report.warmest(session.dump.points)
+
+  <dl class="figures">
+    <div>
+      <dt><i class="swatch warm"></i>"Above the limit"</dt><dd>{duration(@totals.warm)}</dd>
+    </div>
+    <div>
+      <dt><i class="swatch unknown"></i>"Unknown"</dt>
+      <dd>{words.length(@totals.unknown, @totals.gaps)}</dd>
+    </div>
+    <div><dt><i class="swatch cold"></i>"Known cold"</dt><dd>{duration(@totals.cold)}</dd></div>
+    <div>
+      <dt><Icon name={icons.thermometer}/>"Warmest reading"</dt>
+      <dd>
+        if @warmest?.temperature() is some(temperature) { {degrees(temperature)} } else { "None" }
+      </dd>
+    </div>
+  </dl>
+}
+
+view LimitField() {
+  var typed = words.tenths(session.limit)
+
+  live is_valid = words.read_tenths(@typed) is not none
+
+  fn step(tenths: Int) {
+    session.set_limit(SensorValue.of(session.limit + tenths) else session.limit)
+    @typed = words.tenths(session.limit)
+  }
+
+  <div class="limit">
+    <label for="limit">"Limit in °C"</label>
+    <div class="stepper">
+      <button class="icon" aria-label="Lower the limit" on.click={step(-5)}>
+        <Icon name={icons.minus}/>
+      </button>
+      <input
+        id="limit"
+        autocomplete="off"
+        aria-invalid={not @is_valid}
+        aria-describedby="limit-hint"
+        value={edit @typed}
+        on.input={if words.read_tenths(@typed) is some(tenths) { session.set_limit(tenths) }}
+        on.keydown.up.prevent={step(5)}
+        on.keydown.down.prevent={step(-5)}
+      />
+      <button class="icon" aria-label="Raise the limit" on.click={step(5)}>
+        <Icon name={icons.plus}/>
+      </button>
+    </div>
+    <small id="limit-hint" class="danger" role="status">
+      if not @is_valid {
+        "Use −60 to 60, such as −18.5. Still showing {degrees(session.limit)}."
+      }
+    </small>
+  </div>
+}

@@ -1,0 +1,45 @@
+import ./helpers { broken, intact, points_of }
+import ./record { Slot }
+
+fn said(slots: [Slot]) -> (Text, Text) {
+  points = points_of(slots)
+  summary = report.build(points, -180)
+  (headline(points, summary), caveat(summary))
+}
+
+test "a log that's all known and cold gets the all-clear" {
+  expect said([intact(1, 0, :full(-200)), intact(2, 5, :change(20))])
+    == (
+      "At or below −18.0 °C for all 5 min",
+      "Every minute from the oldest record to the newest is accounted for.",
+    )
+}
+
+test "any unknown stretch withholds the all-clear, however short" {
+  expect said([intact(1, 0, :full(-200)), intact(2, 5, :change(0)), intact(4, 5, :full(-200))])
+    == (
+      "No reading above −18.0 °C, but it can’t be ruled out",
+      "Less than a minute can’t be known, and the room may have been warm then.",
+    )
+}
+
+test "a warm reading is reported even if no time can be put to it" {
+  expect said([intact(1, 0, :full(-200)), broken, intact(3, 10, :full(-100)), broken])
+    == (
+      "Above −18.0 °C for a time that can’t be measured",
+      "10 min, plus 1 gap of unknown length, can’t be known, and the room may have been warm then.",
+    )
+}
+
+test "a log with no full reading has no temperature" {
+  expect said([intact(1, 0, :change(1)), intact(2, 5, :change(1))]).0
+    == "No temperature can be recovered"
+}
+
+test "one cold reading isn't an all-clear" {
+  expect said([intact(1, 0, :full(-200))])
+    == (
+      "No reading above −18.0 °C, but it can’t be ruled out",
+      "There are too few records to measure any time.",
+    )
+}
