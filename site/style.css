@@ -18,7 +18,7 @@
   --frost: #a5e3ff;
 }
 
-body { background: light-dark(#edf2f7, #0b1117) }
+html, body { background: light-dark(#edf2f7, #0b1117) }
 
 .panel {
   min-width: 0;

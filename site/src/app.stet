@@ -1,4 +1,5 @@
 import icons { Icon }
+import ./chart_view { Chart }
 import ./examples { Example }
 import ./session
 import ./summary_view { Summary }
@@ -7,7 +8,7 @@ view Page() {
   <div class="app">
     <TopBar/>
     <main>
-      <div class="findings"><Summary/></div>
+      <div class="findings"><Summary/><Chart/></div>
     </main>
   </div>
 }

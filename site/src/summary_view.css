@@ -17,7 +17,7 @@ hgroup p { margin: 0; color: var(--muted-foreground) }
 .limit { display: grid; gap: 0.25rem; width: 10.5rem }
 .limit label { font-size: 0.8125rem }
 .stepper { display: flex; gap: 0.25rem }
-.stepper input { min-width: 0; text-align: center; font-weight: 600 }
+.stepper input { flex: 1; width: 0; min-width: 0; text-align: center; font-weight: 600 }
 .stepper button { flex: none }
 
 .figures {
