@@ -1,15 +1,23 @@
 import icons { Icon }
+import uploads
 import ./chart_view { Chart }
 import ./examples { Example }
+import ./paste_view { PasteDialog }
 import ./session
 import ./summary_view { Summary }
 
 view Page() {
-  <div class="app">
-    <TopBar/>
-    <main>
-      <div class="findings"><Summary/><Chart/></div>
-    </main>
+  <div on.paste={if not event.in_text_field { paste_view.take_paste(event.text) }}>
+    <uploads.DropZone
+      class="app"
+      on.files={if value.first() is some(file) { paste_view.take_file(file) }}
+    >
+      <TopBar/>
+      <main>
+        <div class="findings"><Summary/><Chart/></div>
+      </main>
+      <PasteDialog/>
+    </uploads.DropZone>
   </div>
 }
 
@@ -17,6 +25,9 @@ view TopBar() {
   <header class="top-bar">
     <h1><Icon name={icons.snowflake}/>"Freezer Logger Dump Reader"</h1>
     <ExamplePicker/>
+    <button class="primary" on.click={paste_view.open_dialog()}>
+      <Icon name={icons.clipboard_paste}/>"Paste a dump"
+    </button>
   </header>
 }
 

@@ -1,0 +1,47 @@
+import test_tabs { BrowserTab, open_tab }
+
+// This dump was worked out apart from the page's own encoder. From oldest to newest, it holds:
+//
+//     address  counter  clock  record               temperature  until the next record
+//     0028     4092     22:00  change +0.2          unknown      5 min unknown
+//     0030     4093     22:05  full reading         −20.0        5 min cold
+//     0038     4094     22:10  change +1.0          −19.0        2 min cold
+//     0040     4095     22:12  door opened, +0.5    −18.5        3 min warm
+//     0048     0        22:15  change +2.5          −16.0        4 min warm
+//     0050     1        22:19  door closed, +4.0    −12.0        6 min unknown
+//     0058                     damaged              unknown
+//     0060     3        22:25  change −5.0          unknown      5 min unknown
+//     0068     4        22:30  full reading         −19.0        3 min cold
+//     0000     5        22:33  change −0.5          −19.5        can't be timed
+//     0008     6        00:00  restart, clock lost  unknown      0 min unknown
+//     0010     7        00:00  full reading         −17.0        5 min warm
+//     0018     8        00:05  change −2.0          −19.0        4 min cold
+//     0020     9        00:09  change −1.0          −20.0
+pub const short_night = """
+  0000: C0 05 38 56 29 FB 00 7F
+  0008: B0 06 00 00 00 00 01 09
+  0010: F0 07 00 00 00 FF 56 10
+  0018: C0 08 00 00 05 EC 00 FF
+  0020: C0 09 00 00 09 F6 00 F9
+  0028: CF FC 38 56 08 02 00 5E
+  0030: FF FD 38 56 0D FF 38 90
+  0038: CF FE 38 56 12 0A 00 81
+  0040: DF FF 38 56 14 05 01 C2
+  0048: C0 00 38 56 17 19 00 56
+  0050: D0 01 38 56 1B 28 00 BA
+  0058: C0 02 38 56 1C E6 00 68
+  0060: C0 03 38 56 21 CE 00 60
+  0068: F0 04 38 56 26 FF 42 FE
+  """
+
+pub fn paste_dump(tab: BrowserTab, text: Str) {
+  tab.click("Paste a dump")
+  tab.type("Hex dump", text)
+  tab.click("Read the dump")
+}
+
+pub fn open_short_night() -> BrowserTab {
+  tab = open_tab("/")
+  paste_dump(tab, short_night)
+  tab
+}

@@ -1,0 +1,97 @@
+// The ways to bring a dump in: the dialog, a paste anywhere on the page, and a file.
+import icons { Icon }
+import uploads
+import extra/code_view { CodeField, Mark }
+import widgets/dialog
+import ./intake { Refusal }
+import ./log { Log }
+import ./session
+
+// This is far more than the largest dump takes in any spelling.
+const largest_file = 1_000_000
+
+var is_open = false
+var draft = ""
+var refusal: Refusal? = none
+
+pub fn open_dialog() { @is_open = true }
+
+// A stray paste mustn't replace the dump that's open, so text with no record in it only gets as
+// far as the dialog.
+pub fn take_paste(text: Str) {
+  if text.is_blank() { return }
+  @draft = text
+  dump = intake.from_text(text) catch problem { return refuse(problem) }
+  if dump.records().is_empty() {
+    (@is_open, @refusal) = (true, none)
+  } else {
+    accept("Pasted dump", dump)
+  }
+}
+
+// A file can hold the hex as text, or the memory's raw bytes.
+pub action take_file(file: File) {
+  restart if running
+
+  if Files.size(file) > largest_file { return refuse(:too_large) }
+  if await Files.read_text(file) is some(text) {
+    @draft = text
+    return read_draft(Files.name(file))
+  }
+
+  bytes = await Files.read_bytes(file) else return refuse(:unreadable_file)
+  accept(Files.name(file), intake.from_bytes(bytes) catch problem { return refuse(problem) })
+}
+
+fn read_draft(name: Str) {
+  accept(name, intake.from_text(@draft) catch problem { return refuse(problem) })
+}
+
+fn accept(name: Str, dump: Log) {
+  session.open(:own(name), dump)
+  (@is_open, @draft, @refusal) = (false, "", none)
+}
+
+fn refuse(problem: Refusal) { (@is_open, @refusal) = (true, problem) }
+
+pub view PasteDialog() {
+  live marks: List<Mark> = if @refusal is some(:bad_text(problem)) {
+    [Mark { line: problem.line, start: problem.start, end: problem.end }]
+  } else {
+    []
+  }
+
+  if @is_open {
+    <dialog.Dialog class="paste" aria-labelledby="paste-title" on.close={@is_open = false}>
+      <form on.submit={read_draft("Pasted dump")}>
+        <h2 id="paste-title">"Paste a dump"</h2>
+        <p class="muted">
+          "Plain hex will do, and so will the output of xxd or hexdump -C. It stays in this browser."
+        </p>
+        <CodeField
+          aria-label="Hex dump"
+          placeholder="0000: F3 A2 38 4B 1C FF 2E …"
+          autofocus
+          value={edit @draft}
+          marks={@marks}
+          on.input={@refusal = none}
+        />
+        if @refusal is some(problem) {
+          <p class="alert danger" role="alert">{problem.message()}</p>
+        }
+        <footer>
+          <uploads.FileButton
+            class="open-file"
+            multiple={false}
+            on.files={for file in value { take_file(file) }}
+          >
+            <Icon name={icons.folder_open}/>
+            "Open a file"
+          </uploads.FileButton>
+          <button type="button" class="ghost" on.click={@is_open = false}>"Cancel"</button>
+          <button class="primary">"Read the dump"</button>
+        </footer>
+      </form>
+    </dialog.Dialog>
+  }
+}

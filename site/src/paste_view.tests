@@ -1,0 +1,76 @@
+import test_tabs { css, open_tab, role }
+import ./hex
+import ./page_helpers { open_short_night, paste_dump, short_night }
+import ./record { Record }
+
+with test_tabs
+
+const short_night_headline = "Above −18.0 °C for 12 min"
+
+test "a pasted dump replaces the example, and the figures are its own" {
+  tab = open_short_night()
+  expect tab.is_visible("Pasted dump") and tab.count(css("dialog")) == 0
+  expect tab.texts(css("#headline")) == [short_night_headline]
+  expect tab.texts(css(".figures dd")) == ["12 min", "16 min or more", "14 min", "−12.0 °C"]
+  tab.type("Limit in °C", "-12")
+  expect tab.texts(css(".figures dd")) == ["0 min", "16 min or more", "26 min", "−12.0 °C"]
+  expect tab.texts(css("#headline")) == ["No reading above −12.0 °C, but it can’t be ruled out"]
+}
+
+test "a mistake is pointed out, and can be corrected" {
+  tab = open_tab("/")
+  paste_dump(tab, short_night.replace("0010: F0", "0010: FO"))
+  expect tab.texts(role(:alert)) == ["Line 3: “FO” isn’t hex, which has only 0 to 9 and A to F."]
+  tab.type("Hex dump", short_night)
+  expect tab.count(role(:alert)) == 0
+  tab.click("Read the dump")
+  expect tab.texts(css("#headline")) == [short_night_headline]
+}
+
+test "an empty dump, and one that has no order, are refused" {
+  tab = open_tab("/")
+  paste_dump(tab, " ")
+  expect tab.texts(role(:alert)) == ["There are no bytes to read yet."]
+  mixed =
+    [0, 2048].flat_map(counter => record.encode(Record { counter, clock: 0, event: :full(0) }))
+  tab.type("Hex dump", hex.format(mixed))
+  tab.click("Read the dump")
+  expect tab.has_text(role(:alert), "too far apart to put in order")
+}
+
+test "closing the dialog keeps both the draft and the open dump" {
+  tab = open_short_night()
+  tab.click("Paste a dump")
+  expect tab.value("Hex dump") == ""
+  tab.type("Hex dump", "F3 A2")
+  tab.click("Cancel")
+  expect tab.texts(css("#headline")) == [short_night_headline]
+  tab.click("Paste a dump")
+  expect tab.value("Hex dump") == "F3 A2"
+}
+
+test "a dump can be pasted straight onto the page, but stray text replaces nothing" {
+  tab = open_tab("/")
+  tab.paste("Paste a dump", short_night)
+  expect tab.texts(css("#headline")) == [short_night_headline]
+  tab.paste("Paste a dump", "2027")
+  expect tab.value("Hex dump") == "2027"
+  tab.click("Cancel")
+  expect tab.texts(css("#headline")) == [short_night_headline]
+}
+
+test "a file is read as text or as raw bytes" {
+  name = each("night.txt", "night.bin")
+  tab = open_tab("/")
+  tab.add_file("night.txt", "text/plain", short_night.bytes)
+  tab.add_file("night.bin", "application/octet-stream", hex.parse(short_night))
+  tab.drop_files(css("main"), [name])
+  expect tab.is_visible(name) and tab.texts(css("#headline")) == [short_night_headline]
+}
+
+test "a file that's too large is refused" {
+  tab = open_tab("/")
+  tab.add_file("photo.jpg", "image/jpeg", List.filled(16_385, u8(0xFF)))
+  tab.drop_files(css("main"), ["photo.jpg"])
+  expect tab.texts(role(:alert)) == ["A logger holds at most 16,384 bytes, and this has more."]
+}
