@@ -38,6 +38,14 @@ html, body { background: light-dark(#edf2f7, #0b1117) }
 
 .panel h2 { margin: 0; font-size: 1rem }
 
+/* Each part of a record has one color, wherever its digits are shown. */
+.part-kind { --part: light-dark(#6b3fc4, #bda4ff) }
+.part-counter { --part: light-dark(#0f66a8, #7cc4f8) }
+.part-clock { --part: light-dark(#0d7560, #5fd4b8) }
+.part-value { --part: light-dark(#965400, #f2bb5c) }
+.part-check { --part: var(--muted-foreground) }
+.part-untrusted { --part: var(--damage) }
+
 .swatch { display: inline-block; flex: none; width: 0.75rem; height: 0.75rem; border-radius: 3px }
 .swatch.cold { background: var(--cold) }
 .swatch.warm { background: var(--warm) }

@@ -22,6 +22,8 @@ h1 :global(svg) { color: var(--frost) }
 
 main {
   display: grid;
+  grid-template-columns: minmax(0, 1fr) 26rem;
+  align-items: start;
   gap: 1rem;
   max-width: 96rem;
   margin: 0 auto;

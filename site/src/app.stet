@@ -2,6 +2,7 @@ import icons { Icon }
 import uploads
 import ./chart_view { Chart }
 import ./examples { Example }
+import ./inspector_view { Inspector }
 import ./paste_view { PasteDialog }
 import ./session
 import ./summary_view { Summary }
@@ -15,6 +16,7 @@ view Page() {
       <TopBar/>
       <main>
         <div class="findings"><Summary/><Chart/></div>
+        <div class="evidence"><Inspector/></div>
       </main>
       <PasteDialog/>
     </uploads.DropZone>

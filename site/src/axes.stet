@@ -25,6 +25,17 @@ pub fn places(point_count: Size, parts: [Span]) -> List<F64> {
   offsets.map(offset => if total > 0.0 { offset / total } else { 0.5 })
 }
 
+// The point that's closest to `x`. Of two that are in one place, it's the newer.
+pub fn nearest(xs: [F64], x: F64) -> Size? {
+  var best: Size? = none
+  for index, other in xs {
+    if best is some(found) and (xs[found] - x).abs() < (other - x).abs() { continue }
+    best = index
+  }
+
+  best
+}
+
 pub data Tick { x: F64, clock: ClockTime }
 
 // Round times on the logger's clock, for the part of the chart where `xs` is from 0 to 100. There

@@ -1,5 +1,6 @@
 // The temperature from the oldest record to the newest.
 import ./axes { Scale }
+import ./picker_view { Picker }
 import ./session
 import ./spans { Span }
 import ./words
@@ -26,7 +27,7 @@ pub view Chart() {
           <text x="100%" y="{@scale.y(line)}%">"{words.tenths(line).replace(".0", "")}°"</text>
         }
       </svg>
-      <Plot xs={@xs} scale={@scale}/>
+      <Picker xs={@xs} scale={@scale}><Plot xs={@xs} scale={@scale}/></Picker>
       <TimeAxis xs={@xs}/>
     </div>
   </section>

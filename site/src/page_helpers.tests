@@ -1,4 +1,4 @@
-import test_tabs { BrowserTab, open_tab }
+import test_tabs { BrowserTab, css, open_tab }
 
 // This dump was worked out apart from the page's own encoder. From oldest to newest, it holds:
 //
@@ -42,6 +42,11 @@ pub fn paste_dump(tab: BrowserTab, text: Str) {
 
 pub fn open_short_night() -> BrowserTab {
   tab = open_tab("/")
-  paste_dump(tab, short_night)
+  tab.paste("Paste a dump", short_night)
   tab
+}
+
+// The top of the inspector: the temperature, the kind of record and its place.
+pub fn selected(tab: BrowserTab) -> Text {
+  tab.texts(css("#inspector .display, #inspector h2, #place")).join(" | ")
 }

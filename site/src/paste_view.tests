@@ -8,7 +8,8 @@ with test_tabs
 const short_night_headline = "Above −18.0 °C for 12 min"
 
 test "a pasted dump replaces the example, and the figures are its own" {
-  tab = open_short_night()
+  tab = open_tab("/")
+  paste_dump(tab, short_night)
   expect tab.is_visible("Pasted dump") and tab.count(css("dialog")) == 0
   expect tab.texts(css("#headline")) == [short_night_headline]
   expect tab.texts(css(".figures dd")) == ["12 min", "16 min or more", "14 min", "−12.0 °C"]

@@ -10,6 +10,10 @@ pub var source = Source.example(:door_ajar)
 pub var dump = read_example(:door_ajar)
 pub var limit: SensorValue = -180
 
+// The position of the selected slot. An open dump always has at least one.
+pub var selected: Size = first_choice(@dump)
+
+pub live selected_index = @dump.index_of(@selected)
 pub live summary = report.build(@dump.points, @limit)
 
 pub live title: Text = match @source {
@@ -20,11 +24,27 @@ pub live title: Text = match @source {
 pub fn open(take new_source: Source, take new_dump: Log) {
   @source = new_source
   @dump = new_dump
+  @selected = first_choice(@dump)
 }
 
 pub fn open_example(example: Example) { open(:example(example), read_example(example)) }
 
 pub fn set_limit(tenths: SensorValue) { @limit = tenths }
+
+pub fn select(position: Size) { @selected = position }
+
+pub fn select_index(index: Size) { @selected = @dump.points[index].position }
+
+// The point that's this many records newer than the selected one.
+pub fn neighbor(distance: Int) -> Size? {
+  @dump.points.get((try @selected_index) + distance)?.position
+}
+
+pub fn step(distance: Int) { @selected = neighbor(distance) else @selected }
+
+fn first_choice(opened: Log) -> Size {
+  report.warmest(opened.points)?.position else opened.points.first()?.position else 0
+}
 
 fn read_example(example: Example) -> Log {
   log.read(example.bytes()) else panic("an example's records are always in order")

@@ -1,0 +1,58 @@
+import test_tabs { BrowserTab, css }
+import ./page_helpers { open_short_night, selected }
+
+with test_tabs
+
+fn fields(tab: BrowserTab) -> List<Text> {
+  meanings = tab.texts(css(".field dd"))
+  var lines = List<Text>()
+  for i, digits in tab.texts(css(".field code")) { lines.push("{digits}: {meanings[i]}") }
+  lines
+}
+
+test "the warmest record is selected first, with each of its bytes explained" {
+  tab = open_short_night()
+  expect selected(tab) == "−12.0 °C | Door closed | 6 of 14, at 0050"
+  expect fields(tab) == [
+    "D: Door event",
+    "001: 1",
+    "38561B: 7 Jan 2027, 22:19",
+    "28: +4.0 °C",
+    "00: Closed",
+    "BA: Matches",
+  ]
+  expect tab.is_visible("−20.0 °C at the last full reading, and +8.0 °C from 4 changes since.")
+  tab.click("Last full reading")
+  expect selected(tab) == "−20.0 °C | Full reading | 2 of 14, at 0030"
+  tab.click("Older record")
+  expect selected(tab) == "--.- °C | Small change | 1 of 14, at 0028"
+  expect tab.is_disabled("Older record")
+}
+
+test "after a damaged record, the display is blank until the next full reading" {
+  tab = open_short_night()
+  tab.click("Newer record")
+  expect selected(tab) == "--.- °C | Damaged | 7 of 14, at 0058"
+  expect fields(tab) == ["C00238561CE60068: The check is 68, but the other seven bytes give 3F."]
+  tab.click("Newer record")
+  expect selected(tab) == "--.- °C | Small change | 8 of 14, at 0060"
+  tab.click("Next full reading")
+  expect selected(tab) == "−19.0 °C | Full reading | 9 of 14, at 0068"
+}
+
+test "clicking the chart selects the nearest point, and the arrow keys go on from there" {
+  tab = open_short_night()
+  box = tab.bounding_box(css(".plot"))
+
+  // The chart is 47 minutes wide, with five for the gap, and 22:15 is 15 minutes in.
+  tab.point_at(css(".plot"), box.width * 15.4 / 47.0, 40.0)
+  expect tab.texts(css(".readout > *")) == ["−16.0 °C", "Small change, 22:15"]
+  tab.pointer_down()
+  tab.pointer_up()
+  expect selected(tab) == "−16.0 °C | Small change | 5 of 14, at 0048"
+  tab.press("left")
+  expect selected(tab) == "−18.5 °C | Door opened | 4 of 14, at 0040"
+  tab.press("end")
+  tab.press("right")
+  expect selected(tab) == "−20.0 °C | Small change | 14 of 14, at 0020"
+}
