@@ -46,6 +46,8 @@ html, body { background: light-dark(#edf2f7, #0b1117) }
 .part-check { --part: var(--muted-foreground) }
 .part-untrusted { --part: var(--damage) }
 
+button.address { font-family: var(--mono) }
+
 .swatch { display: inline-block; flex: none; width: 0.75rem; height: 0.75rem; border-radius: 3px }
 .swatch.cold { background: var(--cold) }
 .swatch.warm { background: var(--warm) }

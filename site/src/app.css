@@ -31,3 +31,13 @@ main {
 }
 
 .findings { display: grid; gap: 1rem; min-width: 0 }
+
+/* The bytes stay in sight beside whatever is being read. */
+.evidence {
+  position: sticky;
+  top: 1rem;
+  display: grid;
+  grid-template-rows: auto minmax(10rem, 1fr);
+  gap: 1rem;
+  height: calc(100dvh - 5.5rem);
+}

@@ -3,7 +3,9 @@ import uploads
 import ./chart_view { Chart }
 import ./examples { Example }
 import ./inspector_view { Inspector }
+import ./memory_view { Memory }
 import ./paste_view { PasteDialog }
+import ./ring_view { Ring }
 import ./session
 import ./summary_view { Summary }
 
@@ -15,8 +17,8 @@ view Page() {
     >
       <TopBar/>
       <main>
-        <div class="findings"><Summary/><Chart/></div>
-        <div class="evidence"><Inspector/></div>
+        <div class="findings"><Summary/><Chart/><div class="pair"><Ring/></div></div>
+        <div class="evidence"><Inspector/><Memory/></div>
       </main>
       <PasteDialog/>
     </uploads.DropZone>

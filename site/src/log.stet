@@ -27,6 +27,13 @@ pub fn Log.index_of(self, position: Size) -> Size? {
   @points.find_where(point => point.position == position)
 }
 
+// The point for each slot, in the memory's order.
+pub fn Log.points_by_position(self) -> List<Point?> {
+  var found = List<Point?>.filled(@slots.size, none)
+  for point in @points { found[point.position] = point }
+  found
+}
+
 pub fn Log.records(self) -> List<Record> { @points.filter_map(point => point.slot.record()) }
 
 pub fn Log.damaged_count(self) -> Size { @slots.count(slot => slot is :damaged(_)) }

@@ -14,6 +14,7 @@ pub var limit: SensorValue = -180
 pub var selected: Size = first_choice(@dump)
 
 pub live selected_index = @dump.index_of(@selected)
+pub live points_by_position = @dump.points_by_position()
 pub live summary = report.build(@dump.points, @limit)
 
 pub live title: Text = match @source {

@@ -1,0 +1,42 @@
+import test_tabs { css, open_tab }
+import ./page_helpers { open_short_night, selected }
+
+with test_tabs
+
+test "the dump is listed by address, with each record's temperature" {
+  tab = open_short_night()
+  expect tab.texts(css("#slot-0 > *"))
+    == ["0000", "C0 05 38 56 29 FB 00 7F", "Small change", "−19.5"]
+  expect tab.texts(css(".line .degrees")).join(" ")
+    == "−19.5 ? −17.0 −19.0 −20.0 ? −20.0 −19.0 −18.5 −16.0 −12.0 ? ? −19.0"
+  expect tab.texts(css(".line .warm")) == ["−17.0", "−16.0", "−12.0"]
+  expect tab.texts(css(".line.oldest .address")) == ["0028"]
+}
+
+test "a line of the dump and its point select each other" {
+  tab = open_short_night()
+  tab.click("Older record")
+  expect tab.texts(css(".line[aria-selected=true] .address")) == ["0048"]
+  tab.click(css("#slot-1"))
+  expect selected(tab) == "--.- °C | Restart, clock lost | 11 of 14, at 0008"
+  tab.press_in(css("#memory"), "up")
+  tab.press("up")
+  expect selected(tab) == "−19.5 °C | Small change | 10 of 14, at 0000"
+}
+
+test "the ring shows each slot's state, and links to where the sequence turns" {
+  tab = open_short_night()
+  counts = ["cold", "warm", "unknown", "damaged"].map(shade => tab.count(css(".slot.{shade}")))
+  expect counts == [7, 3, 3, 1]
+  expect tab.texts(css(".facts dd")) == ["0028", "0048", "0020", "0058"]
+  tab.click("Newest record: 0020")
+  expect selected(tab) == "−20.0 °C | Small change | 14 of 14, at 0020"
+}
+
+test "an erased slot can be selected, though it isn't in the sequence" {
+  tab = open_tab("/")
+  tab.paste("Paste a dump", "FF FD 38 56 0D FF 38 90 FF FF FF FF FF FF FF FF")
+  tab.click(css("#slot-1"))
+  expect selected(tab) == "--.- °C | Erased | At 0008"
+  expect tab.is_disabled("Older record") and tab.is_disabled("Newer record")
+}
