@@ -41,3 +41,7 @@ main {
   gap: 1rem;
   height: calc(100dvh - 5.5rem);
 }
+
+.pair { display: flex; flex-wrap: wrap; align-items: start; gap: 1rem }
+.pair > :global(.tables) { flex: 99 1 42rem }
+.pair > :global(.ring) { flex: 1 1 15rem }

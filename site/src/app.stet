@@ -8,6 +8,7 @@ import ./paste_view { PasteDialog }
 import ./ring_view { Ring }
 import ./session
 import ./summary_view { Summary }
+import ./tables_view { Tables }
 
 view Page() {
   <div on.paste={if not event.in_text_field { paste_view.take_paste(event.text) }}>
@@ -17,7 +18,7 @@ view Page() {
     >
       <TopBar/>
       <main>
-        <div class="findings"><Summary/><Chart/><div class="pair"><Ring/></div></div>
+        <div class="findings"><Summary/><Chart/><div class="pair"><Tables/><Ring/></div></div>
         <div class="evidence"><Inspector/><Memory/></div>
       </main>
       <PasteDialog/>

@@ -10,6 +10,9 @@ pub var source = Source.example(:door_ajar)
 pub var dump = read_example(:door_ajar)
 pub var limit: SensorValue = -180
 
+// Views use this as a key, so that their filters and zoom don't carry over to another dump.
+pub var open_count = 0
+
 // The position of the selected slot. An open dump always has at least one.
 pub var selected: Size = first_choice(@dump)
 
@@ -25,6 +28,7 @@ pub live title: Text = match @source {
 pub fn open(take new_source: Source, take new_dump: Log) {
   @source = new_source
   @dump = new_dump
+  @open_count += 1
   @selected = first_choice(@dump)
 }
 

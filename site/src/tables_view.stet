@@ -1,0 +1,113 @@
+// The stretches that need attention, and the whole sequence of records.
+import extra/data_table { column }
+import widgets/tabs
+import ./listing
+import ./session
+import ./words
+
+table Listing | label: Str {
+  stretches   | "Warm or unknown"
+  records     | "Every record"
+}
+
+pub view Tables() {
+  var shown = Listing.stretches
+
+  <section class="panel tables" aria-label="Stretches and records">
+    <tabs.Tabs
+      id="tables"
+      aria-label="Lists"
+      items={Listing.all}
+      selected={@shown}
+      on.select={@shown = value}
+    >
+      view label(tab) { {tab.label} }
+    </tabs.Tabs>
+    <tabs.Panel id="tables">
+      match @shown {
+        :stretches => <Stretches key={session.open_count}/>
+        :records => <Records key={session.open_count}/>
+      }
+    </tabs.Panel>
+  </section>
+}
+
+view Stretches() {
+  live rows = listing.stretch_rows(session.dump.points, session.summary.stretches)
+  live columns = [
+    column("finding", "Stretch", sortable: false),
+    column("period", "By the logger’s clock", sortable: false),
+    column("minutes", "Length", numeric: true),
+    column("address", "Bytes", sortable: false),
+  ]
+  live table = data_table.table(@rows, row => "{row.number}", @columns)
+
+  <data_table.Table
+    table={@table}
+    label="Warm or unknown stretches"
+    empty="No stretch is warm or unknown."
+    class="in-pane"
+  >
+    view cell(row, field) {
+      match field {
+        "finding" => <span class="finding">
+          <i class="swatch" class.warm={row.is_warm} class.unknown={not row.is_warm}></i>
+          {row.finding}
+        </span>
+        "minutes" => "{row.length}"
+        "address" => <BytesLink position={row.position} address={row.address}/>
+        else => "{@table.cell_text(row, field)}"
+      }
+    }
+  </data_table.Table>
+  if @table.page_count > 1 { <data_table.Footer table={@table}/> }
+}
+
+view Records() {
+  live rows = listing.record_rows(session.dump.points)
+  live columns = [
+    column("number", "Order", numeric: true),
+    column("counter", "Counter", sortable: false, numeric: true),
+    column("clock", "Clock", sortable: false),
+    column("kind", "Record", sortable: false, filter: true),
+    column("temperature", "°C", numeric: true),
+    column("address", "Bytes", sortable: false),
+  ]
+  live table = data_table.table(@rows, row => "{row.number}", @columns, is_paged: false)
+
+  <div class="filters"><data_table.Filter table={@table} field="kind"/></div>
+  <data_table.Table
+    table={@table}
+    label="Records"
+    empty="The memory is blank."
+    cards={false}
+    style.max-height="26rem"
+  >
+    view cell(row, field) {
+      match field {
+        "counter" => if row.counter is some(counter) { "{counter}" }
+        "temperature" => if row.temperature is some(known) {
+          "{words.tenths(known)}"
+        } else {
+          "Unknown"
+        }
+        "address" => <BytesLink position={row.position} address={row.address}/>
+        else => "{@table.cell_text(row, field)}"
+      }
+    }
+  </data_table.Table>
+}
+
+view BytesLink(position: Size, address: Str) {
+  <button
+    class="link address row-link"
+    aria-label="Show the bytes at {address}"
+    aria-current={if position == session.selected { "true" } else { none }}
+    on.click={
+      session.select(position)
+      Window.scroll_into_view("inspector")
+    }
+  >
+    {address}
+  </button>
+}

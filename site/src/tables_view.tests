@@ -1,0 +1,47 @@
+import test_tabs { BrowserTab, css, open_tab }
+import ./page_helpers { open_short_night, selected }
+
+with test_tabs
+
+fn rows(tab: BrowserTab, width: Size) -> List<Text> {
+  tab.texts(css("tbody td, tbody th")).chunks(width).map(cells => cells.join(" | "))
+}
+
+test "each warm or unknown stretch is listed, with its cause and its bytes" {
+  tab = open_short_night()
+  expect rows(tab, 4) == [
+    "Unknown: no earlier full reading | 7 Jan 2027, 22:00 to 22:05 | 5 min | 0028",
+    "Warm: up to −12.0 °C | 7 Jan 2027, 22:12 to 22:19 | 7 min | 0050",
+    "Unknown: damaged record | 7 Jan 2027, 22:19 to 22:30 | 11 min | 0058",
+    "Unknown: logger restarted | 7 Jan 2027, 22:33 to 1 Jan 2020, 00:00 | Can’t be timed | 0008",
+    "Warm: up to −17.0 °C | 1 Jan 2020, 00:00 to 00:05 | 5 min | 0010",
+  ]
+  tab.click("Show the bytes at 0058")
+  expect selected(tab) == "--.- °C | Damaged | 7 of 14, at 0058"
+}
+
+test "raising the limit takes away the warm stretches, and leaves the unknown ones" {
+  tab = open_short_night()
+  tab.type("Limit in °C", "60")
+  expect tab.texts(css("tbody .address")) == ["0028", "0058", "0008"]
+}
+
+test "a quiet night has nothing to list" {
+  tab = open_tab("/")
+  tab.type("Example", "A quiet night")
+  expect tab.is_visible("No stretch is warm or unknown.")
+}
+
+test "the records follow the counter through its rollover, and not the clock" {
+  tab = open_short_night()
+  tab.click("Every record")
+  expect tab.texts(css("tbody .address")).join(" ")
+    == "0028 0030 0038 0040 0048 0050 0058 0060 0068 0000 0008 0010 0018 0020"
+  expect rows(tab, 6)[3..8] == [
+    "4 | 4095 | 7 Jan 2027, 22:12 | Door opened | −18.5 | 0040",
+    "5 | 0 | 7 Jan 2027, 22:15 | Small change | −16.0 | 0048",
+    "6 | 1 | 7 Jan 2027, 22:19 | Door closed | −12.0 | 0050",
+    "7 |  |  | Damaged | Unknown | 0058",
+    "8 | 3 | 7 Jan 2027, 22:25 | Small change | Unknown | 0060",
+  ]
+}
