@@ -2,7 +2,7 @@
   display: grid;
   grid-template-columns: 2rem minmax(0, 1fr);
   column-gap: 0.5rem;
-  margin-top: 1rem;
+  margin-top: 0.375rem;
   font-size: 0.75rem;
 }
 
@@ -17,8 +17,10 @@ text { fill: var(--muted-foreground); font-variant-numeric: tabular-nums }
 .hatch { fill: var(--unknown); opacity: 0.45 }
 .limit { stroke: var(--warm); stroke-dasharray: 5 4 }
 
-.limit-label {
-  fill: var(--warm);
+.limit-label { fill: var(--warm) }
+.break { fill: var(--foreground); font-size: 0.9375rem; text-anchor: middle }
+
+.limit-label, .break {
   font-weight: 600;
   stroke: var(--card);
   stroke-width: 4;

@@ -1,5 +1,6 @@
 // The temperature from the oldest record to the newest.
 import ./axes { Scale }
+import ./marks_view { Events, Legend }
 import ./picker_view { Picker }
 import ./session
 import ./spans { Span }
@@ -20,8 +21,9 @@ pub view Chart() {
   live scale = axes.scale(session.dump.points, session.limit)
 
   <section class="panel" aria-labelledby="chart-title">
-    <header><h2 id="chart-title">"Oldest to newest"</h2></header>
+    <header><h2 id="chart-title">"Oldest to newest"</h2><Legend/></header>
     <div class="chart">
+      <div><Events xs={@xs}/></div>
       <svg class="degrees" aria-hidden="true">
         for line in @scale.lines() {
           <text x="100%" y="{@scale.y(line)}%">"{words.tenths(line).replace(".0", "")}°"</text>
@@ -59,6 +61,10 @@ view Plot(xs: [F64], scale: Scale) {
       } else {
         <Curve stretch={stretch} xs={xs} scale={scale}/>
       }
+    }
+    for span in session.summary.spans key span.from {
+      if axes.is_to_scale(span) { continue }
+      <text class="break" x="{(xs[span.from] + xs[span.to]) / 2.0}%" y="100%" dy="-8">"?"</text>
     }
     <line class="limit" x2="100%" y1="{scale.y(session.limit)}%" y2="{scale.y(session.limit)}%"/>
     <text class="limit-label" x="6" y="{scale.y(session.limit)}%" dy="-6">

@@ -1,0 +1,35 @@
+// The strip of events above the chart, and the key to it.
+import icons { Icon }
+import ./marks { Kind }
+import ./session
+
+pub view Events(xs: [F64]) {
+  live found = marks.find(session.dump.points, session.summary.spans)
+
+  <div class="events" aria-hidden="true">
+    for i, mark in @found key i {
+      (left, right) = (xs[mark.from], xs[mark.to])
+      if mark.kind == :door {
+        <i class="door" style.left="{left}%" style.width="{right - left}%"></i>
+      } else {
+        <span class="event" style.left="{(left + right) / 2.0}%"><Symbol kind={mark.kind}/></span>
+      }
+    }
+  </div>
+}
+
+pub view Legend() {
+  <ul class="legend" aria-label="Key to the chart">
+    for kind in Kind.all { <li><Symbol kind={kind}/>{kind.label}</li> }
+    <li><b>"?"</b>"Not to scale"</li>
+  </ul>
+}
+
+view Symbol(kind: Kind) {
+  match kind {
+    :door => <i class="door"></i>
+    :damage => <span class="damage"><Icon name={icons.x}/></span>
+    :restart => <Icon name={icons.power}/>
+    :clock_jump => <Icon name={icons.clock}/>
+  }
+}
