@@ -18,7 +18,9 @@ view Page() {
     >
       <TopBar/>
       <main>
-        <div class="findings"><Summary/><Chart/><div class="pair"><Tables/><Ring/></div></div>
+        <div class="findings">
+          <Summary/><Chart key={session.open_count}/><div class="pair"><Tables/><Ring/></div>
+        </div>
         <div class="evidence"><Inspector/><Memory/></div>
       </main>
       <PasteDialog/>

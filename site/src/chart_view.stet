@@ -5,6 +5,8 @@ import ./picker_view { Picker }
 import ./session
 import ./spans { Span }
 import ./words
+import ./zoom
+import ./zoom_view { Zoom }
 
 var window_width = Window.size().0
 
@@ -16,8 +18,10 @@ task follow_window {
 }
 
 pub view Chart() {
+  var range = zoom.whole
+
   live places = axes.places(session.dump.points.size, session.summary.spans)
-  live xs = @places.map(place => place * 100.0)
+  live xs = @places.map(place => zoom.percent(place, @range))
   live scale = axes.scale(session.dump.points, session.limit)
 
   <section class="panel" aria-labelledby="chart-title">
@@ -31,6 +35,7 @@ pub view Chart() {
       </svg>
       <Picker xs={@xs} scale={@scale}><Plot xs={@xs} scale={@scale}/></Picker>
       <TimeAxis xs={@xs}/>
+      <div><Zoom range={edit @range} places={@places}/></div>
     </div>
   </section>
 }

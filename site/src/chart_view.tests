@@ -37,3 +37,16 @@ test "each known reading has a dot at its own height, and no other record has on
 
   expect heights.join(" ") == "-20.0 -19.0 -18.5 -16.0 -12.0 -19.0 -19.5 -17.0 -19.0 -20.0"
 }
+
+test "zooming in keeps the selected point in view, and another dump starts zoomed out" {
+  tab = open_short_night()
+  tab.click("Zoom in")
+  tab.click("Zoom in")
+  expect tab.texts(css(".times .time")).join(" ")
+    == "22:14 22:15 22:16 22:17 22:18 22:19 22:20 22:21 22:22 22:23 22:24"
+  tab.click("Newest record: 0020")
+  expect tab.texts(css(".times .date")) == ["1 Jan 2020"]
+  expect tab.count(css(".cursor.selected")) == 1
+  tab.type("Example", "A quiet night")
+  expect tab.is_disabled("Zoom out")
+}

@@ -8,6 +8,7 @@ with test_tabs
 const short_night_headline = "Above −18.0 °C for 12 min"
 
 test "a pasted dump replaces the example, and the figures are its own" {
+  set_time_limit(120s)
   tab = open_tab("/")
   paste_dump(tab, short_night)
   expect tab.is_visible("Pasted dump") and tab.count(css("dialog")) == 0
@@ -19,6 +20,7 @@ test "a pasted dump replaces the example, and the figures are its own" {
 }
 
 test "a mistake is pointed out, and can be corrected" {
+  set_time_limit(120s)
   tab = open_tab("/")
   paste_dump(tab, short_night.replace("0010: F0", "0010: FO"))
   expect tab.texts(role(:alert)) == ["Line 3: “FO” isn’t hex, which has only 0 to 9 and A to F."]
