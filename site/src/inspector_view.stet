@@ -10,7 +10,7 @@ pub view Inspector() {
   live slot = session.dump.slots[session.selected]
   live temperature = session.selected_index.map(index => session.dump.points[index])?.temperature()
 
-  <section id="inspector" class="panel inspector" aria-label="Selected record">
+  <section id="inspector" tabindex="-1" class="panel inspector" aria-label="Selected record">
     <header>
       <output class="display" class.warm={@temperature is some(it) and it > session.limit}>
         if @temperature is some(known) { {words.tenths(known)} } else { "--.-" }
@@ -68,6 +68,11 @@ view Working(index: Size) {
     if meaning.related_full_reading(session.dump.points, index) is some(other) {
       <button class="small" on.click={session.select_index(other)}>
         if other < index { "Last full reading" } else { "Next full reading" }
+      </button>
+    }
+    if session.dump.points[index].slot is :intact(_) {
+      <button class="small ghost" on.click={session.damage_selected()}>
+        <Icon name={icons.zap}/>"What if it were damaged?"
       </button>
     }
   </div>

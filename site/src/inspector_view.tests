@@ -56,3 +56,27 @@ test "clicking the chart selects the nearest point, and the arrow keys go on fro
   tab.press("right")
   expect selected(tab) == "−20.0 °C | Small change | 14 of 14, at 0020"
 }
+
+test "added damage turns known time into unknown time, until the dump is restored" {
+  tab = open_short_night()
+  tab.click(css("#slot-8"))
+  tab.click("What if it were damaged?")
+  expect tab.texts(css(".figures dd")) == ["5 min", "25 min or more", "12 min", "−17.0 °C"]
+  expect tab.has_text(css(".altered"), "These figures include damage that you added.")
+  tab.click(css("#slot-2"))
+  tab.click("What if it were damaged?")
+  expect tab.texts(css(".figures dd")) == ["0 min", "34 min or more", "8 min", "−19.0 °C"]
+  tab.click("Restore the dump")
+  expect tab.texts(css(".figures dd")) == ["12 min", "16 min or more", "14 min", "−12.0 °C"]
+  expect tab.count(css(".altered")) == 0
+}
+
+test "added damage is forgotten when another dump is opened" {
+  tab = open_short_night()
+  tab.click("What if it were damaged?")
+  tab.type("Example", "A quiet night")
+  expect tab.count(css(".altered")) == 0
+  tab.click("What if it were damaged?")
+  tab.click("Restore the dump")
+  expect tab.texts(css("#headline")) == ["At or below −18.0 °C for all 12 h"]
+}

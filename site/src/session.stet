@@ -1,13 +1,19 @@
 // What the page has open, and what the person has chosen.
 import ./examples { Example }
 import ./log { Log }
-import ./record { SensorValue }
+import ./record { SensorValue, slot_size }
 import ./report
 
 pub type Source = example(Example) | own(name: Text)
 
 pub var source = Source.example(:door_ajar)
 pub var dump = read_example(:door_ajar)
+
+// The dump as it was opened, kept while the person is trying out damage of their own.
+var original: Log? = none
+
+pub live is_altered = @original is not none
+
 pub var limit: SensorValue = -180
 
 // Views use this as a key, so that their filters and zoom don't carry over to another dump.
@@ -28,6 +34,7 @@ pub live title: Text = match @source {
 pub fn open(take new_source: Source, take new_dump: Log) {
   @source = new_source
   @dump = new_dump
+  @original = none
   @open_count += 1
   @selected = first_choice(@dump)
 }
@@ -46,6 +53,19 @@ pub fn neighbor(distance: Int) -> Size? {
 }
 
 pub fn step(distance: Int) { @selected = neighbor(distance) else @selected }
+
+// Flips one bit of the selected record, to show what depends on it.
+pub fn damage_selected() {
+  if @dump.slots[@selected] is not :intact(_) { return }
+  if @original is none { @original = @dump }
+  var bytes = copy @dump.bytes
+  bytes[@selected * slot_size + 5] ^= 0x10
+  @dump = log.read(bytes) else panic("losing a record leaves the others in order")
+}
+
+pub fn undo_damage() {
+  if @original.take() is some(untouched) { @dump = untouched }
+}
 
 fn first_choice(opened: Log) -> Size {
   report.warmest(opened.points)?.position else opened.points.first()?.position else 0

@@ -32,6 +32,19 @@ hgroup p { margin: 0; color: var(--muted-foreground) }
 dt { display: flex; align-items: center; gap: 0.375rem; color: var(--muted-foreground); font-size: 0.8125rem }
 dd { margin: 0; font-size: 1.125rem; font-weight: 600; font-variant-numeric: tabular-nums }
 
+.altered {
+  display: flex;
+  flex-wrap: wrap;
+  gap: 0 0.75rem;
+  max-width: none;
+  margin: 0.75rem 0 0;
+  padding: 0.5rem 0.75rem;
+  border-radius: var(--radius);
+  background: var(--warning-soft);
+  color: var(--warning);
+  font-weight: 600;
+}
+
 @media (max-width: 40rem) {
   .figures { grid-template-columns: 1fr 1fr }
   dd { font-size: 1rem }

@@ -20,6 +20,12 @@ pub view Summary() {
       <LimitField/>
     </header>
     <Figures/>
+    if session.is_altered {
+      <p class="altered" role="status">
+        "These figures include damage that you added."
+        <button class="link" on.click={session.undo_damage()}>"Restore the dump"</button>
+      </p>
+    }
   </section>
 }
 
