@@ -1,5 +1,6 @@
 import icons { Icon }
 import uploads
+import widgets/toasts
 import ./chart_view { Chart }
 import ./examples { Example }
 import ./inspector_view { Inspector }
@@ -24,6 +25,7 @@ view Page() {
         <div class="evidence"><Inspector/><Memory/></div>
       </main>
       <PasteDialog/>
+      <toasts.ToastList/>
     </uploads.DropZone>
   </div>
 }

@@ -1,5 +1,5 @@
-.memory { display: flex; flex-direction: column; min-height: 0; padding: 0.75rem 0 0; overflow: hidden }
-.memory > header { padding: 0 1.25rem 0.5rem }
+.memory { display: flex; flex-direction: column; min-height: 0; padding: 0.5rem 0 0; overflow: hidden }
+.memory > header { padding: 0 0.5rem 0.5rem 1.25rem }
 
 #memory {
   flex: 1;

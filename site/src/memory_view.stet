@@ -4,6 +4,7 @@ import ./meaning
 import ./readings { Point }
 import ./record { slot_size }
 import ./session
+import ./share_view { CopyHexButton }
 import ./words
 
 pub view Memory() {
@@ -15,7 +16,7 @@ pub view Memory() {
   }
 
   <section class="panel memory" aria-labelledby="memory-title">
-    <header><h2 id="memory-title">"The dump"</h2></header>
+    <header><h2 id="memory-title">"The dump"</h2><CopyHexButton/></header>
     <div
       id="memory"
       role="listbox"

@@ -20,14 +20,18 @@ hgroup p { margin: 0; color: var(--muted-foreground) }
 .stepper input { flex: 1; width: 0; min-width: 0; text-align: center; font-weight: 600 }
 .stepper button { flex: none }
 
-.figures {
-  display: grid;
-  grid-template-columns: repeat(4, auto);
+footer {
+  display: flex;
+  flex-wrap: wrap;
+  align-items: center;
   gap: 0.75rem 1rem;
   margin: 0.875rem 0 0;
   padding-top: 0.875rem;
   border-top: 1px solid var(--border);
 }
+
+.figures { flex: 1 1 30rem; display: grid; grid-template-columns: repeat(4, auto); gap: 0.75rem 1rem; margin: 0 }
+.share { display: flex; gap: 0.25rem }
 
 dt { display: flex; align-items: center; gap: 0.375rem; color: var(--muted-foreground); font-size: 0.8125rem }
 dd { margin: 0; font-size: 1.125rem; font-weight: 600; font-variant-numeric: tabular-nums }

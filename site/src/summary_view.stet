@@ -3,6 +3,7 @@ import icons { Icon }
 import ./record { SensorValue }
 import ./report
 import ./session
+import ./share_view { ReportButtons }
 import ./verdict
 import ./words { degrees, duration }
 
@@ -19,7 +20,7 @@ pub view Summary() {
       </hgroup>
       <LimitField/>
     </header>
-    <Figures/>
+    <footer><Figures/><div class="share"><ReportButtons/></div></footer>
     if session.is_altered {
       <p class="altered" role="status">
         "These figures include damage that you added."

@@ -1,0 +1,32 @@
+// The report as plain text, for the next shift or the food safety file.
+import ./listing
+import ./log { Log }
+import ./report { Report }
+import ./verdict
+import ./words { duration }
+
+pub fn text(title: Str, dump: Log, summary: Report, is_altered: Bool) -> Text {
+  var lines: List<Text> = ["Freezer log report", title]
+  if is_altered { lines.push("NOT THE ORIGINAL DUMP: damage was added to it as an experiment.") }
+
+  totals = summary.totals
+  lines.extend([
+    "",
+    "{verdict.headline(dump.points, summary)}.",
+    verdict.caveat(summary),
+    "",
+    "Above the limit: {duration(totals.warm)}",
+    "Unknown: {words.length(totals.unknown, totals.gaps)}",
+    "Known cold: {duration(totals.cold)}",
+    "Warmest reading: {report.warmest(dump.points)?.temperature().map(words.degrees) else "None"}",
+    "Records: {dump.points.size}, with {dump.damaged_count()} damaged",
+  ])
+
+  rows = listing.stretch_rows(dump.points, summary.stretches)
+  if not rows.is_empty() { lines.extend(["", "From oldest to newest, by the logger’s clock:"]) }
+  for row in rows {
+    lines.push("{row.number}. {row.finding}. {row.period}. {row.length}. See address {row.address}.")
+  }
+
+  lines.join("\n") + "\n"
+}

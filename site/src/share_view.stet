@@ -1,0 +1,43 @@
+// Buttons that take the report or the dump off the page.
+import browser
+import icons { Icon }
+import widgets/toasts
+import ./handover
+import ./hex
+import ./session
+
+pub view ReportButtons() {
+  <button class="small ghost" on.click={await copy_text(report_text(), "The report is copied.")}>
+    <Icon name={icons.clipboard_copy}/>
+    "Copy report"
+  </button>
+  <button
+    class="small ghost"
+    on.click={Files.download(File([report_text()], "freezer-report.txt"))}
+  >
+    <Icon name={icons.download}/>
+    "Save report"
+  </button>
+}
+
+pub view CopyHexButton() {
+  <button
+    class="small ghost"
+    on.click={await copy_text(hex.format(session.dump.bytes), "The hex is copied.")}
+  >
+    <Icon name={icons.clipboard_copy}/>
+    "Copy hex"
+  </button>
+}
+
+fn report_text() -> Text {
+  handover.text(session.title, session.dump, session.summary, session.is_altered)
+}
+
+fn copy_text(text: Str, notice: Str) {
+  if await Clipboard.write(text) {
+    toasts.show(notice, kind: :success)
+  } else {
+    toasts.show("This browser wouldn’t copy it.", kind: :error)
+  }
+}

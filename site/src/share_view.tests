@@ -1,0 +1,48 @@
+import test_tabs
+import ./page_helpers { open_short_night, short_night }
+
+with test_tabs
+
+const expected_report = """
+  Freezer log report
+  Pasted dump
+
+  Above −18.0 °C for 12 min.
+  16 min, plus 1 gap of unknown length, can’t be known, and the room may have been warm then.
+
+  Above the limit: 12 min
+  Unknown: 16 min or more
+  Known cold: 14 min
+  Warmest reading: −12.0 °C
+  Records: 14, with 1 damaged
+
+  From oldest to newest, by the logger’s clock:
+  1. Unknown: no earlier full reading. 7 Jan 2027, 22:00 to 22:05. 5 min. See address 0028.
+  2. Warm: up to −12.0 °C. 7 Jan 2027, 22:12 to 22:19. 7 min. See address 0050.
+  3. Unknown: damaged record. 7 Jan 2027, 22:19 to 22:30. 11 min. See address 0058.
+  4. Unknown: logger restarted. 7 Jan 2027, 22:33 to 1 Jan 2020, 00:00. Can’t be timed. See address 0008.
+  5. Warm: up to −17.0 °C. 1 Jan 2020, 00:00 to 00:05. 5 min. See address 0010.
+
+  """
+
+test "the report can be copied or saved" {
+  tab = open_short_night()
+  tab.click("Copy report")
+  expect tab.copied() == expected_report and tab.is_visible("The report is copied.")
+  tab.click("Save report")
+  expect tab.downloads().map(file => (file.name, file.text()))
+    == [("freezer-report.txt", expected_report)]
+}
+
+test "a report on a dump with added damage says so" {
+  tab = open_short_night()
+  tab.click("What if it were damaged?")
+  tab.click("Copy report")
+  expect tab.copied() is some(text) and text.contains("NOT THE ORIGINAL DUMP")
+}
+
+test "the hex is copied as it's listed" {
+  tab = open_short_night()
+  tab.click("Copy hex")
+  expect tab.copied() == short_night + "\n"
+}
