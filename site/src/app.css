@@ -18,6 +18,8 @@ h1 {
 
 h1 :global(svg) { color: var(--frost) }
 
+.help { color: white }
+.help:hover { background: #ffffff22 }
 .top-bar select { width: auto }
 
 main {

@@ -3,6 +3,7 @@ import uploads
 import widgets/toasts
 import ./chart_view { Chart }
 import ./examples { Example }
+import ./guide_view { Guide }
 import ./inspector_view { Inspector }
 import ./memory_view { Memory }
 import ./paste_view { PasteDialog }
@@ -31,13 +32,19 @@ view Page() {
 }
 
 view TopBar() {
+  var shows_guide = false
+
   <header class="top-bar">
     <h1><Icon name={icons.snowflake}/>"Freezer Logger Dump Reader"</h1>
+    <button class="ghost help" aria-label="How it’s read" on.click={@shows_guide = true}>
+      <Icon name={icons.book_open}/><span class="wide-only">"How it’s read"</span>
+    </button>
     <ExamplePicker/>
     <button class="primary" on.click={paste_view.open_dialog()}>
       <Icon name={icons.clipboard_paste}/>"Paste a dump"
     </button>
   </header>
+  if @shows_guide { <Guide on.close={@shows_guide = false}/> }
 }
 
 view ExamplePicker() {

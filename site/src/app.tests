@@ -30,3 +30,11 @@ test "a limit that can't be read leaves the last one in use, and says so" {
   expect tab.value("Limit in °C") == "60.0"
     and tab.texts(css("#limit-hint")).all(it => it.is_empty())
 }
+
+test "the guide takes a record apart, and closes again" {
+  tab = open_tab("/")
+  tab.click("How it’s read")
+  expect tab.texts(css(".specimen code"))[..4] == ["F", "3A2", "385608", "FF2E"]
+  tab.press("escape")
+  expect tab.count(css("dialog")) == 0
+}

@@ -1,0 +1,60 @@
+// A short account of the format, and of how the page counts time.
+import icons { Icon }
+import widgets/dialog
+import ./meaning
+import ./record { Record }
+
+const specimen = Record { counter: 930, clock: 3_692_040, event: :full(-210) }
+
+pub view Guide(on.close) {
+  <dialog.Dialog class="guide" aria-labelledby="guide-title" on.close={on.close()}>
+    <header>
+      <h2 id="guide-title">"How the dump is read"</h2>
+      <button class="icon ghost" aria-label="Close" on.click={on.close()}><Icon name={icons.x}/></button>
+    </header>
+    <p>
+      "This logger is invented. It writes an eight-byte record at least every five minutes, and "
+      "when its memory is full, it goes round and overwrites the oldest."
+    </p>
+    <div class="specimen">
+      for field in meaning.fields(:intact(specimen), record.encode(specimen)) key field.label {
+        <div class="part-{field.part.name}"><code>{field.digits}</code><b>{field.label}</b>{field.meaning}</div>
+      }
+    </div>
+    <Kinds/>
+    <Rules/>
+  </dialog.Dialog>
+}
+
+view Kinds() {
+  <h3>"The four kinds of record"</h3>
+  <dl class="part-kind">
+    <dt><code>"F"</code>"Full reading"</dt>
+    <dd>"The temperature in tenths of a degree, written about once an hour."</dd>
+    <dt><code>"C"</code>"Small change"</dt>
+    <dd>"How far it has moved since the record before."</dd>
+    <dt><code>"D"</code>"Door event"</dt>
+    <dd>"A small change, and whether the door opened or closed."</dd>
+    <dt><code>"B"</code>"Restart"</dt>
+    <dd>"The power came back. If the clock was lost, it starts again from 1 Jan 2020."</dd>
+  </dl>
+}
+
+view Rules() {
+  <h3>"The rules"</h3>
+  <ul>
+    <li>
+      <b>"The counter gives the order. "</b>
+      "It rolls over from 4095 to 0. The clock is only used to measure time, and not where it jumps."
+    </li>
+    <li>
+      <b>"Damage isn’t guessed at. "</b>
+      "After a damaged or missing record, or a restart, there’s no temperature until the next full reading."
+    </li>
+    <li>
+      <b>"Unknown is never cold. "</b>
+      "The minutes between two readings are cold only if both are at or below the limit. If either "
+      "is above it, they all count as warm."
+    </li>
+  </ul>
+}
