@@ -32,12 +32,13 @@ main {
   padding: 1rem;
 }
 
-.findings { display: grid; gap: 1rem; min-width: 0 }
+.findings { display: grid; grid-template-columns: minmax(0, 1fr); gap: 1rem; min-width: 0 }
 
 /* The bytes stay in sight beside whatever is being read. */
 .evidence {
   position: sticky;
   top: 1rem;
+  grid-template-columns: minmax(0, 1fr);
   display: grid;
   grid-template-rows: auto minmax(10rem, 1fr);
   gap: 1rem;
@@ -47,3 +48,26 @@ main {
 .pair { display: flex; flex-wrap: wrap; align-items: start; gap: 1rem }
 .pair > :global(.tables) { flex: 99 1 42rem }
 .pair > :global(.ring) { flex: 1 1 15rem }
+
+/* In one column, the bytes come straight after the chart. */
+@media (max-width: 68rem) {
+  main { grid-template-columns: minmax(0, 1fr) }
+  .findings { display: contents }
+  .pair { order: 1 }
+
+  .evidence {
+    position: static;
+    grid-template-columns: repeat(auto-fit, minmax(min(22rem, 100%), 1fr));
+    grid-template-rows: none;
+    height: auto;
+  }
+
+  .evidence > :global(.memory) { height: 20rem }
+}
+
+@media (max-width: 40rem) {
+  main { gap: 0.625rem; padding: 0.625rem }
+  .evidence, .pair { gap: 0.625rem }
+  h1 { flex: 1 0 75% }
+  .top-bar select { flex: 1; min-width: 0 }
+}

@@ -1,4 +1,4 @@
-import test_tabs { css, open_tab }
+import test_tabs { css, open_blank_tab, open_tab, wait }
 
 with test_tabs
 
@@ -37,4 +37,13 @@ test "the guide takes a record apart, and closes again" {
   expect tab.texts(css(".specimen code"))[..4] == ["F", "3A2", "385608", "FF2E"]
   tab.press("escape")
   expect tab.count(css("dialog")) == 0
+}
+
+test "the page fits a phone, and opens at the top" {
+  tab = open_blank_tab()
+  tab.resize(360, 740)
+  tab.visit("/")
+  wait(1s)
+  expect not tab.overflows_horizontally(css("html"))
+  expect tab.bounding_box(css(".top-bar")).y == 0.0
 }

@@ -37,3 +37,8 @@ polyline { fill: none; stroke: currentColor; stroke-width: 1.75; stroke-linejoin
 .times line { stroke: var(--input) }
 .times text { text-anchor: middle }
 .times .date { fill: var(--foreground); font-size: 0.6875rem; font-weight: 600 }
+
+@media (max-width: 40rem) {
+  .chart { grid-template-columns: 1.75rem minmax(0, 1fr); column-gap: 0.375rem }
+  .dot { r: 1.25px }
+}

@@ -10,7 +10,9 @@ pub view Guide(on.close) {
   <dialog.Dialog class="guide" aria-labelledby="guide-title" on.close={on.close()}>
     <header>
       <h2 id="guide-title">"How the dump is read"</h2>
-      <button class="icon ghost" aria-label="Close" on.click={on.close()}><Icon name={icons.x}/></button>
+      <button class="icon ghost" aria-label="Close" on.click={on.close()}>
+        <Icon name={icons.x}/>
+      </button>
     </header>
     <p>
       "This logger is invented. It writes an eight-byte record at least every five minutes, and "
@@ -18,7 +20,9 @@ pub view Guide(on.close) {
     </p>
     <div class="specimen">
       for field in meaning.fields(:intact(specimen), record.encode(specimen)) key field.label {
-        <div class="part-{field.part.name}"><code>{field.digits}</code><b>{field.label}</b>{field.meaning}</div>
+        <div class="part-{field.part.name}">
+          <code>{field.digits}</code><b>{field.label}</b>{field.meaning}
+        </div>
       }
     </div>
     <Kinds/>

@@ -7,7 +7,9 @@ import ./words { duration }
 
 pub fn text(title: Str, dump: Log, summary: Report, is_altered: Bool) -> Text {
   var lines: List<Text> = ["Freezer log report", title]
-  if is_altered { lines.push("NOT THE ORIGINAL DUMP: damage was added to it as an experiment.") }
+  if is_altered {
+    lines.push("NOT THE ORIGINAL DUMP: damage was added to it as an experiment.")
+  }
 
   totals = summary.totals
   lines.extend([
@@ -23,9 +25,14 @@ pub fn text(title: Str, dump: Log, summary: Report, is_altered: Bool) -> Text {
   ])
 
   rows = listing.stretch_rows(dump.points, summary.stretches)
-  if not rows.is_empty() { lines.extend(["", "From oldest to newest, by the logger’s clock:"]) }
+  if not rows.is_empty() {
+    lines.extend(["", "From oldest to newest, by the logger’s clock:"])
+  }
+
   for row in rows {
-    lines.push("{row.number}. {row.finding}. {row.period}. {row.length}. See address {row.address}.")
+    lines.push(
+      "{row.number}. {row.finding}. {row.period}. {row.length}. See address {row.address}."
+    )
   }
 
   lines.join("\n") + "\n"

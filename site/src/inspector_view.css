@@ -1,4 +1,5 @@
-.inspector { display: grid; align-content: start; gap: 0.625rem }
+/* The height is steady, so that the dump below doesn't move under the pointer. */
+.inspector { display: grid; align-content: start; gap: 0.625rem; min-height: 19.25rem }
 .inspector > header { flex-wrap: nowrap; gap: 0.625rem }
 
 /* This stands in for the freezer's own display. */
@@ -39,5 +40,5 @@ code {
   font: 600 0.8125rem var(--mono);
 }
 
-#working { margin: 0; padding-top: 0.625rem; border-top: 1px solid var(--border); font-size: 0.8125rem }
+#working { max-width: none; margin: 0; padding-top: 0.625rem; border-top: 1px solid var(--border); font-size: 0.8125rem }
 .actions { display: flex; flex-wrap: wrap; gap: 0.375rem }

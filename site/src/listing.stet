@@ -14,7 +14,6 @@ pub data StretchRow {
   is_warm: Bool,
   finding: Text,
   period: Text,
-  minutes: Int,
   length: Text,
   position: Size,
   address: Text,
@@ -41,7 +40,6 @@ pub fn stretch_rows(points: [Point], stretches: [Span]) -> List<StretchRow> {
       is_warm: stretch.state == :warm,
       finding,
       period: period(points[stretch.from], points[stretch.to]),
-      minutes: stretch.minutes,
       length: words.length(stretch.minutes, stretch.gaps),
       position: evidence.position,
       address: hex.address_text(evidence.position * slot_size),

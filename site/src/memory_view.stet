@@ -1,4 +1,5 @@
 // The dump itself, in the order of its addresses, with a record on each line.
+import page
 import ./hex
 import ./meaning
 import ./readings { Point }
@@ -7,12 +8,15 @@ import ./session
 import ./share_view { CopyHexButton }
 import ./words
 
+// In pixels, as in the style sheet and the loop below.
+const line_height = 24.0
+
 pub view Memory() {
   task show_selected {
     restart on session.selected, session.dump.bytes
 
     await next_draw()
-    Window.reveal_row("memory", "{session.selected}")
+    scroll_to_selected()
   }
 
   <section class="panel memory" aria-labelledby="memory-title">
@@ -33,6 +37,17 @@ pub view Memory() {
       }
     </div>
   </section>
+}
+
+// This scrolls only the list. Window.reveal_row would also pull the page away from the chart.
+fn scroll_to_selected() {
+  list = page.rect("#memory") else return
+  if page.rect("#slot-{session.selected}") is some(line) {
+    if list.y <= line.y and line.y + line.height <= list.y + list.height { return }
+  }
+
+  top = (F64(session.selected) + 0.5) * line_height - list.height / 2.0
+  Window.scroll("memory", 0, top.to_int_clamped(0, 1_000_000))
 }
 
 view Line(position: Size, point: Point?) {

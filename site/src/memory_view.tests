@@ -1,4 +1,4 @@
-import test_tabs { css, open_tab }
+import test_tabs { css, open_tab, wait }
 import ./page_helpers { open_short_night, selected }
 
 with test_tabs
@@ -39,4 +39,11 @@ test "an erased slot can be selected, though it isn't in the sequence" {
   tab.click(css("#slot-1"))
   expect selected(tab) == "--.- °C | Erased | At 0008"
   expect tab.is_disabled("Older record") and tab.is_disabled("Newer record")
+}
+
+test "the dump scrolls to the selected record" {
+  tab = open_tab("/")
+  tab.click("Counter rolls over: 0670")
+  wait(1s)
+  expect tab.bounding_box(css("#slot-206")).overlaps(tab.bounding_box(css("#memory")))
 }

@@ -13,8 +13,11 @@ pub view Picker(xs: [F64], scale: Scale, children: view()) {
   <div
     class="picker"
     tabindex="0"
-    role="group"
-    aria-label="Chart. The left and right arrow keys go through the records."
+    role="slider"
+    aria-label="Selected record on the chart"
+    aria-valuemin="1"
+    aria-valuemax={session.dump.points.size}
+    aria-valuenow={(session.selected_index else 0) + 1}
     on.pointermove={if not event.touch { @pointer_x = 100.0 * event.x / event.width }}
     on.pointerleave={@pointer_x = none}
     on.click={

@@ -18,6 +18,7 @@ pub view Ring() {
       >
         for position, point in session.points_by_position key position {
           <path
+            role="presentation"
             class="slot {shade(point)}"
             d={wedge(position)}
             on.click={session.select(position)}

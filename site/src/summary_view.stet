@@ -11,11 +11,14 @@ pub view Summary() {
   live points = session.dump.points
   live finding = verdict.finding(@points, session.summary)
 
+  // A line mustn't break between a temperature and its unit.
+  live headline = verdict.headline(@points, session.summary).replace(" °C", "\u{A0}°C")
+
   <section class="panel summary is-{@finding.name}" aria-label="Summary">
     <header>
       <hgroup>
         <p class="source">{session.title}</p>
-        <h2 id="headline">{verdict.headline(@points, session.summary)}</h2>
+        <h2 id="headline">{@headline}</h2>
         <p id="caveat">{verdict.caveat(session.summary)}</p>
       </hgroup>
       <LimitField/>

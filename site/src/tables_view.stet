@@ -37,7 +37,7 @@ view Stretches() {
   live columns = [
     column("finding", "Stretch", sortable: false),
     column("period", "By the logger’s clock", sortable: false),
-    column("minutes", "Length", numeric: true),
+    column("length", "Length", sortable: false, numeric: true),
     column("address", "Bytes", sortable: false),
   ]
   live table = data_table.table(@rows, row => "{row.number}", @columns)
@@ -46,7 +46,6 @@ view Stretches() {
     table={@table}
     label="Warm or unknown stretches"
     empty="No stretch is warm or unknown."
-    class="in-pane"
   >
     view cell(row, field) {
       match field {
@@ -54,7 +53,6 @@ view Stretches() {
           <i class="swatch" class.warm={row.is_warm} class.unknown={not row.is_warm}></i>
           {row.finding}
         </span>
-        "minutes" => "{row.length}"
         "address" => <BytesLink position={row.position} address={row.address}/>
         else => "{@table.cell_text(row, field)}"
       }
@@ -66,12 +64,12 @@ view Stretches() {
 view Records() {
   live rows = listing.record_rows(session.dump.points)
   live columns = [
-    column("number", "Order", numeric: true),
-    column("counter", "Counter", sortable: false, numeric: true),
-    column("clock", "Clock", sortable: false),
-    column("kind", "Record", sortable: false, filter: true),
-    column("temperature", "°C", numeric: true),
-    column("address", "Bytes", sortable: false),
+    column("number", "Order", width: 84, numeric: true),
+    column("counter", "Counter", sortable: false, width: 84, numeric: true),
+    column("clock", "Clock", sortable: false, width: 176),
+    column("kind", "Record", sortable: false, filter: true, width: 150),
+    column("temperature", "°C", width: 90, numeric: true),
+    column("address", "Bytes", sortable: false, width: 80),
   ]
   live table = data_table.table(@rows, row => "{row.number}", @columns, is_paged: false)
 
