@@ -1,4 +1,7 @@
 import test_tabs { css, open_blank_tab, open_tab, wait }
+import ./hex
+import ./logger { Logger }
+import ./page_helpers { open_short_night, paste_dump }
 
 with test_tabs
 
@@ -46,4 +49,44 @@ test "the page fits a phone, and opens at the top" {
   wait(1s)
   expect not tab.overflows_horizontally(css("html"))
   expect tab.bounding_box(css(".top-bar")).y == 0.0
+}
+
+test "a dump with nothing to read says why, and claims no cold time" {
+  set_time_limit(120s)
+  (text, caveat) = each(
+    ("FF".repeat(16), "The memory is blank."),
+    (
+      "2027",
+      "Every record is damaged. Check that the dump begins at its first byte, and was pasted once.",
+    ),
+  )
+
+  tab = open_tab("/")
+  paste_dump(tab, text)
+  expect tab.texts(css("#headline, #caveat")) == ["No temperature can be recovered", caveat]
+  expect tab.texts(css(".figures dd")) == ["0 min", "0 min", "0 min", "None"]
+  expect tab.is_visible("There are too few records to make a stretch.")
+  tab.click(css(".picker"))
+  tab.press("end")
+  tab.click("Zoom in")
+  tab.click("Every record")
+  expect tab.texts(css("#inspector .display")) == ["--.- °C"]
+}
+
+test "the largest dump is read" {
+  set_time_limit(120s)
+  var logger = Logger(2048, 3000, 0)
+  for sample in 0..2400 + 2048 {
+    logger.sample(if 3000 <= sample < 3011 { -100 } else { -200 })
+    logger.clock += 5
+  }
+
+  tab = open_tab("/")
+  tab.paste("Paste a dump", hex.format(logger.memory))
+  expect tab.texts(css(".figures dd")) == ["1 h", "0 min", "169 h 35 min", "−10.0 °C"]
+}
+
+test "clicking and typing at random breaks nothing" {
+  set_time_limit(120s)
+  open_short_night().run_random_steps(80)
 }

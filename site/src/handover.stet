@@ -15,7 +15,7 @@ pub fn text(title: Str, dump: Log, summary: Report, is_altered: Bool) -> Text {
   lines.extend([
     "",
     "{verdict.headline(dump.points, summary)}.",
-    verdict.caveat(summary),
+    verdict.caveat(dump.points, summary),
     "",
     "Above the limit: {duration(totals.warm)}",
     "Unknown: {words.length(totals.unknown, totals.gaps)}",
@@ -24,9 +24,13 @@ pub fn text(title: Str, dump: Log, summary: Report, is_altered: Bool) -> Text {
     "Records: {dump.points.size}, with {dump.damaged_count()} damaged",
   ])
 
+  if dump.points.first() is some(oldest) and dump.points.last() is some(newest) {
+    lines.push("Period, by the logger’s clock: {listing.period(oldest, newest)}")
+  }
+
   rows = listing.stretch_rows(dump.points, summary.stretches)
   if not rows.is_empty() {
-    lines.extend(["", "From oldest to newest, by the logger’s clock:"])
+    lines.extend(["", "Warm or unknown, from oldest to newest:"])
   }
 
   for row in rows {

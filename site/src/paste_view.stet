@@ -1,4 +1,5 @@
 // The ways to bring a dump in: the dialog, a paste anywhere on the page, and a file.
+import browser
 import icons { Icon }
 import uploads
 import extra/code_view { CodeField, Mark }
@@ -52,7 +53,24 @@ fn accept(name: Str, dump: Log) {
   (@is_open, @draft, @refusal) = (false, "", none)
 }
 
-fn refuse(problem: Refusal) { (@is_open, @refusal) = (true, problem) }
+fn refuse(reason: Refusal) { (@is_open, @refusal) = (true, reason) }
+
+// A dump has hundreds of lines, so this takes the person to the one that's wrong.
+task show_mistake {
+  restart on @refusal
+
+  some(:bad_text(problem)) = @refusal else return
+  lines = @draft.lines()
+  above = lines[..problem.line - 1].map(line => "{line}\n").join("")
+  Window.focus("hex")
+  Window.place_caret("hex", above + lines[problem.line - 1][..problem.end])
+  _ = await Window.next_frame()
+
+  // The field only draws the lines that are in view, so there's no marked word to scroll to yet.
+  box = browser.document.query_selector(".paste :has(> .code-layers)") else return
+  depth = F64(box.scroll_height) * F64(problem.line) / F64(lines.size + 1)
+  box.scroll_top = depth - F64(box.client_height) / 2.0
+}
 
 pub view PasteDialog() {
   live marks: List<Mark> = if @refusal is some(:bad_text(problem)) {
@@ -69,8 +87,9 @@ pub view PasteDialog() {
           "Plain hex will do, and so will the output of xxd or hexdump -C. It stays in this browser."
         </p>
         <CodeField
+          id="hex"
           aria-label="Hex dump"
-          placeholder="0000: F3 A2 38 4B 1C FF 2E …"
+          placeholder="0000: F3 A2 38 56 08 FF 2E D5"
           autofocus
           value={edit @draft}
           marks={@marks}

@@ -1,4 +1,4 @@
-import test_tabs { css, open_tab, role }
+import test_tabs { css, open_tab, role, wait }
 import ./hex
 import ./page_helpers { open_short_night, paste_dump, short_night }
 import ./record { Record }
@@ -16,7 +16,7 @@ test "a pasted dump replaces the example, and the figures are its own" {
   expect tab.texts(css(".figures dd")) == ["12 min", "16 min or more", "14 min", "−12.0 °C"]
   tab.type("Limit in °C", "-12")
   expect tab.texts(css(".figures dd")) == ["0 min", "16 min or more", "26 min", "−12.0 °C"]
-  expect tab.texts(css("#headline")) == ["No reading above −12.0 °C, but it can’t be ruled out"]
+  expect tab.texts(css("#headline")) == ["No reading above −12.0 °C, but the log is incomplete"]
 }
 
 test "a mistake is pointed out, and can be corrected" {
@@ -24,6 +24,7 @@ test "a mistake is pointed out, and can be corrected" {
   tab = open_tab("/")
   paste_dump(tab, short_night.replace("0010: F0", "0010: FO"))
   expect tab.texts(role(:alert)) == ["Line 3: “FO” isn’t hex, which has only 0 to 9 and A to F."]
+  expect tab.is_focused("Hex dump")
   tab.type("Hex dump", short_night)
   expect tab.count(role(:alert)) == 0
   tab.click("Read the dump")
@@ -76,4 +77,11 @@ test "a file that's too large is refused" {
   tab.add_file("photo.jpg", "image/jpeg", List.filled(16_385, u8(0xFF)))
   tab.drop_files(css("main"), ["photo.jpg"])
   expect tab.texts(role(:alert)) == ["A logger holds at most 16,384 bytes, and this has more."]
+}
+
+test "a mistake far down a long dump is brought into view" {
+  tab = open_tab("/")
+  tab.paste("Paste a dump", "FF FF\n".repeat(160) + "FF GG\n" + "FF FF\n".repeat(90))
+  wait(1s)
+  expect tab.bounding_box(css(".paste .is-marked")).overlaps(tab.bounding_box(css("dialog")))
 }

@@ -1,6 +1,6 @@
 // The logger's memory is a ring of eight-byte slots, and each slot holds one record.
 //
-//     F3 A2   38 4B 1C   FF 2E   9D
+//     F3 A2   38 56 08   FF 2E   D5
 //     |\__/   \______/   \___/   |
 //     | counter  clock   value   check
 //     kind: F is a full reading, C a change, D a door event and B a restart

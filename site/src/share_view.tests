@@ -8,15 +8,16 @@ const expected_report = """
   Pasted dump
 
   Above −18.0 °C for 12 min.
-  16 min, plus 1 gap of unknown length, can’t be known, and the room may have been warm then.
+  The temperature is unknown for 16 min, plus 1 gap of unknown length. The room may have been warm then.
 
   Above the limit: 12 min
   Unknown: 16 min or more
   Known cold: 14 min
   Warmest reading: −12.0 °C
   Records: 14, with 1 damaged
+  Period, by the logger’s clock: 7 Jan 2027, 22:00 to 1 Jan 2020, 00:09
 
-  From oldest to newest, by the logger’s clock:
+  Warm or unknown, from oldest to newest:
   1. Unknown: no earlier full reading. 7 Jan 2027, 22:00 to 22:05. 5 min. See address 0028.
   2. Warm: up to −12.0 °C. 7 Jan 2027, 22:12 to 22:19. 7 min. See address 0050.
   3. Unknown: damaged record. 7 Jan 2027, 22:19 to 22:30. 11 min. See address 0058.

@@ -19,7 +19,7 @@ pub view Summary() {
       <hgroup>
         <p class="source">{session.title}</p>
         <h2 id="headline">{@headline}</h2>
-        <p id="caveat">{verdict.caveat(session.summary)}</p>
+        <p id="caveat">{verdict.caveat(@points, session.summary)}</p>
       </hgroup>
       <LimitField/>
     </header>

@@ -45,7 +45,13 @@ view Stretches() {
   <data_table.Table
     table={@table}
     label="Warm or unknown stretches"
-    empty="No stretch is warm or unknown."
+    empty={
+      if session.summary.stretches.is_empty() {
+        "There are too few records to make a stretch."
+      } else {
+        "No stretch is warm or unknown."
+      }
+    }
   >
     view cell(row, field) {
       match field {

@@ -28,13 +28,17 @@ pub fn headline(points: [Point], summary: Report) -> Text {
     :warm => "Above {limit} for a time that can’t be measured"
     :cold => "At or below {limit} for all {duration(summary.totals.cold)}"
     :uncertain if report.warmest(points) is none => "No temperature can be recovered"
-    :uncertain => "No reading above {limit}, but it can’t be ruled out"
+    :uncertain => "No reading above {limit}, but the log is incomplete"
   }
 }
 
-pub fn caveat(summary: Report) -> Text {
-  if summary.stretches.any(stretch => stretch.state is :unknown(_)) {
-    "{unknown_time(summary.totals)} can’t be known, and the room may have been warm then."
+pub fn caveat(points: [Point], summary: Report) -> Text {
+  if points.is_empty() {
+    "The memory is blank."
+  } else if points.all(point => point.slot is :damaged(_)) {
+    "Every record is damaged. Check that the dump begins at its first byte, and was pasted once."
+  } else if summary.stretches.any(stretch => stretch.state is :unknown(_)) {
+    "The temperature is unknown for {unknown_time(summary.totals)}. The room may have been warm then."
   } else if summary.totals.cold + summary.totals.warm == 0 {
     "There are too few records to measure any time."
   } else {
@@ -45,9 +49,9 @@ pub fn caveat(summary: Report) -> Text {
 fn unknown_time(totals: Totals) -> Text {
   gaps = "{totals.gaps.with_noun("gap", "gaps")} of unknown length"
   match (totals.unknown, totals.gaps) {
-    (0, 0) => "Less than a minute"
+    (0, 0) => "less than a minute"
     (0, _) => gaps
     (minutes, 0) => duration(minutes)
-    (minutes, _) => "{duration(minutes)}, plus {gaps},"
+    (minutes, _) => "{duration(minutes)}, plus {gaps}"
   }
 }

@@ -4,7 +4,7 @@ import ./record { Slot }
 fn said(slots: [Slot]) -> (Text, Text) {
   points = points_of(slots)
   summary = report.build(points, -180)
-  (headline(points, summary), caveat(summary))
+  (headline(points, summary), caveat(points, summary))
 }
 
 test "a log that's all known and cold gets the all-clear" {
@@ -18,8 +18,8 @@ test "a log that's all known and cold gets the all-clear" {
 test "any unknown stretch withholds the all-clear, however short" {
   expect said([intact(1, 0, :full(-200)), intact(2, 5, :change(0)), intact(4, 5, :full(-200))])
     == (
-      "No reading above −18.0 °C, but it can’t be ruled out",
-      "Less than a minute can’t be known, and the room may have been warm then.",
+      "No reading above −18.0 °C, but the log is incomplete",
+      "The temperature is unknown for less than a minute. The room may have been warm then.",
     )
 }
 
@@ -27,7 +27,7 @@ test "a warm reading is reported even if no time can be put to it" {
   expect said([intact(1, 0, :full(-200)), broken, intact(3, 10, :full(-100)), broken])
     == (
       "Above −18.0 °C for a time that can’t be measured",
-      "10 min, plus 1 gap of unknown length, can’t be known, and the room may have been warm then.",
+      "The temperature is unknown for 10 min, plus 1 gap of unknown length. The room may have been warm then.",
     )
 }
 
@@ -39,7 +39,7 @@ test "a log with no full reading has no temperature" {
 test "one cold reading isn't an all-clear" {
   expect said([intact(1, 0, :full(-200))])
     == (
-      "No reading above −18.0 °C, but it can’t be ruled out",
+      "No reading above −18.0 °C, but the log is incomplete",
       "There are too few records to measure any time.",
     )
 }
