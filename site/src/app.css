@@ -46,7 +46,7 @@ main {
 }
 
 .pair { display: flex; flex-wrap: wrap; align-items: start; gap: 1rem }
-.pair > :global(.tables) { flex: 99 1 42rem }
+.pair > :global(.tables) { flex: 99 1 38rem }
 .pair > :global(.ring) { flex: 1 1 15rem }
 
 /* In one column, the bytes come straight after the chart. */

@@ -1,6 +1,7 @@
 .events { position: relative; height: 1.375rem; overflow: hidden }
 .events > * { position: absolute; top: 50% }
 .event { display: flex; translate: -50% -50%; font-size: 0.875rem }
+.event:not(:has(.damage)) { border-radius: 50%; background: var(--card) }
 
 .door { display: block; width: 1rem; min-width: 4px; height: 7px; border-radius: 2px; background: var(--door) }
 .events > .door { translate: 0 -50% }

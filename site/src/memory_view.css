@@ -27,8 +27,9 @@
 .line.erased { color: var(--muted-foreground) }
 .line[aria-selected="true"] { background: var(--selected); box-shadow: inset 3px 0 var(--foreground) }
 
-/* This line shows where the logger would have written next. */
+/* The sequence begins at this line, and goes round through the end of the memory. */
 .line.oldest { border-top: 2px dashed var(--foreground) }
+.line.oldest .title::before { content: "Oldest: "; color: var(--foreground); font-weight: 600 }
 
 code { padding: 0; border: 0; background: none; color: inherit; font: 1em var(--mono) }
 .address { color: var(--muted-foreground) }

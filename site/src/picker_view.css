@@ -34,5 +34,6 @@
   translate: 0.5rem;
 }
 
+.readout.low { top: auto; bottom: 0.25rem }
 .readout.flipped { translate: calc(-100% - 0.5rem) }
 .readout b { font-size: 0.875rem }

@@ -33,7 +33,7 @@ pub view Picker(xs: [F64], scale: Scale, children: view()) {
     }
     if @hovered is some(index) {
       <Cursor point={session.dump.points[index]} x={xs[index]} scale={scale}/>
-      <Readout point={session.dump.points[index]} x={xs[index]}/>
+      <Readout point={session.dump.points[index]} x={xs[index]} scale={scale}/>
     }
   </div>
 }
@@ -59,9 +59,12 @@ view Cursor(point: Point, x: F64, scale: Scale, ...div) {
   }
 }
 
-view Readout(point: Point, x: F64) {
+view Readout(point: Point, x: F64, scale: Scale) {
+  live would_cover_point = point.temperature() is some(known) and scale.y(known) < 40.0
+
   <div
     class="readout"
+    class.low={@would_cover_point}
     class.flipped={x > 60.0}
     style.left="{x.clamp(0.0, 100.0)}%"
     aria-hidden="true"

@@ -21,3 +21,4 @@ text { fill: var(--muted-foreground); font-size: 11px; text-anchor: middle }
 .facts div { display: flex; justify-content: space-between; gap: 1rem }
 dt { color: var(--muted-foreground); font: inherit }
 dd { margin: 0 }
+p { max-width: none; margin: 0.75rem 0 0; color: var(--muted-foreground); font-size: 0.75rem; text-align: center }

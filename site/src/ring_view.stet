@@ -24,7 +24,7 @@ pub view Ring() {
             on.click={session.select(position)}
           />
         }
-        <text class="origin" y="-91">"0000"</text>
+        <text class="origin" y="-38">"0000 →"</text>
         if session.dump.points.first() is some(oldest) {
           <path
             class="oldest"
@@ -38,11 +38,14 @@ pub view Ring() {
           cy="-54"
           r="4"
         />
-        <text class="count" y="2">"{session.dump.slots.size}"</text>
-        <text y="17">"slots"</text>
+        <text class="count" y="6">"{session.dump.slots.size}"</text>
+        <text y="21">
+          if session.dump.slots.size == 1 { "slot" } else { "slots" }
+        </text>
       </svg>
       <Facts/>
     </div>
+    <p>"The logger writes clockwise. The flag marks the oldest record that’s left."</p>
   </section>
 }
 

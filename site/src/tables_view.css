@@ -1,3 +1,6 @@
-.tables { --background: var(--card); padding-top: 0.5rem; font-size: 0.8125rem }
-.finding { display: inline-flex; align-items: center; gap: 0.5rem; font-weight: 600 }
+.tables { padding-top: 0.5rem; font-size: 0.8125rem }
+.finding { display: inline-flex; align-items: center; gap: 0.5rem; vertical-align: top; font-weight: 600 }
 .filters { margin: 0.625rem 0 0.25rem }
+.tables :global(tr:not(:hover, :has([aria-current]))) { --row-background: var(--card) }
+.tables :global(thead th) { background: var(--card) }
+.period { white-space: normal }

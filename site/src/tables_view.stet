@@ -59,6 +59,7 @@ view Stretches() {
           <i class="swatch" class.warm={row.is_warm} class.unknown={not row.is_warm}></i>
           {row.finding}
         </span>
+        "period" => <span class="period">{row.period}</span>
         "address" => <BytesLink position={row.position} address={row.address}/>
         else => "{@table.cell_text(row, field)}"
       }

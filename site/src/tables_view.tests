@@ -45,3 +45,10 @@ test "the records follow the counter through its rollover, and not the clock" {
     "8 | 3 | 7 Jan 2027, 22:25 | Small change | Unknown | 0060",
   ]
 }
+
+test "no column is cut off on a laptop" {
+  tab = open_tab("/")
+  tab.resize(each(1120, 1366), 768)
+  (panel, link) = (tab.bounding_box(css(".tables")), tab.bounding_box("Show the bytes at 0788"))
+  expect link.x + link.width < panel.x + panel.width
+}
