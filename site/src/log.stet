@@ -1,7 +1,7 @@
 // A whole dump, decoded and put in order.
 import ./order
 import ./readings { Point }
-import ./record { Record, Slot, slot_size }
+import ./record { Record, Slot }
 
 // `slots` is in the memory's order, and `points` runs from oldest to newest.
 pub data Log { bytes: List<u8> = [], slots: List<Slot> = [], points: List<Point> = [] }
@@ -17,10 +17,7 @@ pub fn read(bytes: [u8]) -> Log? {
   Log { bytes, slots, points: readings.rebuild(try order.oldest_first(slots)) }
 }
 
-pub fn Log.bytes_at(self, position: Size) -> [u8] {
-  start = position * slot_size
-  @bytes[start..min(start + slot_size, @bytes.size)]
-}
+pub fn Log.bytes_at(self, position: Size) -> [u8] { order.slot_bytes(@bytes, position) }
 
 // Where a slot comes in the sequence. An erased one isn't in it.
 pub fn Log.index_of(self, position: Size) -> Size? {

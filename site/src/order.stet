@@ -10,12 +10,28 @@ pub data Entry { position: Size, slot: Slot }
 // Decodes every slot. If two records have one counter, there's no telling which of them belongs in
 // the sequence, so both count as damaged.
 pub fn read_slots(bytes: [u8]) -> List<Slot> {
-  slots = bytes.chunks(slot_size).map(record.decode)
+  claim result.size == bytes.size.ceil_div(8)
+  claim every i in 0..result.size {
+    result[i] == record.decode(slot_bytes(bytes, i)) or result[i] == :damaged(:shared_counter)
+  }
+
+  slots = List.filled_by(
+    bytes.size.ceil_div(slot_size),
+    position => record.decode(slot_bytes(bytes, position)),
+  )
   counters = slots.filter_map(counter_of)
   slots.map(slot => {
     is_shared = counter_of(slot) is some(counter) and counters.count(other => other == counter) > 1
     if is_shared { :damaged(:shared_counter) } else { slot }
   })
+}
+
+pub fn slot_bytes(bytes: [u8], position: Size) -> [u8] {
+  require position * slot_size < bytes.size
+  claim result == bytes[position * 8..min(position * 8 + 8, bytes.size)]
+
+  start = position * slot_size
+  bytes[start..min(start + slot_size, bytes.size)]
 }
 
 pub fn counter_of(slot: Slot) -> Counter? {

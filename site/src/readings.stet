@@ -24,6 +24,9 @@ pub fn change_in(slot: Slot) -> Int? {
 
 // Whether both records are intact, and the logger wrote nothing between them.
 pub fn is_next(before: Slot, after: Slot) -> Bool {
+  claim result
+    == (before is :intact(a) and after is :intact(b) and b.counter == (a.counter + 1) % 4096)
+
   counter_of(before) is some(a) and counter_of(after) is some(b) and steps_between(a, b) == 1
 }
 

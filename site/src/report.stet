@@ -66,11 +66,12 @@ spec fn is_honest(stretch: Span, points: [Point], limit: Int) -> Bool {
     }
 }
 
+// This doesn't use the code's helpers, so that one slip can't change both.
 spec fn sums(parts: [Span]) -> (Int, Int, Int, Int) {
   (
-    parts.sum(warm_minutes),
-    parts.sum(cold_minutes),
-    parts.sum(unknown_minutes),
+    parts.sum(part => if part.state is :warm { part.minutes } else { 0 }),
+    parts.sum(part => if part.state is :cold { part.minutes } else { 0 }),
+    parts.sum(part => if part.state is :warm | :cold { 0 } else { part.minutes }),
     parts.sum(part => part.gaps),
   )
 }
