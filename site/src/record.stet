@@ -110,11 +110,7 @@ pub fn checksum(body: [u8]) -> u8 {
   claim result == crc_of(body)
 
   var crc: u8 = 0
-  for at, byte in body {
-    invariant crc == crc_of(body[..at])
-
-    crc = mix(crc ^ byte)
-  }
+  for byte in body { crc = mix(crc ^ byte) }
 
   crc
 }
