@@ -50,3 +50,12 @@ test "zooming in keeps the selected point in view, and another dump starts zoome
   tab.type("Example", "A quiet night")
   expect tab.is_disabled("Zoom out")
 }
+
+test "the limit's line and the warm colors follow the limit, and a reading on it is cold" {
+  tab = open_short_night()
+  tab.type("Limit in °C", "-19")
+  for warm in [".dot.warm", ".slot.warm", ".line .warm"] { expect tab.count(css(warm)) == 4 }
+
+  // The scale runs from −10 at the top to −22.
+  expect ["y1", "y2"].all(end => tab.attribute(css(".plot .limit"), end) == "75%")
+}

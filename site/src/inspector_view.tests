@@ -80,3 +80,13 @@ test "added damage is forgotten when another dump is opened" {
   tab.click("Restore the dump")
   expect tab.texts(css("#headline")) == ["At or below −18.0 °C for all 12 h"]
 }
+
+test "full readings, changes and restarts have their values explained" {
+  tab = open_short_night()
+  tab.click(css("#slot-2"))
+  expect fields(tab)[2..4] == ["000000: 1 Jan 2020, 00:00", "FF56: −17.0 °C"]
+  tab.click(css("#slot-3"))
+  expect fields(tab)[3..5] == ["EC: −2.0 °C", "00: Always zero"]
+  tab.click(css("#slot-1"))
+  expect fields(tab)[3..5] == ["00: Always zero", "01: Flat, so the clock was lost"]
+}

@@ -47,3 +47,12 @@ test "the dump scrolls to the selected record" {
   wait(1s)
   expect tab.bounding_box(css("#slot-206")).overlaps(tab.bounding_box(css("#memory")))
 }
+
+test "the ring's flag is at the oldest slot, and its dot is in the middle of the selected one" {
+  tab = open_short_night()
+
+  // Those are 5 and 10.5 of the way through 14 slots.
+  expect tab.attribute(css("path.oldest"), "transform") is some(turn)
+    and turn.starts_with("rotate(128.57")
+  expect tab.attribute(css("circle.selected"), "transform") == "rotate(270)"
+}
