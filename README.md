@@ -29,10 +29,10 @@ writes a record at least every five minutes, and a full reading about once an ho
 
 | Hex digits | Field | Meaning |
 |-|-|-|
-| 1 | Kind | `F`, `C`, `D` or `B` |
+| 1 | Kind | `A`, `B`, `C` or `D` |
 | 3 | Counter | Goes up by one for each record, and rolls over from 4095 to 0 |
 | 6 | Clock | Minutes since the start of 2020 |
-| 4 | Value | `F`, a full reading: signed tenths of a degree, from −60 to 60 °C |
+| 4 | Value | `A`, a full reading: signed tenths of a degree, from −60 to 60 °C |
 | | | `C`, a small change: a signed byte of tenths, and `00` |
 | | | `D`, a door event: a signed byte of tenths, and `01` for opened or `00` for closed |
 | | | `B`, a restart: `00`, and `01` if the clock was lost or `00` if it was kept |
@@ -61,6 +61,7 @@ These are proved for every input, about the functions that work out the report:
 These are only tested:
 
 - Reading the pasted text, and treating two records with one counter as damaged.
+- That one wrong byte can't turn a blank slot into a record. All 2,040 cases are tried.
 - Where a damaged record goes in the sequence, since its own counter can't be believed.
 - The cause and the length that are given for an unknown stretch.
 - All that the page says and draws. The page tests read the figures, lists, chart and report back,

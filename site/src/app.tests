@@ -37,7 +37,7 @@ test "a limit that can't be read leaves the last one in use, and says so" {
 test "the guide takes a record apart, and closes again" {
   tab = open_tab("/")
   tab.click("How it’s read")
-  expect tab.texts(css(".specimen code"))[..4] == ["F", "3A2", "385608", "FF2E"]
+  expect tab.texts(css(".specimen code"))[..4] == ["A", "3A2", "385608", "FF2E"]
   tab.press("escape")
   expect tab.count(css("dialog")) == 0
 }

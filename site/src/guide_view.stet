@@ -33,7 +33,7 @@ pub view Guide(on.close) {
 view Kinds() {
   <h3>"The four kinds of record"</h3>
   <dl class="part-kind">
-    <dt><code>"F"</code>"Full reading"</dt>
+    <dt><code>"A"</code>"Full reading"</dt>
     <dd>"The temperature in tenths of a degree, written about once an hour."</dd>
     <dt><code>"C"</code>"Small change"</dt>
     <dd>"How far it has moved since the record before."</dd>

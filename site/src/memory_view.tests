@@ -35,7 +35,7 @@ test "the ring shows each slot's state, and links to where the sequence turns" {
 
 test "an erased slot can be selected, though it isn't in the sequence" {
   tab = open_tab("/")
-  tab.paste("Paste a dump", "FF FD 38 56 0D FF 38 90 FF FF FF FF FF FF FF FF")
+  tab.paste("Paste a dump", "AF FD 38 56 0D FF 38 06 FF FF FF FF FF FF FF FF")
   tab.click(css("#slot-1"))
   expect selected(tab) == "--.- °C | Erased | At 0008"
   expect tab.is_disabled("Older record") and tab.is_disabled("Newer record")

@@ -20,18 +20,18 @@ import test_tabs { BrowserTab, css, open_tab }
 pub const short_night = """
   0000: C0 05 38 56 29 FB 00 7F
   0008: B0 06 00 00 00 00 01 09
-  0010: F0 07 00 00 00 FF 56 10
+  0010: A0 07 00 00 00 FF 56 86
   0018: C0 08 00 00 05 EC 00 FF
   0020: C0 09 00 00 09 F6 00 F9
   0028: CF FC 38 56 08 02 00 5E
-  0030: FF FD 38 56 0D FF 38 90
+  0030: AF FD 38 56 0D FF 38 06
   0038: CF FE 38 56 12 0A 00 81
   0040: DF FF 38 56 14 05 01 C2
   0048: C0 00 38 56 17 19 00 56
   0050: D0 01 38 56 1B 28 00 BA
   0058: C0 02 38 56 1C E6 00 68
   0060: C0 03 38 56 21 CE 00 60
-  0068: F0 04 38 56 26 FF 42 FE
+  0068: A0 04 38 56 26 FF 42 68
   """
 
 pub fn paste_dump(tab: BrowserTab, text: Str) {

@@ -89,7 +89,7 @@ pub view PasteDialog() {
         <CodeField
           id="hex"
           aria-label="Hex dump"
-          placeholder="0000: F3 A2 38 56 08 FF 2E D5"
+          placeholder="0000: A3 A2 38 56 08 FF 2E 43"
           autofocus
           value={edit @draft}
           marks={@marks}

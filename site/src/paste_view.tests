@@ -22,8 +22,8 @@ test "a pasted dump replaces the example, and the figures are its own" {
 test "a mistake is pointed out, and can be corrected" {
   set_time_limit(120s)
   tab = open_tab("/")
-  paste_dump(tab, short_night.replace("0010: F0", "0010: FO"))
-  expect tab.texts(role(:alert)) == ["Line 3: “FO” isn’t hex, which has only 0 to 9 and A to F."]
+  paste_dump(tab, short_night.replace("0010: A0", "0010: AO"))
+  expect tab.texts(role(:alert)) == ["Line 3: “AO” isn’t hex, which has only 0 to 9 and A to F."]
   expect tab.is_focused("Hex dump")
   tab.type("Hex dump", short_night)
   expect tab.count(role(:alert)) == 0

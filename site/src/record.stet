@@ -1,9 +1,12 @@
 // The logger's memory is a ring of eight-byte slots, and each slot holds one record.
 //
-//     F3 A2   38 56 08   FF 2E   D5
+//     A3 A2   38 56 08   FF 2E   43
 //     |\__/   \______/   \___/   |
 //     | counter  clock   value   check
-//     kind: F is a full reading, C a change, D a door event and B a restart
+//     kind: A is a full reading, B a restart, C a change and D a door event
+//
+// Blank memory is all FF, so no kind is F. If one were, a wrong byte could turn a blank slot into a
+// record.
 
 pub const slot_size = 8
 pub const counter_range = 4096
@@ -57,7 +60,7 @@ fn decode_body(body: [u8]) -> Slot {
     body else return :damaged(:cut_short)
 
   kind = head / 16
-  if kind is not (0xB | 0xC | 0xD | 0xF) { return :damaged(:unknown_kind) }
+  if kind is not 0xA..=0xD { return :damaged(:unknown_kind) }
   event = decode_event(kind, high, low) else return :damaged(:impossible_value)
 
   :intact(Record {
@@ -69,7 +72,7 @@ fn decode_body(body: [u8]) -> Slot {
 
 fn decode_event(kind: u8, high: u8, low: u8) -> Event? {
   match kind {
-    0xF => :full(try SensorValue.of(signed(high) * 256 + low))
+    0xA => :full(try SensorValue.of(signed(high) * 256 + low))
     0xC if low == 0 => :change(signed(high))
     0xD if low <= 1 => :door(signed(high), low == 1)
     0xB if high == 0 and low <= 1 => :restart(low == 1)
@@ -88,7 +91,7 @@ pub fn encode(record: Record) -> List<u8> {
 
 fn encode_body(record: Record) -> List<u8> {
   (kind, high, low) = match record.event {
-    :full(temperature) => (0xF, temperature.floor_div(256), temperature)
+    :full(temperature) => (0xA, temperature.floor_div(256), temperature)
     :change(amount) => (0xC, amount, 0)
     :door(amount, is_open) => (0xD, amount, if is_open { 1 } else { 0 })
     :restart(is_clock_lost) => (0xB, 0, if is_clock_lost { 1 } else { 0 })

@@ -26,12 +26,12 @@ expect plain_crc("123456789") == 0xF4
 test "the checksum is the usual CRC-8" (body: [u8; 7]) { expect checksum(body) == plain_crc(body) }
 
 test "each field is read from its own bytes" {
-  expect decode_with_good_check("F3A2384B1CFF2E")
+  expect decode_with_good_check("A3A2384B1CFF2E")
     == :intact(Record { counter: 0x3A2, clock: 0x384B1C, event: :full(-210) })
 }
 
 test "each kind of record is read" {
-  expect decode_with_good_check("F0000000000105").record()?.event == :full(261)
+  expect decode_with_good_check("A0000000000105").record()?.event == :full(261)
   expect decode_with_good_check("C000000000FD00").record()?.event == :change(-3)
   expect decode_with_good_check("D0000000007F01").record()?.event == :door(127, true)
   expect decode_with_good_check("D0000000008000").record()?.event == :door(-128, false)
@@ -40,12 +40,22 @@ test "each kind of record is read" {
 }
 
 test "a slot that the logger couldn't have written is damaged" {
-  expect decode_hex("F3A2384B1CFF2E00") == :damaged(:failed_check)
-  expect decode_hex("F3A2384B") == :damaged(:cut_short)
+  expect decode_hex("A3A2384B1CFF2E00") == :damaged(:failed_check)
+  expect decode_hex("A3A2384B") == :damaged(:cut_short)
   expect decode_hex("0000000000000000") == :damaged(:unknown_kind)
-  for hex in ["F0000000000259", "C0000000000101", "D0000000000002", "B0000000000100"] {
+  for hex in ["A0000000000259", "C0000000000101", "D0000000000002", "B0000000000100"] {
     expect decode_with_good_check(hex) == :damaged(:impossible_value)
   }
 }
 
 expect decode_hex("FFFFFFFFFFFFFFFF") == :erased
+
+test "no single wrong byte turns a blank slot into a record" {
+  for at in 0..8 {
+    for wrong in 0..255 {
+      var bytes = List.filled(8, u8(0xFF))
+      bytes[at] = u8(wrong)
+      expect decode(bytes) is :damaged(_)
+    }
+  }
+}
