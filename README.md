@@ -60,6 +60,7 @@ These are proved for every input, about the functions that work out the report:
 
 These are only tested:
 
+- A few one-line helpers that the claims share with the code, such as `leads` and `Event.amount`.
 - Reading the pasted text, and treating two records with one counter as damaged.
 - That one wrong byte can't turn a blank slot into a record. All 2,040 cases are tried.
 - Where a damaged record goes in the sequence, since its own counter can't be believed.

@@ -68,6 +68,6 @@ main {
 @media (max-width: 40rem) {
   main { gap: 0.625rem; padding: 0.625rem }
   .evidence, .pair { gap: 0.625rem }
-  h1 { flex: 1 0 75% }
+  h1 { flex: 1 0 calc(100% - 4rem) }
   .top-bar select { flex: 1; min-width: 0 }
 }
