@@ -36,6 +36,8 @@ pub type Slot = erased | damaged(Damage) | intact(Record)
 
 // How far the temperature has moved since the record before, if this kind of record says.
 pub fn Event.amount(self) -> Change? {
+  claim if self is :change(amount) | :door(amount, _) { result == amount } else { result is none }
+
   match self {
     :change(amount) | :door(amount, _) => amount
     :full(_) | :restart(_) => none
@@ -43,14 +45,45 @@ pub fn Event.amount(self) -> Change? {
 }
 
 pub fn Slot.record(self) -> Record? {
+  claim if self is :intact(found) { result == found } else { result is none }
+
   if self is :intact(record) { record } else { none }
 }
 
 // Reads one slot's bytes. Only the last slot of a dump can have too few.
 pub fn decode(bytes: [u8]) -> Slot {
+  claim every found: Record { (result == :intact(found)) == spells(bytes, found) }
+
+  // Only blank memory is left out of the sequence. Anything else is a record or is damage.
+  claim (result == :erased) == every byte in bytes { byte == 0xFF }
+  claim if result is :damaged(damage) { explains(damage, bytes) }
+
   if bytes.size == slot_size and bytes[7] == checksum(bytes[..7]) { return decode_body(bytes[..7]) }
   if bytes.all(byte => byte == 0xFF) { return :erased }
   :damaged(if bytes.size < slot_size { :cut_short } else { :failed_check })
+}
+
+// The format, as README.md gives it.
+spec fn spells(bytes: [u8], found: Record) -> Bool {
+  if bytes.size != 8 { return false }
+  (kind, high, low) = (bytes[0] / 16, Int(bytes[5]), Int(bytes[6]))
+  found.counter == bytes[0] % 16 * 256 + bytes[1]
+    and found.clock == bytes[2] * 0x1_0000 + bytes[3] * 0x100 + bytes[4]
+    and bytes[7] == crc_of(bytes[..7])
+    and match found.event {
+      :full(temperature) => kind == 0xA and high * 256 + low == temperature.floor_mod(0x1_0000)
+      :change(amount) => kind == 0xC and high == amount.floor_mod(256) and low == 0
+      :door(amount, is_open) =>
+        kind == 0xD and high == amount.floor_mod(256) and low == Int(is_open)
+      :restart(is_clock_lost) => kind == 0xB and high == 0 and low == Int(is_clock_lost)
+    }
+}
+
+// Whether this is the first thing that's wrong with some bytes that aren't a record.
+spec fn explains(damage: Damage, bytes: [u8]) -> Bool {
+  if bytes.size < 8 { return damage == :cut_short }
+  if bytes.size > 8 or bytes[7] != crc_of(bytes[..7]) { return damage == :failed_check }
+  damage == if 0xA0 <= bytes[0] <= 0xDF { :impossible_value } else { :unknown_kind }
 }
 
 fn decode_body(body: [u8]) -> Slot {
@@ -120,6 +153,8 @@ pub fn checksum(body: [u8]) -> u8 {
 
 // Takes one byte through all eight rounds of the CRC at once.
 fn mix(byte: u8) -> u8 {
+  claim result == eight_rounds(byte)
+
   carried = (byte >> 6) ^ (byte >> 7)
   both = byte ^ carried
   both ^ (both <<% 1) ^ (both <<% 2)
@@ -127,7 +162,16 @@ fn mix(byte: u8) -> u8 {
 
 spec fn crc_of(body: [u8]) -> u8 {
   last = body.last() else return 0
-  mix(crc_of(body[..body.size - 1]) ^ last)
+  eight_rounds(crc_of(body[..body.size - 1]) ^ last)
+}
+
+// The CRC as textbooks give it, a bit at a time.
+spec fn eight_rounds(byte: u8) -> u8 {
+  round(round(round(round(round(round(round(round(byte))))))))
+}
+
+spec fn round(crc: u8) -> u8 {
+  if crc >= 0x80 { (crc <<% 1) ^ 0x07 } else { crc <<% 1 }
 }
 
 spec fn differ_only_at(at: Int, good: [u8], bad: [u8]) -> Bool {
@@ -139,14 +183,28 @@ pub proof fn reads_back(record: Record) { claim decode(encode(record)) == :intac
 pub proof fn one_wrong_byte_is_caught(at: Int, good: [u8], bad: [u8]) {
   require decode(good) is :intact(_)
   require 0 <= at < slot_size and differ_only_at(at, good, bad)
-  claim decode(bad) is not :intact(_)
+  claim decode(bad) is :damaged(_)
 
   crc_notices(at, good[..7], bad[..7])
+}
+
+pub proof fn one_wrong_byte_in_a_blank_slot_is_caught(at: Int, blank: [u8], bad: [u8]) {
+  require blank.size == slot_size and decode(blank) == :erased
+  require 0 <= at < slot_size and differ_only_at(at, blank, bad)
+  claim decode(bad) is :damaged(_)
 }
 
 proof fn crc_notices(at: Int, good: [u8], bad: [u8]) {
   require differ_only_at(at, good, bad)
   claim (crc_of(good) != crc_of(bad)) == (0 <= at < good.size)
 
-  if good.size > 0 { crc_notices(at, good[..good.size - 1], bad[..bad.size - 1]) }
+  if good.size > 0 {
+    last = good.size - 1
+    crc_notices(at, good[..last], bad[..last])
+    rounds_lose_nothing(crc_of(good[..last]) ^ good[last], crc_of(bad[..last]) ^ bad[last])
+  }
+}
+
+proof fn rounds_lose_nothing(a: u8, b: u8) {
+  claim (eight_rounds(a) == eight_rounds(b)) == (a == b)
 }
