@@ -10,20 +10,61 @@ pub data Entry { position: Size, slot: Slot }
 // Decodes every slot. If two records have one counter, there's no telling which of them belongs in
 // the sequence, so both count as damaged.
 pub fn read_slots(bytes: [u8]) -> List<Slot> {
-  claim result.size == bytes.size.ceil_div(8)
-  claim every i in 0..result.size {
-    result[i] == record.decode(slot_bytes(bytes, i)) or result[i] == :damaged(:shared_counter)
-  }
+  claim are_read_from(result, bytes)
 
   slots = List.filled_by(
     bytes.size.ceil_div(slot_size),
     position => record.decode(slot_bytes(bytes, position)),
   )
   counters = slots.filter_map(counter_of)
+  prove every i in 0..slots.size {
+    if counter_of(slots[i]) is some(counter) {
+      (counters.count(other => other == counter) > 1)
+        == any j in 0..slots.size { j != i and have_one_counter(slots[i], slots[j]) }
+    }
+  } by {
+    if counter_of(slots[i]) is some(counter) { counted_twice(slots, i, counter) }
+  }
+
   slots.map(slot => {
     is_shared = counter_of(slot) is some(counter) and counters.count(other => other == counter) > 1
     if is_shared { :damaged(:shared_counter) } else { slot }
   })
+}
+
+// Each slot is what its own bytes say, unless it's a record and another has the same counter.
+pub spec fn are_read_from(slots: [Slot], bytes: [u8]) -> Bool {
+  slots.size == bytes.size.ceil_div(8) and every i in 0..slots.size {
+    own = record.decode(slot_bytes(bytes, i))
+    is_shared = any j in 0..slots.size {
+      j != i and have_one_counter(own, record.decode(slot_bytes(bytes, j)))
+    }
+
+    slots[i] == if is_shared { :damaged(:shared_counter) } else { own }
+  }
+}
+
+pub spec fn have_one_counter(one: Slot, other: Slot) -> Bool {
+  one is :intact(a) and other is :intact(b) and a.counter == b.counter
+}
+
+proof fn counted_twice(slots: [Slot], i: Int, counter: Counter) {
+  require 0 <= i < slots.size and counter_of(slots[i]) == counter
+  claim (slots.filter_map(counter_of).count(other => other == counter) > 1)
+    == any j in 0..slots.size { j != i and have_one_counter(slots[i], slots[j]) }
+
+  counts_agree(slots, counter)
+  others = slots.with_item_at(i, :erased)
+  count_with(slots, i, :erased, slot => counter_of(slot) == counter)
+  count_range(others, slot => counter_of(slot) == counter)
+  prove every j in 0..slots.size {
+    (counter_of(others[j]) == counter) == (j != i and have_one_counter(slots[i], slots[j]))
+  }
+}
+
+proof fn counts_agree(slots: [Slot], counter: Counter) {
+  claim slots.filter_map(counter_of).count(other => other == counter)
+    == slots.count(slot => counter_of(slot) == counter)
 }
 
 pub fn slot_bytes(bytes: [u8], position: Size) -> [u8] {
@@ -35,6 +76,8 @@ pub fn slot_bytes(bytes: [u8], position: Size) -> [u8] {
 }
 
 pub fn counter_of(slot: Slot) -> Counter? {
+  claim if slot is :intact(found) { result == found.counter } else { result is none }
+
   if slot is :intact(found) { found.counter } else { none }
 }
 

@@ -56,6 +56,12 @@ test "two records with one counter are both damaged" {
   expect read_slots(bytes) == [:damaged(:shared_counter), numbered(6), :damaged(:shared_counter)]
 }
 
+test "a damaged record shares its counter with nothing" {
+  good = record.encode(Record { counter: 5, clock: 0, event: :change(0) })
+  expect read_slots(good + good[..7] + [good[7] ^ 1] + good[..7])
+    == [numbered(5), broken, :damaged(:cut_short)]
+}
+
 test "any ring is read from its write position" (
   first: Counter,
   turn: u8,
