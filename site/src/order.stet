@@ -1,5 +1,7 @@
 // Puts the slots of a dump in the order in which they were written. Nothing here reads a clock.
-import ./record { Counter, Slot, counter_range, slot_size }
+import ./record { Counter, Record, Slot, counter_range, slot_size }
+
+part proofs/order
 
 // Two counters can only be compared if they're less than half of their range apart.
 pub const half_range = counter_range / 2
@@ -48,25 +50,6 @@ pub spec fn have_one_counter(one: Slot, other: Slot) -> Bool {
   one is :intact(a) and other is :intact(b) and a.counter == b.counter
 }
 
-proof fn counted_twice(slots: [Slot], i: Int, counter: Counter) {
-  require 0 <= i < slots.size and counter_of(slots[i]) == counter
-  claim (slots.filter_map(counter_of).count(other => other == counter) > 1)
-    == any j in 0..slots.size { j != i and have_one_counter(slots[i], slots[j]) }
-
-  counts_agree(slots, counter)
-  others = slots.with_item_at(i, :erased)
-  count_with(slots, i, :erased, slot => counter_of(slot) == counter)
-  count_range(others, slot => counter_of(slot) == counter)
-  prove every j in 0..slots.size {
-    (counter_of(others[j]) == counter) == (j != i and have_one_counter(slots[i], slots[j]))
-  }
-}
-
-proof fn counts_agree(slots: [Slot], counter: Counter) {
-  claim slots.filter_map(counter_of).count(other => other == counter)
-    == slots.count(slot => counter_of(slot) == counter)
-}
-
 pub fn slot_bytes(bytes: [u8], position: Size) -> [u8] {
   require position * slot_size < bytes.size
   claim result == bytes[position * 8..min(position * 8 + 8, bytes.size)]
@@ -83,7 +66,7 @@ pub fn counter_of(slot: Slot) -> Counter? {
 
 // How many times the counter has to go up to get from one value to another.
 pub fn steps_between(from: Counter, to: Counter) -> Counter {
-  claim (from + result) % counter_range == to
+  claim (from + result) % 4096 == to
 
   if from <= to { to - from } else { to + counter_range - from }
 }
@@ -102,31 +85,84 @@ fn oldest_of(counters: [Counter]) -> Counter? {
   counters.first_where(first => leads(first, counters))
 }
 
-// Returns the entries from oldest to newest, or none if their counters are spread so widely that
-// they could be read in more than one order.
-pub fn oldest_first(slots: [Slot]) -> List<Entry>? {
-  spec counters = slots.filter_map(counter_of)
-  claim (result is none)
-    == (counters.size > 0 and not any first in counters { leads(first, counters) })
+// Whether a record's counter is the other's, or is less than half of the range ahead of it, with or
+// without a rollover.
+pub spec fn is_at_or_after(later: Record, earlier: Record) -> Bool {
+  ahead = later.counter - earlier.counter
+  0 <= ahead < 2048 or ahead + 4096 < 2048
+}
 
-  // No slot is dropped, repeated or altered.
-  claim if result is some(entries) { is_permutation(entries, written(slots)) }
+// Whether the records have an oldest, if there are any.
+pub spec fn have_an_order(slots: [Slot]) -> Bool {
+  (every slot in slots { slot is not :intact(_) }) or any first in slots {
+    first is :intact(oldest) and every slot in slots {
+      if slot is :intact(other) { is_at_or_after(other, oldest) }
+    }
+  }
+}
 
-  // A record never comes after one whose counter is ahead of its own, across a rollover or not.
-  claim if result is some(entries) {
-    every later in 0..entries.size {
-      every earlier in 0..later {
-        if counter_of(entries[earlier].slot) is some(a)
-            and counter_of(entries[later].slot) is some(b) {
-          steps_between(a, b) < half_range
+// A record never comes after one whose counter is ahead of its own, whatever their clocks say.
+pub spec fn follow_the_counter(entries: [Entry]) -> Bool {
+  every later in 0..entries.size {
+    every earlier in 0..later {
+      if entries[earlier].slot is :intact(a) and entries[later].slot is :intact(b) {
+        is_at_or_after(b, a)
+      }
+    }
+  }
+}
+
+// Damage comes after the record before it in the ring, and before every newer one.
+pub spec fn have_damage_in_place(entries: [Entry], slots: [Slot]) -> Bool {
+  every i, damaged in entries {
+    every back in 1..slots.size {
+      if is_damage_after(slots, damaged.position, back)
+          and slot_before(slots, damaged.position, back) is :intact(anchor) {
+        every j, entry in entries {
+          if entry.slot is :intact(other) { (j < i) == is_at_or_after(anchor, other) }
         }
       }
     }
   }
+}
+
+// Whether the slot that's `back` places before this one in the ring is a record, with only damage
+// between them.
+pub spec fn is_damage_after(slots: [Slot], position: Int, back: Int) -> Bool {
+  0 < back < slots.size
+    and slot_before(slots, position, back) is :intact(_)
+    and every step in 0..back { slot_before(slots, position, step) is :damaged(_) }
+}
+
+pub spec fn slot_before(slots: [Slot], position: Int, back: Int) -> Slot {
+  require slots.size > 0
+
+  slots[(position - back).floor_mod(slots.size)]
+}
+
+// Returns the entries from oldest to newest, or none if their counters are spread so widely that
+// they could be read in more than one order.
+pub fn oldest_first(slots: [Slot]) -> List<Entry>? {
+  claim (result is not none) == have_an_order(slots)
+
+  // No slot is dropped, repeated or altered.
+  claim if result is some(entries) { is_permutation(entries, written(slots)) }
+  claim if result is some(entries) { follow_the_counter(entries) }
+  claim if result is some(entries) { have_damage_in_place(entries, slots) }
 
   found = slots.filter_map(counter_of)
   oldest = if found.is_empty() { 0 } else { try oldest_of(found) }
-  written(slots).sorted_by(entry => rank(entry, slots, oldest))
+  prove every slot in slots {
+    if slot is :intact(own) { steps_between(oldest, own.counter) < 2048 }
+  }
+
+  sorted = written(slots).sorted_by(entry => rank(entry, slots, oldest))
+  prove every entry in sorted {
+    entry.position < slots.size and entry.slot == slots[entry.position]
+  }
+
+  proof ranks_give_the_order(sorted, slots, oldest)
+  sorted
 }
 
 pub fn written(slots: [Slot]) -> List<Entry> {
@@ -146,6 +182,15 @@ pub fn written(slots: [Slot]) -> List<Entry> {
 }
 
 fn rank(entry: Entry, slots: [Slot], oldest: Counter) -> (Int, Int) {
+  claim if entry.slot is :intact(own) { result == (steps_between(oldest, own.counter), 0) }
+  claim every back in 1..slots.size {
+    if entry.slot is :damaged(_)
+        and is_damage_after(slots, entry.position, back)
+        and slot_before(slots, entry.position, back) is :intact(anchor) {
+      result == (steps_between(oldest, anchor.counter), back)
+    }
+  }
+
   (counter, offset) = match counter_of(entry.slot) {
     some(own) => (own, 0)
     none => neighbor(entry.position, slots) else (oldest, 0)
@@ -158,6 +203,13 @@ fn rank(entry: Entry, slots: [Slot], oldest: Counter) -> (Int, Int) {
 // ring. If only erased memory is before it, it goes with the one after it. This returns that
 // record's counter, and how many slots later the damaged one is.
 fn neighbor(position: Size, slots: [Slot]) -> (Counter, Int)? {
+  claim every back in 1..slots.size {
+    if is_damage_after(slots, position, back)
+        and slot_before(slots, position, back) is :intact(found) {
+      result == (found.counter, back)
+    }
+  }
+
   for back in 1..slots.size {
     slot = slots[(position - back).floor_mod(slots.size)]
     if slot == :erased { break }
