@@ -1,14 +1,20 @@
 // Turns what someone pasted or opened into a log, or says why it can't.
 import ./hex { Problem, largest_dump }
 import ./log { Log }
+import ./order
 
 pub type Refusal = empty | too_large | no_order | unreadable_file | bad_text(Problem)
 
 pub fn from_text(text: Str) -> Log fails Refusal {
+  claim if succeeds { hex.parse(text) == result.bytes }
+
   from_bytes(hex.parse(text) catch problem { fail Refusal.bad_text(problem) })
 }
 
 pub fn from_bytes(bytes: [u8]) -> Log fails Refusal {
+  claim succeeds == (1 <= bytes.size <= 2048 * 8 and order.have_an_order(order.read_slots(bytes)))
+  claim if succeeds { result.bytes == bytes }
+
   if bytes.is_empty() { fail Refusal.empty }
   if bytes.size > largest_dump { fail Refusal.too_large }
   log.read(bytes) else fail Refusal.no_order

@@ -171,6 +171,7 @@ pub fn written(slots: [Slot]) -> List<Entry> {
   }
 
   claim result.size == slots.count(slot => slot != :erased)
+  claim every position, slot in slots { slot == :erased or result.has(Entry { position, slot }) }
   claim every i in 1..result.size { result[i - 1].position < result[i].position }
 
   var entries = List<Entry>()

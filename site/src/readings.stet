@@ -11,6 +11,8 @@ pub type Reading = known(temperature: Int, base: Size) | lost(Loss)
 pub data Point { position: Size, slot: Slot, reading: Reading }
 
 pub fn Point.temperature(self) -> Int? {
+  claim if @reading is :known(temperature, _) { result == temperature } else { result is none }
+
   if @reading is :known(temperature, _) { temperature } else { none }
 }
 
@@ -40,39 +42,69 @@ pub spec fn is_unbroken(points: [Point], base: Int, last: Int) -> Bool {
     }
 }
 
+// A full reading gives its own temperature, and a change moves a known one by its amount.
+pub spec fn add_up(points: [Point]) -> Bool {
+  every i in 0..points.size {
+    points[i].temperature()
+      == if full_temperature(points[i].slot) is some(temperature) {
+        some(temperature)
+      } else if i > 0
+          and is_next(points[i - 1].slot, points[i].slot)
+          and points[i - 1].temperature() is some(before)
+          and change_in(points[i].slot) is some(amount) {
+            some(before + amount)
+          } else {
+            none
+          }
+  }
+}
+
+pub spec fn have_unbroken_runs(points: [Point]) -> Bool {
+  every i in 0..points.size {
+    if points[i].reading is :known(_, base) { is_unbroken(points, base, i) }
+  }
+}
+
+// After a damaged record, no temperature is given until the next full reading.
+pub spec fn wait_out_damage(points: [Point]) -> Bool {
+  every i in 0..points.size {
+    every damaged in 0..=i {
+      if points[damaged].slot is :damaged(_) and points[i].reading is :known(_, base) {
+        damaged < base <= i and full_temperature(points[base].slot) is not none
+      }
+    }
+  }
+}
+
+// A point with no temperature names the latest thing that broke the run.
+pub spec fn say_why_lost(points: [Point]) -> Bool {
+  every i in 0..points.size {
+    if points[i].reading is :lost(loss) {
+      if points[i].slot is not :intact(_) {
+        loss == :damage
+      } else if points[i].slot is :intact(found) and found.event is :restart(_) {
+        loss == :restart
+      } else if i == 0 {
+        loss == :no_start
+      } else if is_next(points[i - 1].slot, points[i].slot) {
+        points[i - 1].reading == :lost(loss)
+      } else {
+        loss == if points[i - 1].slot is :intact(_) { :missing_records } else { :damage }
+      }
+    }
+  }
+}
+
 pub fn rebuild(entries: [Entry]) -> List<Point> {
   claim result.size == entries.size
   claim every i in 0..result.size {
     result[i].position == entries[i].position and result[i].slot == entries[i].slot
   }
 
-  // A full reading gives its own temperature, and a change moves a known one by its amount.
-  claim every i in 0..result.size {
-    result[i].temperature()
-      == if full_temperature(result[i].slot) is some(temperature) {
-        some(temperature)
-      } else if i > 0
-          and is_next(result[i - 1].slot, result[i].slot)
-          and result[i - 1].temperature() is some(before)
-          and change_in(result[i].slot) is some(amount) {
-            some(before + amount)
-          } else {
-            none
-          }
-  }
-
-  claim every i in 0..result.size {
-    if result[i].reading is :known(_, base) { is_unbroken(result, base, i) }
-  }
-
-  // After a damaged record, no temperature is given until the next full reading.
-  claim every i in 0..result.size {
-    every damaged in 0..=i {
-      if result[damaged].slot is :damaged(_) and result[i].reading is :known(_, base) {
-        damaged < base <= i and full_temperature(result[base].slot) is not none
-      }
-    }
-  }
+  claim add_up(result)
+  claim have_unbroken_runs(result)
+  claim wait_out_damage(result)
+  claim say_why_lost(result)
 
   var points = List<Point>()
   for index, entry in entries {
