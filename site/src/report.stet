@@ -1,6 +1,6 @@
 // Adds the spans up into what the supervisor needs to know.
 import ./readings { Point, is_next }
-import ./spans { Span, covers, is_judged_fairly }
+import ./spans { Span, covers, is_explained, is_judged_fairly, is_timed_fairly }
 
 pub data Totals { warm: Int, cold: Int, unknown: Int, gaps: Int }
 
@@ -11,6 +11,7 @@ pub fn build(points: [Point], limit: Int) -> Report {
   claim result.limit == limit
   claim covers(result.spans, points.size) and covers(result.stretches, points.size)
   claim every span in result.spans { is_judged_fairly(span, points, limit) }
+  claim every span in result.spans { is_timed_fairly(span, points) and is_explained(span, points) }
   claim sums(result.stretches) == sums(result.spans)
   claim sums(result.spans)
     == (result.totals.warm, result.totals.cold, result.totals.unknown, result.totals.gaps)

@@ -14,6 +14,10 @@ pub data Span { from: Size, to: Size, state: State, minutes: Int, gaps: Int }
 // a record every few minutes, so any longer wait means that it was off or that its clock was moved.
 pub fn minutes_between(before: Record, after: Record) -> Int? {
   claim if result is some(minutes) { minutes >= 0 and minutes == after.clock - before.clock }
+  claim (result is not none) == can_be_timed(before, after)
+
+  // However plausible a lost clock looks, it measures nothing.
+  claim if after.event == :restart(true) { result is none }
 
   minutes = after.clock - before.clock
   steps = steps_between(before.counter, after.counter)
@@ -26,31 +30,77 @@ pub fn minutes_between(before: Record, after: Record) -> Int? {
   if is_believable and minutes >= 0 { minutes } else { none }
 }
 
-// Whether two neighboring points vouch for all of the time between them, which is `minutes`.
-pub spec fn is_watched(before: Point, after: Point, minutes: Int) -> Bool {
+// Time is measured unless the clock goes back, is lost, or moves further than the records explain.
+// Only a power cut explains any length of time.
+pub spec fn can_be_timed(before: Record, after: Record) -> Bool {
+  minutes = after.clock - before.clock
+  steps = after.counter - before.counter + if after.counter < before.counter { 4096 } else { 0 }
+  is_power_cut = after.event == :restart(false) and steps == 1
+  minutes >= 0 and after.event != :restart(true) and (is_power_cut or minutes <= 5 * steps)
+}
+
+// Whether two neighboring points vouch for all of the time between them.
+pub spec fn is_watched(before: Point, after: Point) -> Bool {
   before.temperature() is not none
     and after.temperature() is not none
     and is_next(before.slot, after.slot)
     and before.slot is :intact(a)
     and after.slot is :intact(b)
     and b.event is not :restart(_)
-    and minutes == b.clock - a.clock
-    and 0 <= minutes <= 5
+    and 0 <= b.clock - a.clock <= 5
 }
 
 pub spec fn is_above(point: Point, limit: Int) -> Bool {
   point.temperature() is some(temperature) and temperature > limit
 }
 
-// A span is cold only if it's watched and neither end is above the limit. If it's watched and
-// either end is above, all of it is warm. Anything else is unknown.
+// The time between two neighbors is cold if it's watched and neither is above the limit, and warm
+// if it's watched and either is above. Anything else is unknown.
+pub spec fn is_state_between(state: State, before: Point, after: Point, limit: Int) -> Bool {
+  has_warm_end = is_above(before, limit) or is_above(after, limit)
+  match state {
+    :cold => is_watched(before, after) and not has_warm_end
+    :warm => is_watched(before, after) and has_warm_end
+    :unknown(_) => not is_watched(before, after)
+  }
+}
+
+// Whether a span's state is true of every part of it.
 pub spec fn is_judged_fairly(span: Span, points: [Point], limit: Int) -> Bool {
-  span.from < span.to < points.size and span.minutes >= 0 and {
+  span.from < span.to < points.size and every i in span.from..span.to {
+    is_state_between(span.state, points[i], points[i + 1], limit)
+  }
+}
+
+// A span has only damage inside it. Its length is what the clocks at its ends say, or else it's one
+// gap and has no length.
+pub spec fn is_timed_fairly(span: Span, points: [Point]) -> Bool {
+  span.from < span.to < points.size
+    and (every i in span.from + 1..span.to { points[i].slot is not :intact(_) })
+    and (span.to == points.size - 1 or points[span.to].slot is :intact(_))
+    and if points[span.from].slot is :intact(a)
+        and points[span.to].slot is :intact(b)
+        and can_be_timed(a, b) {
+          span.minutes == b.clock - a.clock and span.gaps == 0
+        } else {
+          span.minutes == 0 and span.gaps == 1
+        }
+}
+
+// Whether the cause that's given for an unknown span is really there.
+pub spec fn is_explained(span: Span, points: [Point]) -> Bool {
+  span.from < span.to < points.size and {
     (first, last) = (points[span.from], points[span.to])
-    is_known = span.to == span.from + 1 and span.gaps == 0 and is_watched(first, last, span.minutes)
-    has_warm_end = is_above(first, limit) or is_above(last, limit)
-    (span.state == :cold) == (is_known and not has_warm_end)
-      and (span.state == :warm) == (is_known and has_warm_end)
+    has_damage =
+      span.to > span.from + 1 or first.slot is not :intact(_) or last.slot is not :intact(_)
+    match span.state {
+      :cold | :warm => true
+      :unknown(cause) if has_damage => cause == :lost(:damage)
+      :unknown(cause) if not is_next(first.slot, last.slot) => cause == :lost(:missing_records)
+      :unknown(cause) if last.slot.record()?.event is some(:restart(_)) => cause == :lost(:restart)
+      :unknown(:lost(loss)) => first.reading == :lost(loss) or last.reading == :lost(loss)
+      :unknown(:clock_jump) => first.reading is :known(_, _) and last.reading is :known(_, _)
+    }
   }
 }
 
@@ -66,10 +116,12 @@ pub spec fn covers(spans: [Span], point_count: Int) -> Bool {
 pub fn divide(points: [Point], limit: Int) -> List<Span> {
   claim covers(result, points.size)
   claim every span in result { is_judged_fairly(span, points, limit) }
+  claim every span in result { is_timed_fairly(span, points) and is_explained(span, points) }
 
   var spans = List<Span>(), from: Size = 0
   for to in 1..points.size {
     invariant from < to and covers(spans, from + 1) and (if to == points.size { from == to - 1 })
+    invariant every i in from + 1..to { points[i].slot is not :intact(_) }
 
     if points[to].slot is :intact(_) or to == points.size - 1 {
       spans.push(judge(points, from, to, limit))
@@ -82,7 +134,10 @@ pub fn divide(points: [Point], limit: Int) -> List<Span> {
 
 fn judge(points: [Point], from: Size, to: Size, limit: Int) -> Span {
   require from < to < points.size
+  proved require every i in from + 1..to { points[i].slot is not :intact(_) }
+  proved require to == points.size - 1 or points[to].slot is :intact(_)
   claim result.from == from and result.to == to and is_judged_fairly(result, points, limit)
+  claim is_timed_fairly(result, points) and is_explained(result, points)
 
   (first, last) = (points[from], points[to])
   (:intact(before), :intact(after)) = (first.slot, last.slot)
