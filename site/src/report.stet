@@ -2,6 +2,8 @@
 import ./readings { Point, is_next }
 import ./spans { Span, covers, is_explained, is_judged_fairly, is_timed_fairly }
 
+part proofs/report
+
 pub data Totals { warm: Int, cold: Int, unknown: Int, gaps: Int }
 
 // A stretch is a run of neighboring spans that are in the same state.
@@ -15,6 +17,12 @@ pub fn build(points: [Point], limit: Int) -> Report {
   claim sums(result.stretches) == sums(result.spans)
   claim sums(result.spans)
     == (result.totals.warm, result.totals.cold, result.totals.unknown, result.totals.gaps)
+
+  // A stretch is cold, warm or unknown all the way through, and goes on for as long as its state.
+  claim every stretch in result.stretches { is_judged_fairly(stretch, points, limit) }
+  claim are_joined(result.stretches)
+  claim every stretch in result.stretches { is_made_of(stretch, result.spans) }
+  claim every stretch in result.stretches { is_clocked(stretch, points) }
 
   // Unknown time is never counted as cold time.
   claim every stretch in result.stretches { is_honest(stretch, points, limit) }
@@ -30,8 +38,27 @@ pub fn build(points: [Point], limit: Int) -> Report {
     }
 
     invariant every stretch in stretches { is_honest(stretch, points, limit) }
+    invariant every stretch in stretches { is_judged_fairly(stretch, points, limit) }
+    invariant are_joined(stretches)
+    invariant every stretch in stretches { is_made_of(stretch, judged[..done]) }
+    invariant every stretch in stretches { is_clocked(stretch, points) }
+    invariant every part in judged[..done] { part.from < judged[done - 1].to }
+    invariant every stretch in stretches { stretch.to <= judged[done - 1].to }
 
+    spec before = stretches
     extend(edit stretches, span)
+    prove judged[..done + 1] == judged[..done] + [span]
+    prove every i in 0..stretches.size - 1 {
+      is_made_of(stretches[i], judged[..done] + [span])
+    } by {
+      earlier_stretch_is_kept(before[i], judged[..done], span)
+    }
+
+    proof if stretches.size == before.size {
+      last_stretch_grows(before[before.size - 1], stretches[before.size - 1], judged[..done], span)
+    } else {
+      new_stretch_begins(judged[..done], span)
+    }
   }
 
   Report { limit, spans: judged, stretches, totals: totals_of(judged) }
@@ -64,6 +91,29 @@ spec fn is_honest(stretch: Span, points: [Point], limit: Int) -> Bool {
         })
         and (every i in stretch.from..stretch.to { is_next(points[i].slot, points[i + 1].slot) })
         and stretch.minutes <= 5 * (stretch.to - stretch.from)
+    }
+}
+
+spec fn are_joined(stretches: [Span]) -> Bool {
+  every i in 1..stretches.size { stretches[i - 1].state != stretches[i].state }
+}
+
+// A stretch has the state, the minutes and the gaps of the spans that begin in it.
+spec fn is_made_of(stretch: Span, parts: [Span]) -> Bool {
+  inside = parts.filter(part => stretch.from <= part.from < stretch.to)
+  (every part in inside { part.state == stretch.state })
+    and stretch.minutes == inside.sum(part => part.minutes)
+    and stretch.gaps == inside.sum(part => part.gaps)
+}
+
+// A warm or cold stretch lasts from the clock at its start to the clock at its end.
+spec fn is_clocked(stretch: Span, points: [Point]) -> Bool {
+  stretch.from < stretch.to < points.size
+    and if stretch.state is :warm | :cold {
+      points[stretch.from].slot is :intact(first)
+        and points[stretch.to].slot is :intact(last)
+        and stretch.minutes == last.clock - first.clock
+        and stretch.gaps == 0
     }
 }
 
