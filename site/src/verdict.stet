@@ -1,17 +1,21 @@
 // The report's conclusion, in sentences.
+import ./log { Log }
 import ./readings { Point }
 import ./report { Report, Totals }
 import ./spans
 import ./words { degrees, duration }
+
+part proofs/verdict
 
 pub type Finding = warm | uncertain | cold
 
 // The page only gives the all-clear if every moment of the log is known to be within the limit.
 pub fn finding(points: [Point], summary: Report) -> Finding {
   claim (result == :warm) == any point in points { spans.is_above(point, summary.limit) }
-  claim if result == :cold {
-    summary.totals.cold > 0 and every stretch in summary.stretches { stretch.state == :cold }
-  }
+  claim (result == :cold)
+    == (result != :warm
+      and summary.totals.cold > 0
+      and every stretch in summary.stretches { stretch.state == :cold })
 
   if points.any(point => point.temperature() is some(value) and value > summary.limit) {
     return :warm
@@ -22,6 +26,28 @@ pub fn finding(points: [Point], summary: Report) -> Finding {
 }
 
 pub fn headline(points: [Point], summary: Report) -> Text {
+  spec found = finding(points, summary)
+  spec has_temperature = any point in points { point.reading is :known(_, _) }
+  claim if found == :warm and summary.totals.warm > 0 {
+    result == "Above {degrees(summary.limit)} for {duration(summary.totals.warm)}"
+  }
+
+  claim if found == :warm and summary.totals.warm <= 0 {
+    result == "Above {degrees(summary.limit)} for a time that can’t be measured"
+  }
+
+  claim if found == :cold {
+    result == "At or below {degrees(summary.limit)} for all {duration(summary.totals.cold)}"
+  }
+
+  claim if found == :uncertain and has_temperature {
+    result == "No reading above {degrees(summary.limit)}, but the log is incomplete"
+  }
+
+  claim if found == :uncertain and not has_temperature {
+    result == "No temperature can be recovered"
+  }
+
   limit = degrees(summary.limit)
   match finding(points, summary) {
     :warm if summary.totals.warm > 0 => "Above {limit} for {duration(summary.totals.warm)}"
@@ -33,6 +59,18 @@ pub fn headline(points: [Point], summary: Report) -> Text {
 }
 
 pub fn caveat(points: [Point], summary: Report) -> Text {
+  spec is_all_damaged = every point in points { point.slot is :damaged(_) }
+  spec has_unknown = any stretch in summary.stretches { stretch.state is :unknown(_) }
+  claim (result == "The memory is blank.") == (points.size == 0)
+  claim result.starts_with("Every record is damaged.") == (points.size > 0 and is_all_damaged)
+  claim if has_unknown and not is_all_damaged {
+    result
+      == "The temperature is unknown for {unknown_time(summary.totals)}. The room may have been warm then."
+  }
+
+  claim result.starts_with("Every minute")
+    == (not is_all_damaged and not has_unknown and summary.totals.cold + summary.totals.warm != 0)
+
   if points.is_empty() {
     "The memory is blank."
   } else if points.all(point => point.slot is :damaged(_)) {
@@ -47,11 +85,83 @@ pub fn caveat(points: [Point], summary: Report) -> Text {
 }
 
 fn unknown_time(totals: Totals) -> Text {
+  claim if totals.unknown != 0 { result.starts_with(duration(totals.unknown)) }
+  claim if totals.gaps != 0 {
+    result.ends_with("{totals.gaps.with_noun("gap", "gaps")} of unknown length")
+  }
+
+  claim if totals.gaps == 0 {
+    result == if totals.unknown == 0 { "less than a minute" } else { duration(totals.unknown) }
+  }
+
   gaps = "{totals.gaps.with_noun("gap", "gaps")} of unknown length"
   match (totals.unknown, totals.gaps) {
     (0, 0) => "less than a minute"
     (0, _) => gaps
     (minutes, 0) => duration(minutes)
     (minutes, _) => "{duration(minutes)}, plus {gaps}"
+  }
+}
+
+// Whether the log covers some time, and its records vouch for all of it.
+spec fn is_complete(points: [Point]) -> Bool {
+  points.size > 1
+    and (every i in 0..points.size - 1 { spans.is_watched(points[i], points[i + 1]) })
+    and minutes_in(points) > 0
+}
+
+// From the oldest record's clock to the newest's.
+spec fn minutes_in(points: [Point]) -> Int {
+  (:intact(oldest), :intact(newest)) =
+    (points.first()?.slot else :erased, points.last()?.slot else :erased) else return 0
+  newest.clock - oldest.clock
+}
+
+// The all-clear is given just when it's earned, and is for the whole length of the log.
+pub proof fn all_clear_is_exact(points: [Point], limit: Int) {
+  claim if report.build(points, limit) returns summary {
+    (finding(points, summary) == :cold)
+      == (is_complete(points) and every point in points { not spans.is_above(point, limit) })
+  }
+
+  claim if report.build(points, limit) returns summary {
+    if finding(points, summary) == :cold { summary.totals.cold == minutes_in(points) }
+  }
+}
+
+// The harm would be food that's kept on the page's word. So these go from the slots of the dump to
+// the words that the supervisor reads, and don't mention stretches or findings.
+pub proof fn nobody_is_falsely_reassured(dump: Log, limit: Int, position: Size) {
+  require position < dump.slots.size
+
+  spec slot = dump.slots[position]
+
+  // A full reading that's above the limit makes the headline, wherever it lies.
+  claim if report.build(dump.points, limit) returns summary
+      and headline(dump.points, summary) returns said {
+    if slot is :intact(found) and found.event is :full(temperature) and temperature > limit {
+      said.starts_with("Above")
+    }
+  }
+
+  // Damage or a restart anywhere in the memory withholds the all-clear.
+  claim if report.build(dump.points, limit) returns summary
+      and headline(dump.points, summary) returns said {
+    if slot is :damaged(_) or slot.record()?.event is some(:restart(_)) {
+      not said.starts_with("At or below")
+    }
+  }
+
+  // Damage always brings a warning.
+  claim if report.build(dump.points, limit) returns summary
+      and caveat(dump.points, summary) returns said {
+    if slot is :damaged(_) {
+      said.ends_with("The room may have been warm then.")
+        or said.starts_with("Every record is damaged.")
+    }
+  }
+
+  if report.build(dump.points, limit) returns summary and slot is :damaged(_) {
+    damage_is_unknown(dump, summary, position)
   }
 }

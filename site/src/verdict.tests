@@ -43,3 +43,16 @@ test "one cold reading isn't an all-clear" {
       "There are too few records to measure any time.",
     )
 }
+
+test "gaps that can't be timed are counted, with no minutes put to them" {
+  expect said([intact(1, 60, :full(-200)), intact(2, 0, :change(0)), intact(3, 90, :change(0))]).1
+    == "The temperature is unknown for 2 gaps of unknown length. The room may have been warm then."
+}
+
+test "cold readings that are all in one minute aren't an all-clear" {
+  expect said([intact(1, 7, :full(-200)), intact(2, 7, :change(0))])
+    == (
+      "No reading above −18.0 °C, but the log is incomplete",
+      "There are too few records to measure any time.",
+    )
+}
