@@ -23,6 +23,10 @@ pub StretchRow is fields.Fields
 
 // Every stretch that isn't known to be cold, from oldest to newest.
 pub fn stretch_rows(points: [Point], stretches: [Span]) -> List<StretchRow> {
+  spec listed = stretches.filter(stretch => stretch.state != :cold)
+  claim result.size == listed.size
+  claim every i, row in result { row.number == i + 1 and stands_for(row, listed[i], points) }
+
   var rows = List<StretchRow>()
   for stretch in stretches {
     inside = points[stretch.from..=stretch.to]
@@ -47,6 +51,15 @@ pub fn stretch_rows(points: [Point], stretches: [Span]) -> List<StretchRow> {
   }
 
   rows
+}
+
+// A row has its stretch's state and length, and links to the bytes of a point in that stretch.
+spec fn stands_for(row: StretchRow, stretch: Span, points: [Point]) -> Bool {
+  row.is_warm == (stretch.state == :warm)
+    and row.finding.starts_with(if row.is_warm { "Warm" } else { "Unknown" })
+    and row.length == words.length(stretch.minutes, stretch.gaps)
+    and 0 <= stretch.from <= stretch.to < points.size
+    and any point in points[stretch.from..=stretch.to] { point.position == row.position }
 }
 
 table describe(cause: Cause) -> Str {
@@ -91,6 +104,13 @@ pub data RecordRow {
 pub RecordRow is fields.Fields
 
 pub fn record_rows(points: [Point]) -> List<RecordRow> {
+  claim result.size == points.size
+  claim every i, row in result {
+    row.number == i + 1
+      and row.position == points[i].position
+      and row.temperature == points[i].temperature()
+  }
+
   List.filled_by(points.size, index => {
     point = points[index]
     RecordRow {

@@ -31,6 +31,12 @@ pub fn duration(minutes: Int) -> Text {
 
 // A length of time that may have gaps in it which can't be measured.
 pub fn length(minutes: Int, gaps: Int) -> Text {
+  // Time with a gap in it is never given as if it were exact.
+  claim if gaps == 0 { result == duration(minutes) }
+  claim if gaps != 0 {
+    result == if minutes == 0 { "Can’t be timed" } else { "{duration(minutes)} or more" }
+  }
+
   if gaps == 0 { return duration(minutes) }
   if minutes == 0 { "Can’t be timed" } else { "{duration(minutes)} or more" }
 }
@@ -58,3 +64,17 @@ expect moment(0) == "1 Jan 2020, 00:00" and moment(0xFF_FFFF) == "24 Nov 2051, 2
 expect moment(clock_at(time.Date { year: 2028, month: 2, day: 29 }, 23, 59)) == "29 Feb 2028, 23:59"
 expect ["-18", " −0,5 ", "60.0"].map(read_tenths) == [some(-180), some(-5), some(600)]
 expect ["", "-", "-18.55", "60.1", "cold"].all(typed => read_tenths(typed) is none)
+
+test "every temperature that's written reads back" {
+  for value in -600..=600 { expect read_tenths(tenths(value)) == value }
+}
+
+test "a length of time reads back as its minutes" (minutes: ClockTime) {
+  var total = 0
+  for part in duration(minutes).replace(",", "").words().list().chunks(2) {
+    count = part[0].to_int() else panic("not a number")
+    total += if part[1] == "h" { count * 60 } else { count }
+  }
+
+  expect total == minutes
+}

@@ -1,0 +1,42 @@
+import ./helpers { broken, intact, points_of }
+import ./record { Slot }
+
+fn listed(slots: [Slot]) -> List<Text> {
+  points = points_of(slots)
+  stretch_rows(points, report.build(points, -180).stretches)
+    .map(row => "{row.finding} | {row.period} | {row.length} | {row.address}")
+}
+
+test "missing records and a clock's jump link to the record that shows them" {
+  expect listed([
+    intact(1, 0, :full(-200)),
+    intact(4, 12, :change(0)),
+    intact(5, 17, :full(-200)),
+    intact(6, 77, :change(0)),
+  ])
+    == [
+      "Unknown: missing records | 1 Jan 2020, 00:00 to 00:17 | 17 min | 0008",
+      "Unknown: clock jumped | 1 Jan 2020, 00:17 to 01:17 | Can’t be timed | 0018",
+    ]
+}
+
+test "a warm stretch gives its own peak, and not the log's" {
+  expect listed([
+    intact(1, 0, :full(-100)),
+    intact(2, 5, :full(-200)),
+    intact(3, 10, :change(0)),
+    intact(4, 12, :change(25)),
+    intact(5, 15, :change(-4)),
+  ])
+    == [
+      "Warm: up to −10.0 °C | 1 Jan 2020, 00:00 to 00:05 | 5 min | 0000",
+      "Warm: up to −17.5 °C | 1 Jan 2020, 00:10 to 00:15 | 5 min | 0018",
+    ]
+}
+
+test "damage at either end of the log has no time by the clock" {
+  expect listed([broken, intact(2, 5, :full(-200)), intact(3, 10, :change(0)), broken]) == [
+    "Unknown: damaged record | ? to 1 Jan 2020, 00:05 | Can’t be timed | 0000",
+    "Unknown: damaged record | 1 Jan 2020, 00:10 to ? | Can’t be timed | 0018",
+  ]
+}
