@@ -1,11 +1,13 @@
 import ./logger { Logger }
 import ./record { Counter }
 import ./report
+import ./verdict
 
 type Wait = Int where 0 <= it <= 5
 type Drift = Int where -40 <= it <= 40
 type Limit = Int where -260 <= it <= -140
 type SlotCount = Int where 2 <= it <= 40
+type Offset = Int where 0 <= it < 8
 
 type Step =
   | sample(Wait, Drift)
@@ -13,16 +15,31 @@ type Step =
   | power_cut(minutes: u8, is_clock_lost: Bool)
   | move_clock(minutes: i8)
 
-// What really happened when a record was written. `minute` is true time, and not the logger's.
-data Fact { position: Size, minute: Int, temperature: Int, is_after_clock_move: Bool }
+// A place is taken modulo the number of slots. A stale slot has kept its record from the lap
+// before.
+type Harm =
+  | wrong_byte(place: u8, Offset, mask: u8)
+  | blanked(place: u8)
+  | zeroed(place: u8)
+  | stale(place: u8)
+  | copied(from: u8, to: u8)
+  | swapped(one: u8, other: u8)
+  | cut_short(byte_count: u8)
 
-// Runs a logger, and returns its memory with the facts about the records that are still in it.
+// What really happened when a record was written. `minute` is true time, and not the logger's.
+data Fact {
+  bytes: List<u8>,
+  minute: Int,
+  temperature: Int,
+  is_restart: Bool,
+  is_after_clock_move: Bool,
+}
+
+// Runs a logger, and returns its memory with the facts about every record that it ever wrote.
 fn run(slot_count: SlotCount, counter: Counter, steps: [Step]) -> (List<u8>, List<Fact>) {
   var logger = Logger(slot_count, counter, 3_000_000)
   var facts = List<Fact>(), minute = 0, temperature = -200, is_after_clock_move = false
-  logger.sample(temperature)
-  facts.push(Fact { position: 0, minute, temperature, is_after_clock_move })
-  for step in steps {
+  for step in [Step.sample(0, 0)] + steps {
     (wait, drift) = match step {
       :sample(wait, drift) | :door(wait, drift, _) => (wait, drift)
       :power_cut(minutes, _) => (Int(minutes), 0)
@@ -43,19 +60,58 @@ fn run(slot_count: SlotCount, counter: Counter, steps: [Step]) -> (List<u8>, Lis
       }
     }
 
-    for _ in 0..if step is :power_cut(_, _) { 2 } else { 1 } {
+    for is_restart in [true, false] {
+      if is_restart and step is not :power_cut(_, _) { continue }
+      start = facts.size % slot_count * 8
       facts.push(Fact {
-        position: facts.size % slot_count,
+        bytes: logger.memory[start..start + 8],
         minute,
         temperature,
-        is_after_clock_move,
+        is_restart,
+        is_after_clock_move: is_after_clock_move or (is_restart and step is :power_cut(_, true)),
       })
     }
 
     is_after_clock_move = false
   }
 
-  (logger.memory, facts[max(facts.size - slot_count, 0)..])
+  (logger.memory, facts)
+}
+
+fn harmed(memory: [u8], facts: [Fact], harms: [Harm]) -> List<u8> {
+  var slots = memory.chunks(8).map(slot => slot.list()), size = memory.size
+  count = slots.size
+  for harm in harms {
+    match harm {
+      :blanked(place) => slots[place % count].fill(0xFF)
+      :zeroed(place) => slots[place % count].fill(0)
+      :stale(place) => {
+        lap_before = facts.size - count - 1 - place % count
+        if lap_before >= 0 { slots[lap_before % count] = facts[lap_before].bytes }
+      }
+      :copied(from, to) => slots[to % count] = copy slots[from % count]
+      :swapped(one, other) => slots.swap(one % count, other % count)
+      :cut_short(byte_count) => size = max(memory.size - byte_count % memory.size, 1)
+      :wrong_byte(_, _, _) => continue
+    }
+  }
+
+  // A slot gets one wrong byte at most, since a check can miss damage to several.
+  var hit = Set<Int>()
+  for harm in harms {
+    :wrong_byte(place, offset, mask) = harm else continue
+    if not hit.has(place % count) { slots[place % count][offset] ^= mask }
+    hit.add(place % count)
+  }
+
+  slots.flat_map(slot => slot)[..size]
+}
+
+// Which of the logger's records each point is, or none if its bytes aren't any of them.
+fn numbers(dump: Log, facts: [Fact]) -> List<Int?> {
+  dump.points.map(point => {
+    facts.find_where(fact => fact.bytes == dump.bytes_at(point.position)).map(it => Int(it))
+  })
 }
 
 test "an undamaged memory is read in the order it was written" (
@@ -65,39 +121,103 @@ test "an undamaged memory is read in the order it was written" (
 ) {
   (memory, facts) = run(slot_count, counter, steps)
   log = read(memory) else panic("no order")
-  expect log.points.map(point => point.position) == facts.map(fact => fact.position)
+  kept = min(facts.size, slot_count)
+  expect log.points.map(point => Int(point.position))
+    == List.filled_by(kept, age => (facts.size - kept + age) % slot_count)
 }
 
-test "a damaged memory never gives a wrong temperature, or calls warm time cold" (
+test "a damaged memory gives every record that survives once, in the order it was written" (
+  slot_count: SlotCount,
+  counter: Counter,
+  steps: List<Step>,
+  harms: List<Harm>,
+) {
+  (written, facts) = run(slot_count, counter, steps)
+  memory = harmed(written, facts, harms)
+  log = read(memory) else panic("no order")
+  survivors = facts
+    .map(fact => fact.bytes)
+    .filter(bytes => memory.chunks(8).list().count(slot => slot == bytes) == 1)
+
+  intact = log.points.filter(point => point.slot is :intact(_))
+  expect intact.map(point => log.bytes_at(point.position).list()) == survivors
+  expect log.points.size == memory.chunks(8).list().count(slot => slot.any(byte => byte != 0xFF))
+  expect log.damaged_count() == log.points.size - survivors.size
+}
+
+test "a damaged memory never gives a wrong temperature or length, or calls warm time cold" (
   slot_count: SlotCount,
   counter: Counter,
   steps: List<Step>,
   limit: Limit,
-  harm: List<(u8, u8)>,
+  harms: List<Harm>,
 ) {
   (written, facts) = run(slot_count, counter, steps)
-  var memory = written
-  for (place, mask) in harm[..min(harm.size, 3)] {
-    // Each slot has one byte that can be hit, since a check can miss damage to several.
-    position = place % slot_count
-    memory[position * 8 + position % 8] ^= mask
-  }
 
-  log = read(memory) else panic("no order")
-  truth = Map.of(facts, fact => (fact.position, fact))
-  for point in log.points {
-    if point.temperature() is some(temperature) {
-      expect temperature == truth[point.position].temperature
+  // Much damage leaves little that's known, so this also tries each smaller amount.
+  for harm_count in 0..=min(harms.size, 12) {
+    taken = if harm_count == 12 { harms[..] } else { harms[..harm_count] }
+    log = read(harmed(written, facts, taken)) else panic("no order")
+    number = numbers(log, facts)
+    for index, point in log.points {
+      if point.temperature() is some(temperature) {
+        expect number[index].map(it => facts[it].temperature) == temperature
+      }
+    }
+
+    summary = report.build(log.points, limit)
+    for span in summary.spans {
+      if span.gaps > 0 { continue }
+      (from, to) = (number[span.from] else panic("damaged"), number[span.to] else panic("damaged"))
+
+      // A clock that's moved by less than five minutes for each record can't be told from one that
+      // wasn't.
+      expect span.minutes == facts[to].minute - facts[from].minute
+        or facts[from + 1..=to].any(fact => fact.is_after_clock_move)
+
+      if span.state is :unknown(_) { continue }
+      expect to == from + 1 and not facts[to].is_restart
+      expect (span.state == :cold) == (max(facts[from].temperature, facts[to].temperature) <= limit)
+    }
+
+    if verdict.finding(log.points, summary) == :cold {
+      known = number.filter_map(it => it)
+      expect facts[known[0]..=known[known.size - 1]].all(
+        fact => fact.temperature <= limit and not fact.is_restart
+      )
     }
   }
+}
 
-  for span in report.build(log.points, limit).spans {
-    if span.state is :unknown(_) { continue }
-    (first, last) = (truth[log.points[span.from].position], truth[log.points[span.to].position])
-    expect (span.state == :cold) == (max(first.temperature, last.temperature) <= limit)
+test "a cold night that fits in the memory gets the all-clear, for all of its length" (
+  counter: Counter,
+  waits: List<Wait>,
+) {
+  steps = waits[..min(waits.size, 38)].map(wait => Step.sample(wait, 0)) + [Step.door(1, 20, true)]
+  (memory, facts) = run(40, counter, steps)
+  log = read(memory) else panic("no order")
+  summary = report.build(log.points, -180)
+  expect verdict.finding(log.points, summary) == :cold
+  expect summary.totals.cold == facts[facts.size - 1].minute
+}
 
-    // A clock that's moved by less than five minutes can't be told from one that wasn't.
-    expect span.minutes == last.minute - first.minute or last.is_after_clock_move
+// This is what the page's experiment does, and it counts on there still being an order.
+test "damaging one more record leaves an order, and never adds to the time that's known" (
+  slot_count: SlotCount,
+  counter: Counter,
+  steps: List<Step>,
+  limit: Limit,
+  harms: List<Harm>,
+) {
+  (written, facts) = run(slot_count, counter, steps)
+  log = read(harmed(written, facts, harms[..min(harms.size, 3)])) else panic("no order")
+  before = report.build(log.points, limit).totals
+  for point in log.points {
+    if point.slot is not :intact(_) { continue }
+    var bytes = copy log.bytes
+    bytes[point.position * 8 + 5] ^= 0x10
+    after = report.build((read(bytes) else panic("no order")).points, limit).totals
+    expect after.cold <= before.cold and after.warm <= before.warm
   }
 }
 
@@ -123,4 +243,16 @@ test "a dump that stops partway through a record ends with damage" {
   logger.sample(-201)
   log = read(logger.memory[..13]) else panic("no order")
   expect log.slots[1] == :damaged(:cut_short) and log.bytes_at(1).size == 5
+}
+
+test "a dump that's pasted twice has no record that can be placed" {
+  (memory, _) = run(4, 4094, List.filled(5, Step.sample(5, 1)))
+  expect read(memory + memory)?.slots == List.filled(8, Slot.damaged(:shared_counter))
+}
+
+test "the largest memory is read when all of it is damaged" {
+  log = read(List.filled(2048 * 8, u8(0))) else panic("no order")
+  expect log.points.size == 2048 and log.damaged_count() == 2048
+  expect report.build(log.points, -180).totals
+    == report.Totals { warm: 0, cold: 0, unknown: 0, gaps: 1 }
 }
