@@ -57,9 +57,9 @@ fn Reader.read_line(edit self, line: Str, number: Size) {
   if @open_repeat is some(problem) { fail problem }
 
   var row = List<u8>()
-  for word in words[if address is none { 0 } else { 1 }..] {
-    if address is not none and is_text_column(line, word.start, row) { break }
-    row.append(bytes_of(word))
+  for index in (if address is none { 0 } else { 1 })..words.size {
+    if address is not none and is_text_column(line, words[index - 1], words[index], row) { break }
+    row.append(bytes_of(words[index]))
   }
 
   if @bytes.size + row.size > largest_dump { fail first.problem(:too_large) }
@@ -112,10 +112,14 @@ fn address_in(words: [Word], has_addresses: Bool) -> Int? {
 }
 
 // Whether the rest of a line only shows its bytes again as text. That can look like more hex.
-fn is_text_column(line: Str, start: Size, row: [u8]) -> Bool {
-  rest = line[start..].trim()
-  if rest.starts_with("|") and rest.ends_with("|") { return true }
-  if not line[..start].ends_with("  ") { return false }
+fn is_text_column(line: Str, before: Word, word: Word, row: [u8]) -> Bool {
+  if word.text.starts_with("|") and line.trim().ends_with("|") { return true }
+
+  // xxd's column comes after two spaces. It may begin with commas, which aren't part of any word.
+  gap = line[before.start + before.text.size..word.start].replace("\u{A0}", " ")
+  (_, some(lead)) = gap.cut_text("  ") else return false
+  column = lead + line[word.start..].replace("\u{A0}", " ")
+  rest = column.trim()
   as_text = row.map(byte => if byte is 0x20..=0x7E { byte } else { '.' })
   has_other_text = rest.bytes.any(byte => byte != ' ' and byte.to_digit(16) is none)
   rest.bytes == as_text.trim()

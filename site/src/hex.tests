@@ -18,6 +18,12 @@ test "xxd's text column is left out, even where it looks like hex" {
     == [0x20, 0x23, 0x7C, 0, 1, 2, 3, 4, 5, 6, 7, 8, 9, 10, 11, 12, 0x41, 0x42, 0x31, 0x32]
 }
 
+test "xxd's text column can begin with a comma" {
+  expect parse("00000000: 2cff ffff ffff ffff                      ,.......")
+    == [0x2C] + List.filled(7, u8(0xFF))
+  expect parse("00000000: 2c41 42                                  ,AB") == [0x2C, 0x41, 0x42]
+}
+
 test "a byte of xxd's can be corrected without correcting its text" {
   expect parse("00000000: 4100 0000 0000 0000 0000 0000 0000 0000  ................")[0] == 0x41
 }
@@ -66,4 +72,75 @@ test "what's written reads back" (bytes: List<u8>) { expect parse(format(bytes))
 
 test "no text causes a panic" (text: Text) {
   _ = parse(text) catch _ { [] }
+}
+
+// Bytes that mean something to the reader when they turn up in a text column.
+const awkward = ", |#*:0Ax.".bytes
+
+type Byte = any_byte(u8) | awkward(u8) | blank_row
+type Layout = xxd | xxd_by_bytes | xxd_plain | hexdump
+
+fn bytes_from(drawn: [Byte]) -> List<u8> {
+  drawn.flat_map(byte => match byte {
+    :any_byte(value) => List.filled(1, value)
+    :awkward(choice) => List.filled(1, awkward[choice % awkward.size])
+    :blank_row => List.filled(24, u8(0xFF))
+  })
+}
+
+// What `xxd`, `xxd -g 1`, `xxd -p` and `hexdump -C` print.
+fn printed(layout: Layout, bytes: [u8]) -> Text {
+  rows = bytes.chunks(if layout == :xxd_plain { 30 } else { 16 }).list()
+  var lines = List<Text>()
+  for i, row in rows {
+    address = (i * 16).hex(8)
+    shown = row.map(byte => if 0x20 <= byte <= 0x7E { byte } else { '.' }).utf8_lossy()
+    line = match layout {
+      :xxd => "{address}: {grouped(row, 2).pad_end(39)}  {shown}"
+      :xxd_by_bytes => "{address}: {grouped(row, 1).pad_end(47)}  {shown}"
+      :xxd_plain => codec.hex(row)
+      :hexdump if i > 0 and row == rows[i - 1] => "*"
+      :hexdump => {
+        halves = row.chunks(8).map(half => grouped(half, 1)).join("  ")
+        "{address}  {halves.pad_end(48)}  |{shown}|"
+      }
+    }
+
+    if line != "*" or lines.last() != "*" { lines.push(line) }
+  }
+
+  if layout == :hexdump and not bytes.is_empty() { lines.push(bytes.size.hex(8)) }
+  lines.map(line => "{line}\n").join("")
+}
+
+fn grouped(row: [u8], size: Size) -> Text {
+  row.chunks(size).map(group => codec.hex(group)).join(" ")
+}
+
+test "what xxd and hexdump print reads back, whatever its text column holds" (
+  layout: Layout,
+  drawn: List<Byte>,
+) {
+  bytes = bytes_from(drawn)
+  text = printed(layout, bytes)
+  expect parse(text) == bytes
+
+  // Mail changes line endings, and keeps a run of spaces by making some of them no-break.
+  expect parse(text.replace("\n", "\r\n").replace("  ", " \u{A0}")) == bytes
+}
+
+test "a lost line is noticed at the next address" (drawn: List<Byte>, place: u8) {
+  var lines = printed(each(Layout.xxd, :xxd_by_bytes, :hexdump), bytes_from(drawn))
+    .lines()
+    .map(line => Text(line))
+  if lines.size < 2 { return }
+  lost = place % (lines.size - 1)
+
+  // Next to a star, the rows that remain can still fill the space up to the next address.
+  if lost > 0 and lines[lost - 1] == "*" or lines[lost + 1] == "*" { return }
+  _ = lines.remove(lost)
+
+  // With no row above it, hexdump's closing address is just four bytes of plain hex.
+  if lines.size == 1 and lines[0].size == 8 { return }
+  expect parse(lines.join("\n")) fails Problem { mistake: :wrong_address(_), .. }
 }
