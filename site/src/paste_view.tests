@@ -72,6 +72,13 @@ test "a file is read as text or as raw bytes" {
   expect tab.is_visible(name) and tab.texts(css("#headline")) == [short_night_headline]
 }
 
+test "a file's text can be far larger than the bytes that it spells" {
+  tab = open_tab("/")
+  tab.add_file("night.txt", "text/plain", "# {"-".repeat(200_000)}\n{short_night}".bytes)
+  tab.drop_files(css("main"), ["night.txt"])
+  expect tab.texts(css("#headline")) == [short_night_headline]
+}
+
 test "a file that's too large is refused" {
   tab = open_tab("/")
   tab.add_file("photo.jpg", "image/jpeg", List.filled(16_385, u8(0xFF)))

@@ -1,5 +1,5 @@
 import test_tabs
-import ./page_helpers { open_short_night, short_night }
+import ./page_helpers { open_rough_night, open_short_night, short_night }
 
 with test_tabs
 
@@ -33,6 +33,21 @@ test "the report can be copied or saved" {
   tab.click("Save report")
   expect tab.downloads().map(file => (file.name, file.text()))
     == [("freezer-report.txt", expected_report)]
+}
+
+test "the report doesn't count blank slots, and lists each cause of unknown time" {
+  tab = open_rough_night()
+  tab.click("Copy report")
+  expect (tab.copied() else "").lines()[9..] == [
+    "Warmest reading: −19.9 °C",
+    "Records: 8, with 2 damaged",
+    "Period, by the logger’s clock: 7 Jan 2027, 22:00 to 21:40",
+    "",
+    "Warm or unknown, from oldest to newest:",
+    "1. Unknown: missing records. 7 Jan 2027, 22:05 to 22:20. 15 min. See address 0018.",
+    "2. Unknown: clock jumped. 7 Jan 2027, 22:20 to 21:25. Can’t be timed. See address 0028.",
+    "3. Unknown: damaged record. 7 Jan 2027, 21:25 to 21:40. 15 min. See address 0030.",
+  ]
 }
 
 test "a report on a dump with added damage says so" {

@@ -1,4 +1,6 @@
 import test_tabs { BrowserTab, css, open_tab }
+import ./hex
+import ./logger { Logger }
 import ./page_helpers { open_short_night, selected }
 
 with test_tabs
@@ -16,6 +18,8 @@ test "each warm or unknown stretch is listed, with its cause and its bytes" {
     "Unknown: logger restarted | 7 Jan 2027, 22:33 to 1 Jan 2020, 00:00 | Can’t be timed | 0008",
     "Warm: up to −17.0 °C | 1 Jan 2020, 00:00 to 00:05 | 5 min | 0010",
   ]
+  expect tab.texts(css("tbody tr:has(.swatch.warm) .address")) == ["0050", "0010"]
+  expect tab.texts(css("tbody tr:has(.swatch.unknown) .address")) == ["0028", "0058", "0008"]
   tab.click("Show the bytes at 0058")
   expect selected(tab) == "--.- °C | Damaged | 7 of 14, at 0058"
 }
@@ -24,6 +28,24 @@ test "raising the limit takes away the warm stretches, and leaves the unknown on
   tab = open_short_night()
   tab.type("Limit in °C", "60")
   expect tab.texts(css("tbody .address")) == ["0028", "0058", "0008"]
+}
+
+test "every stretch of a long list can be reached" {
+  var logger = Logger(90, 0, 0)
+  for sample in 0..90 {
+    logger.sample(if sample % 3 == 1 { -170 } else { -190 })
+    logger.clock += 5
+  }
+
+  tab = open_tab("/")
+  tab.paste("Paste a dump", hex.format(logger.memory))
+  var seen = tab.texts(css("tbody .address"))
+  while tab.is_enabled("Next page") {
+    tab.click("Next page")
+    seen.append(tab.texts(css("tbody .address")))
+  }
+
+  expect seen == List.filled_by(30, peak => hex.address_text((peak * 3 + 1) * 8))
 }
 
 test "a quiet night has nothing to list" {
