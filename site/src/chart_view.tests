@@ -1,4 +1,4 @@
-import test_tabs { BrowserTab, css }
+import test_tabs { BoundingBox, BrowserTab, css }
 import ./page_helpers { open_short_night }
 
 with test_tabs
@@ -13,6 +13,17 @@ fn extents(tab: BrowserTab, selector: Str, minutes: F64 = 47.0) -> List<(F64, F6
     )
   )
 }
+
+// The minute at the middle of each element.
+fn middles(tab: BrowserTab, selector: Str) -> Text {
+  plot = tab.bounding_box(css(".plot"))
+  tab.bounding_boxes(css(selector))
+    .map(box => ((box.x + box.width / 2.0 - plot.x) / plot.width * 47.0).abs().to_fixed(1))
+    .join(" ")
+}
+
+// The temperature at a height on the screen, where the scale runs from −10 at the top to −22.
+fn celsius(plot: BoundingBox, y: F64) -> F64 { -10.0 - 12.0 * (y - plot.y) / plot.height }
 
 // The short night has 42 minutes, and five more are left for its gap.
 test "each stretch and event is drawn over its own minutes" {
@@ -31,11 +42,37 @@ test "each known reading has a dot at its own height, and no other record has on
   expect tab.texts(css(".chart .degrees text"))
     == ["−22°", "−20°", "−18°", "−16°", "−14°", "−12°", "−10°"]
   plot = tab.bounding_box(css(".plot"))
-  heights = tab.bounding_boxes(css(".dot")).map(box => {
-    (-10.0 - 12.0 * (box.y + box.height / 2.0 - plot.y) / plot.height).to_fixed(1)
-  })
-
+  heights =
+    tab.bounding_boxes(css(".dot")).map(box => celsius(plot, box.y + box.height / 2.0).to_fixed(1))
   expect heights.join(" ") == "-20.0 -19.0 -18.5 -16.0 -12.0 -19.0 -19.5 -17.0 -19.0 -20.0"
+  expect middles(tab, ".dot") == "5.0 10.0 12.0 15.0 19.0 30.0 33.0 38.0 43.0 47.0"
+}
+
+test "each curve runs between its own readings, and each label is at its own place" {
+  tab = open_short_night()
+  plot = tab.bounding_box(css(".plot"))
+  expect tab.bounding_boxes(css(".curve polyline")).map(
+    box => "{celsius(plot, box.y + box.height).to_fixed(1)} to {celsius(plot, box.y).to_fixed(1)}"
+  ) == ["-20.0 to -18.5", "-18.5 to -12.0", "-19.5 to -19.0", "-19.0 to -17.0", "-20.0 to -19.0"]
+
+  expect tab.bounding_boxes(css(".chart .degrees text"))
+      .map(box => celsius(plot, box.y + box.height / 2.0).round())
+    == [-22.0, -20.0, -18.0, -16.0, -14.0, -12.0, -10.0]
+  expect middles(tab, ".times .time") == "0.0 5.0 10.0 15.0 20.0 25.0 30.0 38.0 43.0"
+}
+
+test "damage, the restart, the gap and the selection are marked where they are" {
+  tab = open_short_night()
+  expect middles(tab, ".events .event:has(.damage)") == "22.0"
+  expect middles(tab, ".events .event:not(:has(.damage))") == "38.0"
+  expect middles(tab, ".plot .break") == "35.5"
+  expect middles(tab, ".cursor.selected") == "19.0"
+}
+
+test "the readout gives no temperature for a point that has none" {
+  tab = open_short_night()
+  tab.point_at(css(".plot"), tab.bounding_box(css(".plot")).width * 25.0 / 47.0, 40.0)
+  expect tab.texts(css(".readout > *")) == ["Unknown", "Small change, 22:25"]
 }
 
 test "zooming in keeps the selected point in view, and another dump starts zoomed out" {
@@ -51,10 +88,20 @@ test "zooming in keeps the selected point in view, and another dump starts zoome
   expect tab.is_disabled("Zoom out")
 }
 
+test "zooming out undoes zooming in" {
+  tab = open_short_night()
+  tab.click("Zoom in")
+  expect tab.is_enabled("Zoom out")
+  tab.click("Zoom out")
+  expect tab.is_disabled("Zoom out")
+}
+
 test "the limit's line and the warm colors follow the limit, and a reading on it is cold" {
   tab = open_short_night()
   tab.type("Limit in °C", "-19")
   for warm in [".dot.warm", ".slot.warm", ".line .warm"] { expect tab.count(css(warm)) == 4 }
+
+  expect tab.texts(css(".limit-label")) == ["Limit −19.0 °C"]
 
   // The scale runs from −10 at the top to −22.
   expect ["y1", "y2"].all(end => tab.attribute(css(".plot .limit"), end) == "75%")
