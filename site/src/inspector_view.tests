@@ -21,6 +21,7 @@ test "the warmest record is selected first, with each of its bytes explained" {
     "00: Closed",
     "BA: Matches",
   ]
+  expect tab.texts(css(".field dt span")) == ["Kind", "Counter", "Clock", "Change", "Door", "Check"]
   expect tab.is_visible("−20.0 °C at the last full reading, and +8.0 °C from 4 changes since.")
   tab.click("Last full reading")
   expect selected(tab) == "−20.0 °C | Full reading | 2 of 14, at 0030"
@@ -55,6 +56,16 @@ test "clicking the chart selects the nearest point, and the arrow keys go on fro
   tab.press("end")
   tab.press("right")
   expect selected(tab) == "−20.0 °C | Small change | 14 of 14, at 0020"
+  tab.press("home")
+  expect selected(tab) == "--.- °C | Small change | 1 of 14, at 0028"
+}
+
+test "the display is colored as warm only above the limit" {
+  tab = open_short_night()
+  tab.type("Limit in °C", "-12.1")
+  expect tab.texts(css(".display.warm")) == ["−12.0 °C"]
+  tab.type("Limit in °C", "-12")
+  expect tab.count(css(".display.warm")) == 0
 }
 
 test "added damage turns known time into unknown time, until the dump is restored" {

@@ -1,5 +1,5 @@
 import test_tabs { css, open_tab, wait }
-import ./page_helpers { open_short_night, selected }
+import ./page_helpers { open_rough_night, open_short_night, selected }
 
 with test_tabs
 
@@ -11,6 +11,10 @@ test "the dump is listed by address, with each record's temperature" {
     == "−19.5 ? −17.0 −19.0 −20.0 ? −20.0 −19.0 −18.5 −16.0 −12.0 ? ? −19.0"
   expect tab.texts(css(".line .warm")) == ["−17.0", "−16.0", "−12.0"]
   expect tab.texts(css(".line.oldest .address")) == ["0028"]
+  expect tab.texts(css(".line.damaged > *")) == ["0058", "C0 02 38 56 1C E6 00 68", "Damaged", "?"]
+  expect ["kind", "counter", "clock", "value", "check"].flat_map(
+    part => tab.texts(css("#slot-0 .part-{part}"))
+  ) == ["C", "0 05", "38 56 29", "FB 00", "7F"]
 }
 
 test "a line of the dump and its point select each other" {
@@ -22,6 +26,8 @@ test "a line of the dump and its point select each other" {
   tab.press_in(css("#memory"), "up")
   tab.press("up")
   expect selected(tab) == "−19.5 °C | Small change | 10 of 14, at 0000"
+  tab.press("down")
+  expect selected(tab) == "--.- °C | Restart, clock lost | 11 of 14, at 0008"
 }
 
 test "the ring shows each slot's state, and links to where the sequence turns" {
@@ -31,6 +37,24 @@ test "the ring shows each slot's state, and links to where the sequence turns" {
   expect tab.texts(css(".facts dd")) == ["0028", "0048", "0020", "0058"]
   tab.click("Newest record: 0020")
   expect selected(tab) == "−20.0 °C | Small change | 14 of 14, at 0020"
+}
+
+test "a click on the ring selects the slot that's there, clockwise from the top" {
+  tab = open_short_night()
+
+  // A quarter of the way round 14 slots is the middle of the fourth. The ring's center is at zero.
+  tab.point_at(css(".ring svg"), 74.0, 0.0)
+  tab.pointer_down()
+  tab.pointer_up()
+  expect selected(tab) == "−19.0 °C | Small change | 13 of 14, at 0018"
+}
+
+test "the ring doesn't show a blank or a copied slot as cold" {
+  tab = open_rough_night()
+  counts = ["cold", "unknown", "damaged", "erased"].map(shade => tab.count(css(".slot.{shade}")))
+  expect counts == [5, 1, 2, 2]
+  expect tab.texts(css(".facts dt, .facts dd")).join(" | ")
+    == "Oldest record | 0000 | Counter rolls over | None | Newest record | 0040 | First of 2 damaged | 0030"
 }
 
 test "an erased slot can be selected, though it isn't in the sequence" {
