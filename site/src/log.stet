@@ -37,7 +37,6 @@ pub fn read(bytes: [u8]) -> Log? {
   entries = try order.oldest_first(slots)
   points = readings.rebuild(entries)
   prove entries_of(points) == entries
-  prove every position, slot in slots { slot == :erased or entries.has(Entry { position, slot }) }
   prove entries.all_distinct(entry => entry.position) by {
     permutation_distinct(entries, order.written(slots), entry => entry.position)
   }

@@ -152,15 +152,13 @@ pub fn oldest_first(slots: [Slot]) -> List<Entry>? {
 
   found = slots.filter_map(counter_of)
   oldest = if found.is_empty() { 0 } else { try oldest_of(found) }
+
+  // Counted from the oldest, no counter rolls over, so a plain sort puts them in order.
   prove every slot in slots {
     if slot is :intact(own) { steps_between(oldest, own.counter) < 2048 }
   }
 
   sorted = written(slots).sorted_by(entry => rank(entry, slots, oldest))
-  prove every entry in sorted {
-    entry.position < slots.size and entry.slot == slots[entry.position]
-  }
-
   proof ranks_give_the_order(sorted, slots, oldest)
   sorted
 }

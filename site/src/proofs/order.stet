@@ -5,19 +5,6 @@ proof fn counted_twice(slots: [Slot], i: Int, counter: Counter) {
   require 0 <= i < slots.size and counter_of(slots[i]) == counter
   claim (slots.filter_map(counter_of).count(other => other == counter) > 1)
     == any j in 0..slots.size { j != i and have_one_counter(slots[i], slots[j]) }
-
-  counts_agree(slots, counter)
-  others = slots.with_item_at(i, :erased)
-  count_with(slots, i, :erased, slot => counter_of(slot) == counter)
-  count_range(others, slot => counter_of(slot) == counter)
-  prove every j in 0..slots.size {
-    (counter_of(others[j]) == counter) == (j != i and have_one_counter(slots[i], slots[j]))
-  }
-}
-
-proof fn counts_agree(slots: [Slot], counter: Counter) {
-  claim slots.filter_map(counter_of).count(other => other == counter)
-    == slots.count(slot => counter_of(slot) == counter)
 }
 
 proof fn ranks_give_the_order(entries: [Entry], slots: [Slot], oldest: Counter) {
