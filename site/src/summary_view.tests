@@ -29,8 +29,9 @@ test "each figure has its own label and color" {
   tab = open_short_night()
   expect tab.texts(css(".figures dt, .figures dd")).join(" | ")
     == "Above the limit | 12 min | Unknown | 16 min or more | Known cold | 14 min | Warmest reading | −12.0 °C"
-  expect ["warm", "unknown", "cold"].flat_map(shade => tab.texts(css(".figures dt:has(.{shade})")))
-    == ["Above the limit", "Unknown", "Known cold"]
+  expect ["warm", "unknown", "cold"].map(
+    shade => tab.texts(css(".figures dt:has(.{shade})")).join(", ")
+  ) == ["Above the limit", "Unknown", "Known cold"]
 }
 
 test "the limit that's shown is still the one in use when another dump is opened" {
