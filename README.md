@@ -40,35 +40,55 @@ writes a record at least every five minutes, and a full reading about once an ho
 
 ## The rules
 
-These are proved for every input, about the functions that work out the report:
+These are proved for every dump and every limit, from its bytes to the words of the verdict:
 
+- **Each point comes from the eight bytes at its address,** read as the table above says. A slot is
+  left out as blank only if it's all `FF`. One wrong byte in a record or a blank slot always makes
+  it damaged. A record is also set aside as damaged just when another has its counter.
+  (record.stet, order.stet, log.stet)
 - **Order follows the counter,** across its rollover and whatever the clock says. No written slot is
-  dropped or repeated. A dump is refused for having no order only if its counters don't fit in half
-  of their range. (order.stet)
+  dropped or repeated. Damage that follows a record in the ring comes after that record and before
+  every newer one. Bytes are refused just when there are none or too many, or when their counters
+  don't fit in half of their range. (log.stet, intake.stet)
 - **After a damaged record, no temperature is given until the next full reading.** A temperature is
   given just when there's a full reading and then an unbroken run of changes, and it's their sum. So
-  a missing record or a restart also breaks the run. (readings.stet)
+  a missing record or a restart also breaks the run. (readings.stet, log.stet)
 - **Unknown time is never counted as cold.** Time is cold just when it lies between two consecutive
   records, at most five minutes apart, whose temperatures are both known and at or below the limit.
-  If either is above, it's warm. Everything else is unknown. The stretches cover the log with no
-  hole or overlap, and add up to the totals. (spans.stet, report.stet)
-- **There's no all-clear** if any stretch is unknown, or any reading is above the limit.
+  If both are known and either is above, it's warm. Everything else is unknown, and has a cause that
+  the records show. (spans.stet, report.stet)
+- **Lengths come from the clock, where it can be believed.** If it goes back, is lost, or moves
+  further than the records explain, there's a gap with no length, and so there is for damage at
+  either end of the log. The stretches cover the log with no hole or overlap, each has the minutes
+  and gaps of its parts, and they add up to the totals. (spans.stet, report.stet)
+- **The all-clear is given just when** the log lasts a minute or more, and all of it is cold. It's
+  then for the log's whole length. The headline begins with "Above" just when a reading is, and
+  gives the warm total if there is one. Any damage or unknown stretch brings a warning under it.
   (verdict.stet)
-- **Each point comes from the eight bytes at its address.** Every record reads back as it was
-  written, and one that has a single wrong byte is never taken as intact. (log.stet, order.stet,
-  record.stet)
+- **The tables leave nothing out.** Each warm or unknown stretch has a row, in order, with its
+  length and a link to a point in it. So does each record, with its temperature. (listing.stet)
+
+The first three are claims on the type `Log`, or on the functions that make one, so they hold for
+whichever dump the page has open. The proofs begin once the text has become bytes, and end where a
+view is handed its values. They're about calls that return: indexes, sums and a few `panic`s are
+checked as the page runs, and one that fails stops that step or blanks that view.
 
 These are only tested:
 
-- A few one-line helpers that the claims share with the code, such as `leads` and `Event.amount`.
-- Reading the pasted text, and treating two records with one counter as damaged.
-- That one wrong byte can't turn a blank slot into a record. All 2,040 cases are tried.
-- Where a damaged record goes in the sequence, since its own counter can't be believed.
-- The cause and the length that are given for an unknown stretch.
-- All that the page says and draws. The page tests read the figures, lists, chart and report back,
-  and compare them with a dump that was worked out by hand (page_helpers.tests).
-- The whole path from bytes to report, against a simulated logger with random power cuts, clock
-  changes and damage (log.tests).
+- Reading the pasted text, with generated output of `xxd` and `hexdump -C` among other things. All
+  that's proved is that it gives no more bytes than a logger holds.
+- How a temperature, a date or a length of time is written. The verdict's claims share `degrees` and
+  `duration` with the code, so tests read those back.
+- The order within a run of damaged slots, and where damage goes if no record leads up to it.
+- The rest of each row of the tables, the text report, the marks on the chart, and the explanation
+  of each byte.
+- That the views are handed the open dump and the chosen limit, and all that they draw. The page
+  tests read back the figures, colors, lists, chart, ring and report, and compare them with two
+  dumps that were worked out by hand (page_helpers.tests).
+- That the report matches what really happened in the room. A simulated logger has random power
+  cuts and clock changes. Its memory then gets wrong bytes, and blanked, zeroed, stale, copied and
+  swapped slots, and is cut short (log.tests). No slot gets more than one wrong byte.
+- That "What if it were damaged?" leaves the records in order, and never adds to the known time.
 
 ## Where the brief was silent
 
@@ -81,13 +101,15 @@ These are only tested:
 
 Some things can't be seen in a dump. Damage to several bytes of a record passes the check about once
 in 256 times. A clock change that leaves two records within five minutes looks like no change. And
-nothing shows that records are missing from the very start or end of the log.
+the page doesn't notice records that are missing from the very start or end of the log, as when
+their slots were blanked or the dump was cut between two slots. An all-clear is only for the time
+from the oldest record that's left to the newest.
 
 ## The code
 
 It's all in site/src. The bytes go through hex, record, order, readings, spans, report and verdict,
-which have no vars or views. session.stet has the page's state, and the files that end in `_view`
-draw it.
+which have no vars or views, and whose longer lemmas are in site/src/proofs. session.stet has the
+page's state, and the files that end in `_view` draw it.
 
 The page uses Stet's look, icons, data table, code field, dialog, tabs, toasts, range slider and
 uploads. It leaves out these parts:
