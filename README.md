@@ -55,8 +55,8 @@ These are proved for every dump and every limit, from its bytes to the words of 
   a missing record or a restart also breaks the run. (readings.stet, log.stet)
 - **Unknown time is never counted as cold.** Time is cold just when it lies between two consecutive
   records, at most five minutes apart, whose temperatures are both known and at or below the limit.
-  If both are known and either is above, it's warm. Everything else is unknown, and has a cause that
-  the records show. (spans.stet, report.stet)
+  It's warm if it lies between two such records but either is above. Everything else is unknown, and
+  has a cause that the records show. (spans.stet, report.stet)
 - **Lengths come from the clock, where it can be believed.** If it goes back, is lost, or moves
   further than the records explain, there's a gap with no length, and so there is for damage at
   either end of the log. The stretches cover the log with no hole or overlap, each has the minutes
