@@ -256,3 +256,20 @@ test "the largest memory is read when all of it is damaged" {
   expect report.build(log.points, -180).totals
     == report.Totals { warm: 0, cold: 0, unknown: 0, gaps: 1 }
 }
+
+test "blanking the warm end of a log doesn't earn it the all-clear" {
+  // The small ring wraps, and loses its newest record. The large one loses its oldest.
+  (slot_count, warm_sample) = each((4, 5), (8, 0))
+  var logger = Logger(slot_count, 0, 3_000_000)
+  for sample in 0..6 {
+    // Swings this large are written in full, so all the records that are left can be read.
+    logger.sample(if sample == warm_sample { 50 } else { -200 - sample % 2 * 150 })
+    logger.clock += 5
+  }
+
+  var memory = copy logger.memory
+  start = warm_sample % slot_count * 8
+  memory[start..start + 8].fill(0xFF)
+  log = read(memory) else panic("no order")
+  expect verdict.finding(log.points, report.build(log.points, -180)) == :uncertain
+}
