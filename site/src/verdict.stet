@@ -165,3 +165,17 @@ pub proof fn nobody_is_falsely_reassured(dump: Log, limit: Int, position: Size) 
     damage_is_unknown(dump, summary, position)
   }
 }
+
+// The logger fills its memory from the start. So the all-clear needs a record in every slot, up to
+// the last one that's written.
+pub proof fn all_clear_has_no_hole(dump: Log, limit: Int, hole: Size, written: Size) {
+  require hole < written < dump.slots.size
+  require dump.slots[hole] is not :intact(_) and dump.slots[written] != :erased
+  claim if report.build(dump.points, limit) returns summary
+      and headline(dump.points, summary) returns said {
+    not said.starts_with("At or below")
+  }
+
+  nobody_is_falsely_reassured(dump, limit, hole)
+  nobody_is_falsely_reassured(dump, limit, written)
+}
