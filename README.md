@@ -25,7 +25,8 @@ It's written in Stet, whose pages are experimental. It has only been tried in Ch
 ## The format
 
 The memory is a ring of up to 2,048 slots of eight bytes, and a blank slot is all `FF`. The logger
-writes a record at least every five minutes, and a full reading about once an hour.
+fills it from address zero, and never erases. It writes a record at least every five minutes, and a
+full reading about once an hour.
 
 | Hex digits | Field | Meaning |
 |-|-|-|
@@ -43,9 +44,10 @@ writes a record at least every five minutes, and a full reading about once an ho
 These are proved for every dump and every limit, from its bytes to the words of the verdict:
 
 - **Each point comes from the eight bytes at its address,** read as the table above says. A slot is
-  left out as blank only if it's all `FF`. One wrong byte in a record or a blank slot always makes
-  it damaged. A record is also set aside as damaged just when another has its counter.
-  (record.stet, order.stet, log.stet)
+  left out as blank only if it's all `FF` and there's no record at a higher address. If there is
+  one, the blank slot is a lost record, and counts as damaged. One wrong byte in a record or a blank
+  slot always makes it damaged. A record is also set aside as damaged just when another has its
+  counter. (record.stet, order.stet, log.stet)
 - **Order follows the counter,** across its rollover and whatever the clock says. No written slot is
   dropped or repeated. Damage that follows a record in the ring comes after that record and before
   every newer one. Bytes are refused just when there are none or too many, or when their counters
@@ -101,9 +103,8 @@ These are only tested:
 
 Some things can't be seen in a dump. Damage to several bytes of a record passes the check about once
 in 256 times. A clock change that leaves two records within five minutes looks like no change. And
-the page doesn't notice records that are missing from the very start or end of the log, as when
-their slots were blanked or the dump was cut between two slots. An all-clear is only for the time
-from the oldest record that's left to the newest.
+the page may not notice if the memory's last records were blanked, or the dump was cut between two
+slots. An all-clear is only for the time from the oldest record that's left to the newest.
 
 ## The code
 

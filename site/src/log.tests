@@ -141,7 +141,11 @@ test "a damaged memory gives every record that survives once, in the order it wa
 
   intact = log.points.filter(point => point.slot is :intact(_))
   expect intact.map(point => log.bytes_at(point.position).list()) == survivors
-  expect log.points.size == memory.chunks(8).list().count(slot => slot.any(byte => byte != 0xFF))
+
+  // Every slot up to the last record was written once, even if it's blank now.
+  slots = memory.chunks(8).list()
+  filled = slots.find_last_where(slot => facts.any(fact => fact.bytes == slot)) else 0
+  expect log.points.size == filled + slots[filled..].count(slot => slot.any(byte => byte != 0xFF))
   expect log.damaged_count() == log.points.size - survivors.size
 }
 

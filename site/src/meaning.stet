@@ -81,6 +81,7 @@ fn describe_damage(damage: Damage, bytes: [u8]) -> Text {
     :impossible_value => "The check matches, but the logger never writes this value."
     :cut_short => "The dump stops after {bytes.size} of this record’s eight bytes."
     :shared_counter => "Another record has the same counter, so neither can be placed."
+    :blanked => "This slot is blank, but the logger has written past it, so a record was lost."
   }
 }
 

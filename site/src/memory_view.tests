@@ -1,5 +1,5 @@
 import test_tabs { css, open_tab, wait }
-import ./page_helpers { open_rough_night, open_short_night, selected }
+import ./page_helpers { open_rough_night, open_short_night, selected, short_night }
 
 with test_tabs
 
@@ -54,7 +54,7 @@ test "the ring doesn't show a blank or a copied slot as cold" {
   counts = ["cold", "unknown", "damaged", "erased"].map(shade => tab.count(css(".slot.{shade}")))
   expect counts == [5, 1, 2, 2]
   expect tab.texts(css(".facts dt, .facts dd")).join(" | ")
-    == "Oldest record | 0000 | Counter rolls over | None | Newest record | 0040 | First of 2 damaged | 0030"
+    == "Oldest record | 0000 | Counter rolls over | None | Newest record | 0038 | First of 2 damaged | 0028"
 }
 
 test "an erased slot can be selected, though it isn't in the sequence" {
@@ -63,6 +63,19 @@ test "an erased slot can be selected, though it isn't in the sequence" {
   tab.click(css("#slot-1"))
   expect selected(tab) == "--.- °C | Erased | At 0008"
   expect tab.is_disabled("Older record") and tab.is_disabled("Newer record")
+}
+
+test "a blank slot that the logger has written past is shown as a lost record" {
+  tab = open_tab("/")
+  tab.paste("Paste a dump", short_night.replace("C0 09 00 00 09 F6 00 F9", "FF".repeat(8)))
+  tab.click(css("#slot-4"))
+  expect selected(tab) == "--.- °C | Damaged | 14 of 14, at 0020"
+  expect tab.is_visible(
+    "This slot is blank, but the logger has written past it, so a record was lost."
+  )
+  expect tab.texts(css("#caveat")) == [
+    "The temperature is unknown for 16 min, plus 2 gaps of unknown length. The room may have been warm then.",
+  ]
 }
 
 test "the dump scrolls to the selected record" {

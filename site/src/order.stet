@@ -10,7 +10,8 @@ pub const half_range = counter_range / 2
 pub data Entry { position: Size, slot: Slot }
 
 // Decodes every slot. If two records have one counter, there's no telling which of them belongs in
-// the sequence, so both count as damaged.
+// the sequence, so both count as damaged. So does a blank slot that has a record after it, since
+// the logger fills its memory from the start.
 pub fn read_slots(bytes: [u8]) -> List<Slot> {
   claim are_read_from(result, bytes)
 
@@ -28,13 +29,17 @@ pub fn read_slots(bytes: [u8]) -> List<Slot> {
     if counter_of(slots[i]) is some(counter) { counted_twice(slots, i, counter) }
   }
 
-  slots.map(slot => {
+  last_record = slots.find_last_where(slot => slot is :intact(_)) else 0
+  List.filled_by(slots.size, position => {
+    slot = slots[position]
     is_shared = counter_of(slot) is some(counter) and counters.count(other => other == counter) > 1
-    if is_shared { :damaged(:shared_counter) } else { slot }
+    if is_shared { return :damaged(:shared_counter) }
+    if slot == :erased and position < last_record { :damaged(:blanked) } else { slot }
   })
 }
 
-// Each slot is what its own bytes say, unless it's a record and another has the same counter.
+// Each slot is what its own bytes say, unless it's a record and another has the same counter, or
+// it's blank and there's a record at a higher address.
 pub spec fn are_read_from(slots: [Slot], bytes: [u8]) -> Bool {
   slots.size == bytes.size.ceil_div(8) and every i in 0..slots.size {
     own = record.decode(slot_bytes(bytes, i))
@@ -42,7 +47,17 @@ pub spec fn are_read_from(slots: [Slot], bytes: [u8]) -> Bool {
       j != i and have_one_counter(own, record.decode(slot_bytes(bytes, j)))
     }
 
-    slots[i] == if is_shared { :damaged(:shared_counter) } else { own }
+    is_blanked = own == :erased
+      and any j in i + 1..slots.size { record.decode(slot_bytes(bytes, j)) is :intact(_) }
+
+    slots[i]
+      == if is_shared {
+        :damaged(:shared_counter)
+      } else if is_blanked {
+        :damaged(:blanked)
+      } else {
+        own
+      }
   }
 }
 

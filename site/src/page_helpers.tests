@@ -38,25 +38,25 @@ pub const short_night = """
 //
 //     address  counter  clock  record               temperature  until the next record
 //     0000     10       22:00  full reading         −20.0        5 min cold
-//     0008     11       22:05  change +0.1          −19.9        10 min unknown
-//     0010                     blanked
-//     0018     13       22:15  change +0.1          unknown      5 min unknown
-//     0020     14       22:20  full reading         −20.0        can't be timed
-//     0028     15       21:25  change +0.0          −20.0        15 min unknown
-//     0030     16       21:30  change +0.0          unknown
-//     0038                     a copy of 0030       unknown
-//     0040     18       21:40  full reading         −21.0
+//     0008     11       22:05  change +0.1          −19.9        10 min unknown, as 12 is missing
+//     0010     13       22:15  change +0.1          unknown      5 min unknown
+//     0018     14       22:20  full reading         −20.0        can't be timed
+//     0020     15       21:25  change +0.0          −20.0        15 min unknown
+//     0028     16       21:30  change +0.0          unknown
+//     0030                     a copy of 0028       unknown
+//     0038     18       21:40  full reading         −21.0
+//     0040                     never written
 //     0048                     never written
 const rough_night = """
   0000: A0 0A 38 56 08 FF 38 DF
   0008: C0 0B 38 56 0D 01 00 B8
-  0010: FF FF FF FF FF FF FF FF
-  0018: C0 0D 38 56 17 01 00 6B
-  0020: A0 0E 38 56 1C FF 38 72
-  0028: C0 0F 38 55 E5 00 00 AC
+  0010: C0 0D 38 56 17 01 00 6B
+  0018: A0 0E 38 56 1C FF 38 72
+  0020: C0 0F 38 55 E5 00 00 AC
+  0028: C0 10 38 55 EA 00 00 E5
   0030: C0 10 38 55 EA 00 00 E5
-  0038: C0 10 38 55 EA 00 00 E5
-  0040: A0 12 38 55 F4 FF 2E C0
+  0038: A0 12 38 55 F4 FF 2E C0
+  0040: FF FF FF FF FF FF FF FF
   0048: FF FF FF FF FF FF FF FF
   """
 

@@ -31,7 +31,14 @@ pub type Event =
 
 pub data Record { counter: Counter, clock: ClockTime, event: Event }
 
-pub type Damage = failed_check | unknown_kind | impossible_value | cut_short | shared_counter
+pub type Damage =
+  | failed_check
+  | unknown_kind
+  | impossible_value
+  | cut_short
+  | shared_counter
+  | blanked
+
 pub type Slot = erased | damaged(Damage) | intact(Record)
 
 // How far the temperature has moved since the record before, if this kind of record says.

@@ -44,9 +44,9 @@ test "the report doesn't count blank slots, and lists each cause of unknown time
     "Period, by the logger’s clock: 7 Jan 2027, 22:00 to 21:40",
     "",
     "Warm or unknown, from oldest to newest:",
-    "1. Unknown: missing records. 7 Jan 2027, 22:05 to 22:20. 15 min. See address 0018.",
-    "2. Unknown: clock jumped. 7 Jan 2027, 22:20 to 21:25. Can’t be timed. See address 0028.",
-    "3. Unknown: damaged record. 7 Jan 2027, 21:25 to 21:40. 15 min. See address 0030.",
+    "1. Unknown: missing records. 7 Jan 2027, 22:05 to 22:20. 15 min. See address 0010.",
+    "2. Unknown: clock jumped. 7 Jan 2027, 22:20 to 21:25. Can’t be timed. See address 0020.",
+    "3. Unknown: damaged record. 7 Jan 2027, 21:25 to 21:40. 15 min. See address 0028.",
   ]
 }
 
