@@ -46,6 +46,17 @@ test "a power cut is timed only if the clock was kept" {
   expect judged([before, intact(2, 102, :restart(true))]) == [(restart, 0, 1)]
 }
 
+test "a power cut isn't timed by a lost clock just because its restart is damaged" {
+  // The battery is flat, so every cut loses the clock. The second one could have lasted all night.
+  slots = [
+    intact(1, 0, :restart(true)),
+    intact(2, 0, :full(-250)),
+    broken,
+    intact(4, 0, :full(-190)),
+  ]
+  expect judged(slots) == [(restart, 0, 0), (damage, 0, 1)]
+}
+
 test "a clock that jumps either way adds no time and takes none away" {
   before = intact(1, 100, :full(-250))
   expect judged([before, intact(2, 99, :change(0))]) == [(clock_jump, 0, 1)]
