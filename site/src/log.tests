@@ -193,6 +193,29 @@ test "a damaged memory never gives a wrong temperature or length, or calls warm 
   }
 }
 
+test "with a flat battery, every length that's given is the time that really passed" (
+  slot_count: SlotCount,
+  counter: Counter,
+  drawn: List<Step>,
+  harms: List<Harm>,
+) {
+  // Nobody sets the clock, and every power cut loses it.
+  steps = ([Step.power_cut(0, true)] + drawn).map(step => match step {
+    :power_cut(minutes, _) => Step.power_cut(minutes, true)
+    :move_clock(_) => Step.sample(5, 0)
+    else => step
+  })
+
+  (written, facts) = run(slot_count, counter, steps)
+  log = read(harmed(written, facts, harms)) else panic("no order")
+  number = numbers(log, facts)
+  for span in report.build(log.points, -180).spans {
+    if span.gaps > 0 { continue }
+    (from, to) = (number[span.from] else panic("damaged"), number[span.to] else panic("damaged"))
+    expect span.minutes == facts[to].minute - facts[from].minute
+  }
+}
+
 test "a cold night that fits in the memory gets the all-clear, for all of its length" (
   counter: Counter,
   waits: List<Wait>,
