@@ -60,9 +60,10 @@ These are proved for every dump and every limit, from its bytes to the words of 
   It's warm if it lies between two such records but either is above. Everything else is unknown, and
   has a cause that the records show. (spans.stet, report.stet)
 - **Lengths come from the clock, where it can be believed.** If it goes back, is lost, or moves
-  further than the records explain, there's a gap with no length, and so there is for damage at
-  either end of the log. The stretches cover the log with no hole or overlap, each has the minutes
-  and gaps of its parts, and they add up to the totals. (spans.stet, report.stet)
+  further than the records explain, there's a gap with no length. So there is for damage at either
+  end of the log, and where the clock is so near zero that a damaged or missing record could have
+  been the restart that lost it. The stretches cover the log with no hole or overlap, each has the
+  minutes and gaps of its parts, and they add up to the totals. (spans.stet, report.stet)
 - **The all-clear is given just when** the log lasts a minute or more, and all of it is cold. It's
   then for the log's whole length. The headline begins with "Above" just when a reading is, and
   gives the warm total if there is one. Any damage or unknown stretch brings a warning under it.

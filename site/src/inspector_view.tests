@@ -76,7 +76,10 @@ test "added damage turns known time into unknown time, until the dump is restore
   expect tab.has_text(css(".altered"), "These figures include damage that you added.")
   tab.click(css("#slot-2"))
   tab.click("What if it were damaged?")
-  expect tab.texts(css(".figures dd")) == ["0 min", "34 min or more", "8 min", "−19.0 °C"]
+
+  // The clock has just been lost, so this slot could hold another restart, and can't be timed.
+  expect tab.texts(css(".figures dd")) == ["0 min", "29 min or more", "8 min", "−19.0 °C"]
+  expect tab.has_text(css("#caveat"), "29 min, plus 2 gaps of unknown length")
   tab.click("Restore the dump")
   expect tab.texts(css(".figures dd")) == ["12 min", "16 min or more", "14 min", "−12.0 °C"]
   expect tab.count(css(".altered")) == 0

@@ -21,22 +21,27 @@ pub fn minutes_between(before: Record, after: Record) -> Int? {
 
   minutes = after.clock - before.clock
   steps = steps_between(before.counter, after.counter)
+
+  // One of the records that can't be read may be a restart that sent the clock back to zero.
+  could_be_lost = steps > 1 and after.clock <= (steps - 1) * longest_wait
   is_believable = match after.event {
     :restart(true) => false
     :restart(false) if steps == 1 => true
-    else => minutes <= steps * longest_wait
+    else => minutes <= steps * longest_wait and not could_be_lost
   }
 
   if is_believable and minutes >= 0 { minutes } else { none }
 }
 
-// Time is measured unless the clock goes back, is lost, or moves further than the records explain.
-// Only a power cut explains any length of time.
+// Time is measured unless the clock goes back, may have been lost, or moves further than the
+// records explain. Only a power cut explains any length of time.
 pub spec fn can_be_timed(before: Record, after: Record) -> Bool {
   minutes = after.clock - before.clock
   steps = after.counter - before.counter + if after.counter < before.counter { 4096 } else { 0 }
   is_power_cut = after.event == :restart(false) and steps == 1
-  minutes >= 0 and after.event != :restart(true) and (is_power_cut or minutes <= 5 * steps)
+  unread = steps - 1
+  may_be_lost = after.event == :restart(true) or (unread > 0 and after.clock <= 5 * unread)
+  minutes >= 0 and not may_be_lost and (is_power_cut or minutes <= 5 * steps)
 }
 
 // Whether two neighboring points vouch for all of the time between them.

@@ -27,7 +27,7 @@ test "the time around damage is unknown, though both sides are cold" {
 }
 
 test "the time around a missing record is unknown, even between full readings" {
-  expect judged([intact(1, 0, :full(-250)), intact(3, 4, :full(-250))])
+  expect judged([intact(1, 100, :full(-250)), intact(3, 104, :full(-250))])
     == [(:unknown(:lost(:missing_records)), 4, 0)]
 }
 
@@ -55,6 +55,12 @@ test "a power cut isn't timed by a lost clock just because its restart is damage
     intact(4, 0, :full(-190)),
   ]
   expect judged(slots) == [(restart, 0, 0), (damage, 0, 1)]
+}
+
+test "lost records are timed only if the clock is too far on to have restarted among them" {
+  before = intact(1, 2, :full(-250))
+  expect judged([before, broken, broken, intact(4, 10, :full(-250))]) == [(damage, 0, 1)]
+  expect judged([before, broken, broken, intact(4, 11, :full(-250))]) == [(damage, 9, 0)]
 }
 
 test "a clock that jumps either way adds no time and takes none away" {

@@ -16,7 +16,7 @@ test "a log that's all known and cold gets the all-clear" {
 }
 
 test "any unknown stretch withholds the all-clear, however short" {
-  expect said([intact(1, 0, :full(-200)), intact(2, 5, :change(0)), intact(4, 5, :full(-200))])
+  expect said([intact(1, 60, :full(-200)), intact(2, 65, :change(0)), intact(4, 65, :full(-200))])
     == (
       "No reading above −18.0 °C, but the log is incomplete",
       "The temperature is unknown for less than a minute. The room may have been warm then.",
