@@ -72,6 +72,13 @@ test "a file is read as text or as raw bytes" {
   expect tab.is_visible(name) and tab.texts(css("#headline")) == [short_night_headline]
 }
 
+test "a picture doesn't replace the open dump" {
+  tab = open_short_night()
+  tab.add_file("image.png", "image/png", hex.parse("89504E47 0D0A1A0A 0000000D 49484452"))
+  tab.drop_files(css("main"), ["image.png"])
+  expect tab.texts(css(".source, #headline")) == ["Pasted dump", short_night_headline]
+}
+
 test "a file's text can be far larger than the bytes that it spells" {
   tab = open_tab("/")
   tab.add_file("night.txt", "text/plain", "# {"-".repeat(200_000)}\n{short_night}".bytes)
