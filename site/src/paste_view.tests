@@ -79,6 +79,34 @@ test "a picture doesn't replace the open dump" {
   expect tab.texts(css(".source, #headline")) == ["Pasted dump", short_night_headline]
 }
 
+type Route = pasted_text | text_file | raw_file
+
+test "input with no record in it replaces nothing, by any route, until the person says so" {
+  set_time_limit(120s)
+  route = each(Route.pasted_text, :text_file, :raw_file)
+  (bytes, caveat) = each(
+    (List.filled(16, u8(0xFF)), "The memory is blank."),
+    (hex.parse(short_night)[1..].list(), "Every record is damaged."),
+  )
+
+  tab = open_short_night()
+  if route == :pasted_text {
+    tab.paste("Paste a dump", hex.format(bytes))
+  } else {
+    tab.add_file(
+      "stray",
+      "",
+      if route == :raw_file { bytes } else { hex.format(bytes).into_bytes() },
+    )
+    tab.drop_files(css("main"), ["stray"])
+  }
+
+  expect tab.texts(css("#headline")) == [short_night_headline]
+  expect tab.value("Hex dump") == hex.format(bytes)
+  tab.click("Read the dump")
+  expect tab.has_text(css("#caveat"), caveat)
+}
+
 test "a file's text can be far larger than the bytes that it spells" {
   tab = open_tab("/")
   tab.add_file("night.txt", "text/plain", "# {"-".repeat(200_000)}\n{short_night}".bytes)
