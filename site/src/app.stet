@@ -12,20 +12,24 @@ import ./session
 import ./summary_view { Summary }
 import ./tables_view { Tables }
 
+// The inner handler hears a paste before the drop zone does. The outer one hears it when nothing
+// has the focus.
 view Page() {
-  <div on.paste={if not event.in_text_field { paste_view.take_paste(event.text) }}>
+  <div on.paste={paste_view.take_paste(event)}>
     <uploads.DropZone
       class="app"
       on.files={if value.first() is some(file) { paste_view.take_file(file) }}
     >
-      <TopBar/>
-      <main>
-        <div class="findings">
-          <Summary/><Chart key={session.open_count}/><div class="pair"><Tables/><Ring/></div>
-        </div>
-        <div class="evidence"><Inspector/><Memory/></div>
-      </main>
-      <PasteDialog/>
+      <div on.paste={paste_view.take_paste(event)}>
+        <TopBar/>
+        <main>
+          <div class="findings">
+            <Summary/><Chart key={session.open_count}/><div class="pair"><Tables/><Ring/></div>
+          </div>
+          <div class="evidence"><Inspector/><Memory/></div>
+        </main>
+        <PasteDialog/>
+      </div>
       <toasts.ToastList/>
     </uploads.DropZone>
   </div>

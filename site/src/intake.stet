@@ -3,7 +3,7 @@ import ./hex { Problem, largest_dump }
 import ./log { Log }
 import ./order
 
-pub type Refusal = empty | too_large | no_order | unreadable_file | bad_text(Problem)
+pub type Refusal = empty | too_large | no_order | no_records | unreadable_file | bad_text(Problem)
 
 pub fn from_text(text: Str) -> Log fails Refusal {
   claim if succeeds { hex.parse(text) == result.bytes }
@@ -26,6 +26,7 @@ pub fn Refusal.message(self) -> Text {
     :too_large => "A logger holds at most {largest_dump.with_commas()} bytes, and this has more."
     :no_order =>
       "These records’ counters are too far apart to put in order. Are two dumps mixed together?"
+    :no_records => "There’s no intact record in this. Choose “Read the dump” to open it anyway."
     :unreadable_file => "That file couldn’t be read."
     :bad_text(problem) => "Line {problem.line}: {describe(problem.mistake)}"
   }

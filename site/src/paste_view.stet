@@ -4,6 +4,7 @@ import icons { Icon }
 import uploads
 import extra/code_view { CodeField, Mark }
 import widgets/dialog
+import ./hex
 import ./intake { Refusal }
 import ./log { Log }
 import ./session
@@ -17,17 +18,12 @@ var refusal: Refusal? = none
 
 pub fn open_dialog() { @is_open = true }
 
-// A stray paste mustn't replace the dump that's open, so text with no record in it only gets as
-// far as the dialog.
-pub fn take_paste(text: Str) {
-  if text.is_blank() { return }
-  @draft = text
-  dump = intake.from_text(text) catch problem { return refuse(problem) }
-  if dump.records().is_empty() {
-    (@is_open, @refusal) = (true, none)
-  } else {
-    accept("Pasted dump", dump)
-  }
+// A spreadsheet copies a picture of its cells along with their text, and the drop zone would take
+// the picture. So it only gets to hear a paste of some other file.
+pub fn take_paste(event: TextEvent) {
+  if event.files.any(file => not Files.content_type(file).starts_with("image/")) { return }
+  event.stop_propagation()
+  if not event.in_text_field and not event.text.is_blank() { offer_text("Pasted dump", event.text) }
 }
 
 // A file can hold the hex as text, or the memory's raw bytes.
@@ -35,17 +31,26 @@ pub action take_file(file: File) {
   restart if running
 
   if Files.size(file) > largest_file { return refuse(:too_large) }
-  if await Files.read_text(file) is some(text) {
-    @draft = text
-    return read_draft(Files.name(file))
-  }
-
+  if await Files.read_text(file) is some(text) { return offer_text(Files.name(file), text) }
   bytes = await Files.read_bytes(file) else return refuse(:unreadable_file)
-  accept(Files.name(file), intake.from_bytes(bytes) catch problem { return refuse(problem) })
+  dump = intake.from_bytes(bytes) catch problem { return refuse(problem) }
+  @draft = hex.format(bytes)
+  offer(Files.name(file), dump)
 }
 
-fn read_draft(name: Str) {
-  accept(name, intake.from_text(@draft) catch problem { return refuse(problem) })
+fn offer_text(name: Str, text: Str) {
+  @draft = text
+  offer(name, intake.from_text(text) catch problem { return refuse(problem) })
+}
+
+// A stray paste or file mustn't replace the dump that's open, so one with no record in it only gets
+// as far as the dialog.
+fn offer(name: Str, dump: Log) {
+  if dump.records().is_empty() { refuse(:no_records) } else { accept(name, dump) }
+}
+
+fn read_draft() {
+  accept("Pasted dump", intake.from_text(@draft) catch problem { return refuse(problem) })
 }
 
 fn accept(name: Str, dump: Log) {
@@ -81,7 +86,7 @@ pub view PasteDialog() {
 
   if @is_open {
     <dialog.Dialog class="paste" aria-labelledby="paste-title" on.close={@is_open = false}>
-      <form on.submit={read_draft("Pasted dump")}>
+      <form on.submit={read_draft()}>
         <h2 id="paste-title">"Paste a dump"</h2>
         <p class="muted">
           "Plain hex will do, and so will the output of xxd or hexdump -C. It stays in this browser."

@@ -103,6 +103,7 @@ test "input with no record in it replaces nothing, by any route, until the perso
 
   expect tab.texts(css("#headline")) == [short_night_headline]
   expect tab.value("Hex dump") == hex.format(bytes)
+  expect tab.has_text(role(:alert), "There’s no intact record in this.")
   tab.click("Read the dump")
   expect tab.has_text(css("#caveat"), caveat)
 }
