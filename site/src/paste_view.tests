@@ -72,6 +72,17 @@ test "a file is read as text or as raw bytes" {
   expect tab.is_visible(name) and tab.texts(css("#headline")) == [short_night_headline]
 }
 
+test "a text file that Windows saved as UTF-16 is read as text" {
+  tab = open_tab("/")
+  tab.add_file(
+    "night.txt",
+    "text/plain",
+    [u8(0xFF), 0xFE] + short_night.bytes.flat_map(byte => [byte, 0]),
+  )
+  tab.drop_files(css("main"), ["night.txt"])
+  expect tab.texts(css("#headline")) == [short_night_headline]
+}
+
 test "a picture doesn't replace the open dump" {
   tab = open_short_night()
   tab.add_file("image.png", "image/png", hex.parse("89504E47 0D0A1A0A 0000000D 49484452"))
