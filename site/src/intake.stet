@@ -20,6 +20,11 @@ pub fn from_bytes(bytes: [u8]) -> Log fails Refusal {
   log.read(bytes) else fail Refusal.no_order
 }
 
+// A file can hold the hex as text, or the memory's raw bytes. For those, this returns none.
+pub fn text_in(file: [u8]) -> Text? {
+  (try file.utf8()).strip_prefix("\u{FEFF}") else try file.utf8()
+}
+
 pub fn Refusal.message(self) -> Text {
   match self {
     :empty => "There are no bytes to read yet."

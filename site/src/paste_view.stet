@@ -26,13 +26,12 @@ pub fn take_paste(event: TextEvent) {
   if not event.in_text_field and not event.text.is_blank() { offer_text("Pasted dump", event.text) }
 }
 
-// A file can hold the hex as text, or the memory's raw bytes.
 pub action take_file(file: File) {
   restart if running
 
   if Files.size(file) > largest_file { return refuse(:too_large) }
-  if await Files.read_text(file) is some(text) { return offer_text(Files.name(file), text) }
   bytes = await Files.read_bytes(file) else return refuse(:unreadable_file)
+  if intake.text_in(bytes) is some(text) { return offer_text(Files.name(file), text) }
   dump = intake.from_bytes(bytes) catch problem { return refuse(problem) }
   @draft = hex.format(bytes)
   offer(Files.name(file), dump)
