@@ -2,6 +2,7 @@
 import ./hex { Problem, largest_dump }
 import ./log { Log }
 import ./order
+import ./record { slot_size }
 
 pub type Refusal = empty | too_large | no_order | no_records | unreadable_file | bad_text(Problem)
 
@@ -22,7 +23,26 @@ pub fn from_bytes(bytes: [u8]) -> Log fails Refusal {
 
 // A file can hold the hex as text, or the memory's raw bytes. For those, this returns none.
 pub fn text_in(file: [u8]) -> Text? {
-  (try file.utf8()).strip_prefix("\u{FEFF}") else try file.utf8()
+  if utf16_in(file) is some(text) { return text }
+
+  // Every record and every blank slot has one of these bytes, and text hardly ever does.
+  binary_count = file.count(byte => byte <= 0x02 or byte >= 0xFD)
+  if binary_count > 0 and binary_count >= file.size / slot_size { return none }
+  if file.utf8() is some(text) { return text.strip_prefix("\u{FEFF}") else text }
+  if binary_count == 0 { Text.from_latin1(file) } else { none }
+}
+
+// Windows writes this, with a mark in front. A damaged slot can look like the mark, so most of the
+// characters have to be ones that a dump would use.
+fn utf16_in(file: [u8]) -> Text? {
+  units = match file {
+    [0xFF, 0xFE, ..] => file[2..].chunks(2).filter_map(pair => pair.le16(0))
+    [0xFE, 0xFF, ..] => file[2..].chunks(2).filter_map(pair => pair.be16(0))
+    else => return none
+  }
+
+  plain_count = units.count(unit => unit is 0x09..=0xFF)
+  if plain_count * 4 > units.size * 3 { Text.from_utf16(units) } else { none }
 }
 
 pub fn Refusal.message(self) -> Text {
