@@ -43,6 +43,18 @@ test "hexdump's star repeats the line above it" {
   expect parse(text) == List.filled_by(16, i => u8(i + 1)) + List.filled(48, u8(0xFF))
 }
 
+test "od's addresses aren't taken for bytes" {
+  text = """
+    000000 01 02 03 04 05 06 07 08 09 0a 0b 0c 0d 0e 0f 10
+    000010 ff ff ff ff ff ff ff ff ff ff ff ff ff ff ff ff
+    *
+    000040 ff ff
+    000042
+    """
+
+  expect parse(text) == List.filled_by(16, i => u8(i + 1)) + List.filled(50, u8(0xFF))
+}
+
 test "a mistake is reported where it is" {
   expect parse("F3 A2\n00 O1 02") fails Problem {
     mistake: :not_hex("O1"),
