@@ -90,7 +90,7 @@ test "no text causes a panic" (text: Text) {
 const awkward = ", |#*:0Ax.".bytes
 
 type Byte = any_byte(u8) | awkward(u8) | blank_row
-type Layout = xxd | xxd_by_bytes | xxd_plain | hexdump
+type Layout = xxd | xxd_by_bytes | xxd_plain | hexdump | od | editor
 
 fn bytes_from(drawn: [Byte]) -> List<u8> {
   drawn.flat_map(byte => match byte {
@@ -100,7 +100,7 @@ fn bytes_from(drawn: [Byte]) -> List<u8> {
   })
 }
 
-// What `xxd`, `xxd -g 1`, `xxd -p` and `hexdump -C` print.
+// What `xxd`, `xxd -g 1`, `xxd -p`, `hexdump -C` and `od -Ax -tx1` print, and a hex editor shows.
 fn printed(layout: Layout, bytes: [u8]) -> Text {
   rows = bytes.chunks(if layout == :xxd_plain { 30 } else { 16 }).list()
   var lines = List<Text>()
@@ -111,17 +111,20 @@ fn printed(layout: Layout, bytes: [u8]) -> Text {
       :xxd => "{address}: {grouped(row, 2).pad_end(39)}  {shown}"
       :xxd_by_bytes => "{address}: {grouped(row, 1).pad_end(47)}  {shown}"
       :xxd_plain => codec.hex(row)
-      :hexdump if i > 0 and row == rows[i - 1] => "*"
+      :hexdump | :od if i > 0 and row == rows[i - 1] => "*"
       :hexdump => {
         halves = row.chunks(8).map(half => grouped(half, 1)).join("  ")
         "{address}  {halves.pad_end(48)}  |{shown}|"
       }
+      :od => "{(i * 16).hex(6)} {grouped(row, 1)}"
+      :editor => "{(i * 16).hex(4)}  {grouped(row, 1).pad_end(47)}  {shown}"
     }
 
     if line != "*" or lines.last() != "*" { lines.push(line) }
   }
 
   if layout == :hexdump and not bytes.is_empty() { lines.push(bytes.size.hex(8)) }
+  if layout == :od and not bytes.is_empty() { lines.push(bytes.size.hex(6)) }
   lines.map(line => "{line}\n").join("")
 }
 
@@ -129,7 +132,7 @@ fn grouped(row: [u8], size: Size) -> Text {
   row.chunks(size).map(group => codec.hex(group)).join(" ")
 }
 
-test "what xxd and hexdump print reads back, whatever its text column holds" (
+test "what each tool prints reads back, whatever its text column holds" (
   layout: Layout,
   drawn: List<Byte>,
 ) {
@@ -142,7 +145,7 @@ test "what xxd and hexdump print reads back, whatever its text column holds" (
 }
 
 test "a lost line is noticed at the next address" (drawn: List<Byte>, place: u8) {
-  var lines = printed(each(Layout.xxd, :xxd_by_bytes, :hexdump), bytes_from(drawn))
+  var lines = printed(each(Layout.xxd, :xxd_by_bytes, :hexdump, :od, :editor), bytes_from(drawn))
     .lines()
     .map(line => Text(line))
   if lines.size < 2 { return }
@@ -152,7 +155,7 @@ test "a lost line is noticed at the next address" (drawn: List<Byte>, place: u8)
   if lost > 0 and lines[lost - 1] == "*" or lines[lost + 1] == "*" { return }
   _ = lines.remove(lost)
 
-  // With no row above it, hexdump's closing address is just four bytes of plain hex.
-  if lines.size == 1 and lines[0].size == 8 { return }
+  // With no row above it, a closing address is just a few bytes of plain hex.
+  if lines.size == 1 and lines[0].size <= 8 { return }
   expect parse(lines.join("\n")) fails Problem { mistake: :wrong_address(_), .. }
 }
