@@ -14,9 +14,9 @@ It's written in Stet, whose pages are experimental. It has only been tried in Ch
 ## Using it
 
 - **Paste a dump** anywhere on the page, or drop a file on it. It reads plain hex, the output of
-  `xxd` or `hexdump -C`, and raw bytes. A text file can be in UTF-8, UTF-16 or Latin-1. Anything
-  with no intact record in it waits in the dialog, so that a stray paste or file doesn't replace the
-  open dump.
+  `xxd`, `hexdump -C` or `od -Ax -tx1`, and raw bytes. A text file can be in UTF-8, UTF-16 or
+  Latin-1. Anything with no intact record in it waits in the dialog, so that a stray paste or file
+  doesn't replace the open dump.
 - **Try an example.** There are four, and **Copy hex** gives you one to edit and paste back.
 - **Set the limit,** which starts at −18 °C.
 - **Click a point,** a stretch, a slot in the ring or a line of the dump to see its bytes and how

@@ -1,4 +1,5 @@
-// Reads the text of a hex dump. That can be bare hex, or what `xxd` or `hexdump -C` prints.
+// Reads the text of a hex dump. That can be bare hex, or what `xxd`, `hexdump -C` or
+// `od -Ax -tx1` prints.
 import codec
 import ./order { half_range }
 import ./record { slot_size }
@@ -37,7 +38,8 @@ pub fn parse(text: Str) -> List<u8> fails Problem {
 type Reader {
   bytes: List<u8> = [],
   last_row: List<u8> = [],
-  has_addresses: Bool = false,
+  // How many characters the last address took, if there has been one.
+  address_size: Size? = none,
   // A line with only a star stands for copies of the row above, up to the next address.
   open_repeat: Problem? = none,
 }
@@ -52,7 +54,7 @@ fn Reader.read_line(edit self, line: Str, number: Size) {
     return
   }
 
-  address = address_in(words, @has_addresses)
+  address = @address_in(words)
   if address is some(stated) { @go_to(stated, first) }
   if @open_repeat is some(problem) { fail problem }
 
@@ -68,7 +70,7 @@ fn Reader.read_line(edit self, line: Str, number: Size) {
 }
 
 fn Reader.go_to(edit self, address: Int, word: Word) {
-  @has_addresses = true
+  @address_size = word.text.size
   if @open_repeat.take() is not none and not @last_row.is_empty() {
     while @bytes.size + @last_row.size <= address {
       if @bytes.size + @last_row.size > largest_dump { fail word.problem(:too_large) }
@@ -102,13 +104,19 @@ fn split_words(line: Str, number: Size) -> List<Word> {
   words
 }
 
-// An address ends with a colon, except in `hexdump -C`. There it has eight digits, and is followed
-// by single bytes or, on the last line, by nothing.
-fn address_in(words: [Word], has_addresses: Bool) -> Int? {
+// An address may end with a colon. If not, it's followed by single bytes or, on the last line, by
+// nothing. It then has eight digits, or four or six if the dump has begun that way.
+fn Reader.address_in(self, words: [Word]) -> Int? {
   first = (try words.first()).text
   if first.strip_suffix(":") is some(digits) { return without_prefix(digits).parse_digits(16) }
-  is_address = if words.get(1) is some(second) { second.text.size == 2 } else { has_addresses }
-  if first.size == 8 and is_address { first.parse_digits(16) } else { none }
+  is_short = first.size is 4 | 6 and (@bytes.is_empty() or @address_size == first.size)
+  is_address = if words.get(1) is some(second) {
+    second.text.size == 2
+  } else {
+    @address_size is not none
+  }
+
+  if (first.size == 8 or is_short) and is_address { first.parse_digits(16) } else { none }
 }
 
 // Whether the rest of a line only shows its bytes again as text. That can look like more hex.

@@ -4,7 +4,9 @@ test "bare hex is read however it's spaced" {
   }
 }
 
-test "groups of eight digits aren't taken for addresses" {
+test "groups of digits aren't taken for addresses" {
+  expect parse("0000 0102\n0304 05") == [0, 0, 1, 2, 3, 4, 5]
+  expect parse("0000: 0001\n0203") == [0, 1, 2, 3]
   expect parse("00000000 01020304\n05060708") == [0, 0, 0, 0, 1, 2, 3, 4, 5, 6, 7, 8]
 }
 
