@@ -12,6 +12,13 @@ test "the page opens on an example, and says that it is one" {
   expect tab.texts(css("#headline")) == ["At or below −18.0 °C for all 12 h"]
 }
 
+test "looking at an example doesn't lose the dump that was pasted" {
+  tab = open_short_night()
+  tab.type("Example", "A quiet night")
+  tab.click("Back to your dump")
+  expect tab.texts(css(".source, #headline")) == ["Pasted dump", "Above −18.0 °C for 12 min"]
+}
+
 test "the limit can be typed or stepped" {
   tab = open_tab("/")
   tab.type("Example", "A quiet night")
