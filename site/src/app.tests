@@ -1,7 +1,7 @@
 import test_tabs { css, open_blank_tab, open_tab, wait }
 import ./hex
 import ./logger { Logger }
-import ./page_helpers { open_short_night, paste_dump }
+import ./page_helpers { open_short_night, paste_dump, short_night }
 
 with test_tabs
 
@@ -17,6 +17,39 @@ test "looking at an example doesn't lose the dump that was pasted" {
   tab.type("Example", "A quiet night")
   tab.click("Back to your dump")
   expect tab.texts(css(".source, #headline")) == ["Pasted dump", "Above −18.0 °C for 12 min"]
+}
+
+type Detour = example | added_damage | round_trip
+
+test "the latest dump of the person's own can be got back, just as it was opened" {
+  set_time_limit(120s)
+  tab = open_tab("/")
+  expect not tab.is_visible("Back to your dump")
+  tab.paste("Paste a dump", "AF FD 38 56 0D FF 38 06")
+  tab.type("Example", "A quiet night")
+  tab.paste("Paste a dump", short_night)
+  for detour in [
+    each(Detour.example, :added_damage, :round_trip),
+    each(Detour.example, :added_damage),
+  ] {
+    match detour {
+      :example => tab.type("Example", "A failing memory chip")
+      :added_damage => {
+        tab.click("Older record")
+        tab.click("What if it were damaged?")
+      }
+      :round_trip => {
+        tab.type("Example", "A quiet night")
+        tab.click("Back to your dump")
+      }
+    }
+  }
+
+  tab.type("Example", "The clocks go back")
+  tab.click("Back to your dump")
+  tab.click("Copy hex")
+  expect tab.copied() == short_night + "\n"
+  expect tab.count(css(".altered")) == 0 and not tab.is_visible("Back to your dump")
 }
 
 test "the limit can be typed or stepped" {
