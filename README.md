@@ -18,6 +18,7 @@ It's written in Stet, whose pages are experimental. It has only been tried in Ch
   Latin-1. Anything with no intact record in it waits in the dialog, so that a stray paste or file
   doesn't replace the open dump.
 - **Try an example.** There are four, and **Copy hex** gives you one to edit and paste back.
+  **Back to your dump** returns to the last one that you opened.
 - **Set the limit,** which starts at −18 °C.
 - **Click a point,** a stretch, a slot in the ring or a line of the dump to see its bytes and how
   its temperature was worked out. The arrow keys move along the chart and through the dump.

@@ -53,7 +53,7 @@ fn read_draft() {
 }
 
 fn accept(name: Str, dump: Log) {
-  session.open(:own(name), dump)
+  session.open_own(name, dump)
   (@is_open, @draft, @refusal) = (false, "", none)
 }
 

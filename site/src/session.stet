@@ -14,6 +14,12 @@ var original: Log? = none
 
 pub live is_altered = @original is not none
 
+// The latest dump of the person's own, with its name, so that looking at an example doesn't lose
+// it.
+var own: (Text, Log)? = none
+
+pub live can_go_back = @own is not none and @source is :example(_)
+
 pub var limit: SensorValue = -180
 
 // Views use this as a key, so that their filters and zoom don't carry over to another dump.
@@ -31,12 +37,21 @@ pub live title: Text = match @source {
   :own(name) => name
 }
 
-pub fn open(take new_source: Source, take new_dump: Log) {
+fn open(take new_source: Source, take new_dump: Log) {
   @source = new_source
   @dump = new_dump
   @original = none
   @open_count += 1
   @selected = first_choice(@dump)
+}
+
+pub fn open_own(name: Str, opened: Log) {
+  @own = (name, opened)
+  open(:own(name), opened)
+}
+
+pub fn go_back() {
+  if @own is some((name, kept)) { open(:own(name), kept) }
 }
 
 pub fn open_example(example: Example) { open(:example(example), read_example(example)) }

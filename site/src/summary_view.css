@@ -6,6 +6,7 @@
 hgroup { flex: 1 1 20rem; display: grid; gap: 0.125rem }
 hgroup p { margin: 0; color: var(--muted-foreground) }
 .source { font-size: 0.8125rem; font-weight: 600; overflow-wrap: anywhere }
+.source button { margin-inline-start: 0.75rem; font: inherit }
 
 #headline {
   color: var(--tone);

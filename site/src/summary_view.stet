@@ -17,7 +17,12 @@ pub view Summary() {
   <section class="panel summary is-{@finding.name}" aria-label="Summary">
     <header>
       <hgroup>
-        <p class="source">{session.title}</p>
+        <p class="source">
+          {session.title}
+          if session.can_go_back {
+            <button class="link" on.click={session.go_back()}>"Back to your dump"</button>
+          }
+        </p>
         <h2 id="headline">{@headline}</h2>
         <p id="caveat">{verdict.caveat(@points, session.summary)}</p>
       </hgroup>
