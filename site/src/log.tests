@@ -248,6 +248,24 @@ test "damaging one more record leaves an order, and never adds to the time that'
   }
 }
 
+test "damage to the last record doesn't hide a blanked slot before it" {
+  cut = Step.power_cut(0, false)
+  sample = Step.sample(0, 0)
+  (written, facts) =
+    run(8, 0, [cut, sample, sample, cut, sample, cut, cut, cut, :door(1, 0, false)])
+  memory = harmed(written, facts, [:swapped(1, 6), :blanked(6), :wrong_byte(7, 5, 0x10)])
+  log = read(memory) else panic("no order")
+  expect log.slots[6] == :damaged(:blanked) and report.build(log.points, -140).totals.cold == 0
+}
+
+test "a wrong byte in unused memory doesn't make lost records of the slots before it" (
+  offset: Offset,
+) {
+  (written, facts) = run(8, 0, [])
+  log = read(harmed(written, facts, [:wrong_byte(6, offset, 0x20)])) else panic("no order")
+  expect log.damaged_count() == 1
+}
+
 test "the largest memory is read, with a rollover in it" {
   var logger = Logger(2048, 1000, 0)
   for _ in 0..3600 {
