@@ -47,10 +47,12 @@ full reading about once an hour.
 These are proved for every dump and every limit, from its bytes to the words of the verdict:
 
 - **Each point comes from the eight bytes at its address,** read as the table above says. A slot is
-  left out as blank only if it's all `FF` and there's no record at a higher address. If there is
-  one, the blank slot is a lost record, and counts as damaged. One wrong byte in a record or a blank
-  slot always makes it damaged. A record is also set aside as damaged just when another has its
-  counter. (record.stet, order.stet, log.stet)
+  left out as blank only if it's all `FF`. One wrong byte in a record or a blank slot always makes
+  it damaged. A record is also set aside as damaged just when another has its counter.
+  (record.stet, order.stet, log.stet)
+- **A blank slot that the logger has written past is a lost record,** and counts as damaged. That's
+  just when a slot at a higher address has two or more bytes that aren't `FF`, as every record does.
+  (record.stet, order.stet, log.stet)
 - **Order follows the counter,** across its rollover and whatever the clock says. No written slot is
   dropped or repeated. Damage that follows a record in the ring comes after that record and before
   every newer one. Bytes are refused just when there are none or too many, or when their counters
@@ -74,7 +76,7 @@ These are proved for every dump and every limit, from its bytes to the words of 
 - **The tables leave nothing out.** Each warm or unknown stretch has a row, in order, with its
   length and a link to a point in it. So does each record, with its temperature. (listing.stet)
 
-The first three are claims on the type `Log`, or on the functions that make one, so they hold for
+The first four are claims on the type `Log`, or on the functions that make one, so they hold for
 whichever dump the page has open. The proofs begin once the text has become bytes, and end where a
 view is handed its values. They're about calls that return: indexes, sums and a few `panic`s are
 checked as the page runs, and one that fails stops that step or blanks that view.

@@ -142,9 +142,9 @@ test "a damaged memory gives every record that survives once, in the order it wa
   intact = log.points.filter(point => point.slot is :intact(_))
   expect intact.map(point => log.bytes_at(point.position).list()) == survivors
 
-  // Every slot up to the last record was written once, even if it's blank now.
+  // Every slot up to the last that shows signs of use was written once, even if it's blank now.
   slots = memory.chunks(8).list()
-  filled = slots.find_last_where(slot => facts.any(fact => fact.bytes == slot)) else 0
+  filled = slots.find_last_where(slot => slot.count(byte => byte != 0xFF) > 1) else 0
   expect log.points.size == filled + slots[filled..].count(slot => slot.any(byte => byte != 0xFF))
   expect log.damaged_count() == log.points.size - survivors.size
 }

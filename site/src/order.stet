@@ -10,8 +10,8 @@ pub const half_range = counter_range / 2
 pub data Entry { position: Size, slot: Slot }
 
 // Decodes every slot. If two records have one counter, there's no telling which of them belongs in
-// the sequence, so both count as damaged. So does a blank slot that has a record after it, since
-// the logger fills its memory from the start.
+// the sequence, so both count as damaged. So does a blank slot that the logger has written
+// past, since it fills its memory from the start.
 pub fn read_slots(bytes: [u8]) -> List<Slot> {
   claim are_read_from(result, bytes)
 
@@ -29,17 +29,18 @@ pub fn read_slots(bytes: [u8]) -> List<Slot> {
     if counter_of(slots[i]) is some(counter) { counted_twice(slots, i, counter) }
   }
 
-  last_record = slots.find_last_where(slot => slot is :intact(_)) else 0
+  in_use = List.filled_by(slots.size, position => record.was_written(slot_bytes(bytes, position)))
+  last_written = in_use.find_last_where(is_used => is_used) else 0
   List.filled_by(slots.size, position => {
     slot = slots[position]
     is_shared = counter_of(slot) is some(counter) and counters.count(other => other == counter) > 1
     if is_shared { return :damaged(:shared_counter) }
-    if slot == :erased and position < last_record { :damaged(:blanked) } else { slot }
+    if slot == :erased and position < last_written { :damaged(:blanked) } else { slot }
   })
 }
 
 // Each slot is what its own bytes say, unless it's a record and another has the same counter, or
-// it's blank and there's a record at a higher address.
+// it's blank and a slot at a higher address has been written.
 pub spec fn are_read_from(slots: [Slot], bytes: [u8]) -> Bool {
   slots.size == bytes.size.ceil_div(8) and every i in 0..slots.size {
     own = record.decode(slot_bytes(bytes, i))
@@ -48,7 +49,7 @@ pub spec fn are_read_from(slots: [Slot], bytes: [u8]) -> Bool {
     }
 
     is_blanked = own == :erased
-      and any j in i + 1..slots.size { record.decode(slot_bytes(bytes, j)) is :intact(_) }
+      and any j in i + 1..slots.size { record.was_written(slot_bytes(bytes, j)) }
 
     slots[i]
       == if is_shared {

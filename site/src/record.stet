@@ -70,6 +70,16 @@ pub fn decode(bytes: [u8]) -> Slot {
   :damaged(if bytes.size < slot_size { :cut_short } else { :failed_check })
 }
 
+// Whether the logger has used a slot, even if it can't be read now. One wrong byte in blank memory
+// doesn't count.
+pub fn was_written(bytes: [u8]) -> Bool {
+  claim result == (bytes.count(byte => byte != 0xFF) >= 2)
+  claim if decode(bytes) is :intact(_) { result }
+
+  proof if decode(bytes) is :intact(_) { record_is_far_from_blank(bytes) }
+  bytes.count(byte => byte != 0xFF) > 1
+}
+
 // The format, as README.md gives it.
 spec fn spells(bytes: [u8], found: Record) -> Bool {
   if bytes.size != 8 { return false }
@@ -199,6 +209,14 @@ pub proof fn one_wrong_byte_in_a_blank_slot_is_caught(at: Int, blank: [u8], bad:
   require blank.size == slot_size and decode(blank) == :erased
   require 0 <= at < slot_size and differ_only_at(at, blank, bad)
   claim decode(bad) is :damaged(_)
+}
+
+// No kind is F, and if the next six bytes are all FF, the check isn't.
+proof fn record_is_far_from_blank(bytes: [u8]) {
+  require bytes.size == 8 and 0xA0 <= bytes[0] <= 0xDF and bytes[7] == crc_of(bytes[..7])
+  claim bytes.count(byte => byte != 0xFF) >= 2
+
+  prove any i in 1..8 { bytes[i] != 0xFF }
 }
 
 proof fn crc_notices(at: Int, good: [u8], bad: [u8]) {
