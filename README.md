@@ -11,6 +11,23 @@ It's written in Stet, whose pages are experimental. It has only been tried in Ch
     stet test           # runs the tests, which need Chromium
     stet release        # writes the site to site/dist
 
+## Questions for the owner
+
+1. **Does the memory have a fixed size?** The page takes any, so it can't tell a dump whose end was
+   left off from a whole one, and can give the all-clear for the part that it has. With a fixed
+   size, it could refuse a short dump. It could also insist on `hexdump -C`'s closing address.
+2. **Should one stray counter stop the whole dump from being read?** A slot that has stuck, and kept
+   a record from 2,048 or more records ago, can get the dump refused. In the largest memory that
+   takes just one lap. If it's stuck for longer, its old reading can be shown as the newest. The
+   page could set aside a record that doesn't fit its neighbors, but the brief says that the counter
+   gives the order.
+3. **Does the logger ever erase ahead of itself?** The page assumes not. If it does, a memory that
+   has wrapped will never get the all-clear.
+4. **Should changes that add up to beyond ±60 °C count as damage?** The logger can't write them, but
+   the page believes them.
+5. **Should a lone warm reading get a row of its own?** Between two damaged records, it's in the
+   headline and on the chart, but the table and the report's list only call that stretch unknown.
+
 ## Using it
 
 - **Paste a dump** anywhere on the page, or drop a file on it. It reads plain hex, the output of
@@ -83,8 +100,8 @@ checked as the page runs, and one that fails stops that step or blanks that view
 
 These are only tested:
 
-- Reading the pasted text, with generated output of `xxd` and `hexdump -C` among other things. All
-  that's proved is that it gives no more bytes than a logger holds.
+- Reading the pasted text, with generated output of `xxd`, `hexdump -C` and `od`, and telling a text
+  file from raw bytes. All that's proved is that text gives no more bytes than a logger holds.
 - How a temperature, a date or a length of time is written. The verdict's claims share `degrees` and
   `duration` with the code, so tests read those back.
 - The order within a run of damaged slots, and where damage goes if no record leads up to it.
@@ -95,8 +112,12 @@ These are only tested:
   dumps that were worked out by hand (page_helpers.tests).
 - That the report matches what really happened in the room. A simulated logger has random power
   cuts and clock changes. Its memory then gets wrong bytes, and blanked, zeroed, stale, copied and
-  swapped slots, and is cut short (log.tests). No slot gets more than one wrong byte.
+  swapped slots, and is cut short (log.tests). It has at most 40 slots, none gets more than one
+  wrong byte, and a stale one is only a lap behind.
 - That "What if it were damaged?" leaves the records in order, and never adds to the known time.
+
+One thing has only been tried by hand, since a test can't put a file on the clipboard: a picture
+that's pasted along with the text is ignored.
 
 ## Where the brief was silent
 
@@ -108,9 +129,10 @@ These are only tested:
 - Damage between the newest and the oldest record could be either, and is shown as the newest.
 
 Some things can't be seen in a dump. Damage to several bytes of a record passes the check about once
-in 256 times. A clock change that leaves two records within five minutes looks like no change. And
-the page may not notice if the memory's last records were blanked, or the dump was cut between two
-slots. An all-clear is only for the time from the oldest record that's left to the newest.
+in 256 times, and can then make a warm hour look cold. A clock change that leaves two records within
+five minutes for each step of the counter looks like no change. And the page may not notice if the
+memory is blank from some slot to its end, or the dump was cut between two slots. An all-clear is
+only for the time from the oldest record that's left to the newest.
 
 ## The code
 
