@@ -1,6 +1,8 @@
+import time
 import ./order
 import ./readings { Point }
-import ./record { ClockTime, Counter, Event, Record, Slot }
+import ./record { ClockTime, Counter, Event, Record, SensorValue, Slot }
+import ./words
 
 pub const broken = Slot.damaged(:failed_check)
 
@@ -10,3 +12,19 @@ pub fn intact(counter: Counter, clock: ClockTime, event: Event) -> Slot {
 
 // The points for slots that are already in order.
 pub fn points_of(slots: [Slot]) -> List<Point> { readings.rebuild(order.written(slots)) }
+
+// The bytes of one record from a logger that takes a full reading every five minutes. Record 0 has
+// counter 0, and is from 7 Jan 2027, 20:00.
+pub fn full_reading(number: Int, temperature: SensorValue = -200) -> List<u8> {
+  clock = words.clock_at(time.Date { year: 2027, month: 1, day: 7 }, 20, 0) + 5 * number
+  record.encode(Record { counter: number % 4096, clock, event: :full(temperature) })
+}
+
+// The bytes of each slot, once that logger has written this many records in a cold room.
+pub fn cold_ring(slot_count: Size, record_count: Size) -> List<List<u8>> {
+  var slots = List.filled(slot_count, List.filled(8, u8(0xFF)))
+  for number in 0..record_count { slots[number % slot_count] = full_reading(number) }
+  slots
+}
+
+pub fn with_wrong_check(slot: [u8]) -> List<u8> { slot[..7] + [slot[7] ^ 1] }

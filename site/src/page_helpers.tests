@@ -1,4 +1,6 @@
 import test_tabs { BrowserTab, css, open_tab }
+import ./helpers { cold_ring, full_reading }
+import ./hex
 
 // This dump was worked out apart from the page's own encoder. From oldest to newest, it holds:
 //
@@ -60,6 +62,11 @@ const rough_night = """
   0048: FF FF FF FF FF FF FF FF
   """
 
+// Thirty-two slots, of which the last hour's are warm.
+pub fn warm_ending() -> List<List<u8>> {
+  cold_ring(20, 20) + List.filled_by(12, i => full_reading(20 + i, temperature: -20))
+}
+
 pub fn paste_dump(tab: BrowserTab, text: Str) {
   tab.click("Paste a dump")
   tab.type("Hex dump", text)
@@ -76,6 +83,18 @@ pub fn open_rough_night() -> BrowserTab {
   tab = open_tab("/")
   tab.paste("Paste a dump", rough_night)
   tab
+}
+
+pub fn open_slots(slots: [List<u8>]) -> BrowserTab {
+  tab = open_tab("/")
+  tab.paste("Paste a dump", hex.format(slots.flat_map(slot => slot)))
+  tab
+}
+
+pub fn report_lines(tab: BrowserTab) -> List<Text> {
+  tab.click("Copy report")
+  report = tab.copied() else panic("nothing was copied")
+  report.lines().map(line => Text(line))
 }
 
 // The top of the inspector: the temperature, the kind of record and its place.
