@@ -1,7 +1,9 @@
+import ./handover
 import ./logger { Logger }
 import ./record { Counter }
 import ./report
 import ./verdict
+import ./words
 
 type Wait = Int where 0 <= it <= 5
 type Drift = Int where -40 <= it <= 40
@@ -214,6 +216,22 @@ test "with a flat battery, every length that's given is the time that really pas
     (from, to) = (number[span.from] else panic("damaged"), number[span.to] else panic("damaged"))
     expect span.minutes == facts[to].minute - facts[from].minute
   }
+}
+
+test "however a memory is cut or damaged, its report gives the time of the last record that's left" (
+  slot_count: SlotCount,
+  counter: Counter,
+  steps: List<Step>,
+  harms: List<Harm>,
+) {
+  (written, facts) = run(slot_count, counter, steps)
+  log = read(harmed(written, facts, harms)) else panic("no order")
+  last_written =
+    facts.map(fact => record.decode(fact.bytes)).last_where(slot => log.slots.has(slot))
+  said = handover.text("", log, report.build(log.points, -180), false)
+  time =
+    said.cut_text("The last readable record is from ").1.map(rest => Text(rest.cut_text(", by").0))
+  expect time == last_written?.record().map(found => words.moment(found.clock))
 }
 
 test "a cold night that fits in the memory gets the all-clear, for all of its length" (
