@@ -90,6 +90,8 @@ These are proved for every dump and every limit, from its bytes to the words of 
   then for the log's whole length. The headline begins with "Above" just when a reading is, and
   gives the warm total if there is one. Any damage or unknown stretch brings a warning under it.
   (verdict.stet)
+- **The verdict says when the log stops,** just when the dump has an intact record. It gives the
+  clock of the newest one, by the counter. (log.stet, verdict.stet)
 - **The tables leave nothing out.** Each warm or unknown stretch has a row, in order, with its
   length and a link to a point in it. So does each record, with its temperature. (listing.stet)
 
@@ -131,8 +133,9 @@ that's pasted along with the text is ignored.
 Some things can't be seen in a dump. Damage to several bytes of a record passes the check about once
 in 256 times, and can then make a warm hour look cold. A clock change that leaves two records within
 five minutes for each step of the counter looks like no change. And the page may not notice if the
-memory is blank from some slot to its end, or the dump was cut between two slots. An all-clear is
-only for the time from the oldest record that's left to the newest.
+memory is blank from some slot to its end, or the dump was cut between two slots, since memories
+come in different sizes. An all-clear is only for the time from the oldest record that's left to the
+newest, so check the time of the last readable record, which is under the verdict.
 
 ## The code
 

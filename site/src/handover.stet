@@ -11,11 +11,15 @@ pub fn text(title: Str, dump: Log, summary: Report, is_altered: Bool) -> Text {
     lines.push("NOT THE ORIGINAL DUMP: damage was added to it as an experiment.")
   }
 
-  totals = summary.totals
   lines.extend([
     "",
     "{verdict.headline(dump.points, summary)}.",
     verdict.caveat(dump.points, summary),
+  ])
+  if verdict.ending(dump) is some(ending) { lines.push(ending) }
+
+  totals = summary.totals
+  lines.extend([
     "",
     "Above the limit: {duration(totals.warm)}",
     "Unknown: {words.length(totals.unknown, totals.gaps)}",

@@ -73,6 +73,17 @@ pub fn Log.points_by_position(self) -> List<Point?> {
 
 pub fn Log.records(self) -> List<Record> { @points.filter_map(point => point.slot.record()) }
 
+pub fn Log.newest_record(self) -> Record? {
+  claim if result is some(newest) { @slots.has(:intact(newest)) }
+  claim every slot in @slots {
+    if slot is :intact(other) {
+      result is some(newest) and order.is_at_or_after(newest, other)
+    }
+  }
+
+  @points.last_where(point => point.slot is :intact(_))?.slot.record()
+}
+
 pub fn Log.damaged_count(self) -> Size { @slots.count(slot => slot is :damaged(_)) }
 
 // The first record after the counter went back to zero.

@@ -1,5 +1,5 @@
 import test_tabs
-import ./page_helpers { open_rough_night, open_short_night, short_night }
+import ./page_helpers { open_rough_night, open_short_night, report_lines, short_night }
 
 with test_tabs
 
@@ -9,6 +9,7 @@ const expected_report = """
 
   Above −18.0 °C for 12 min.
   The temperature is unknown for 16 min, plus 1 gap of unknown length. The room may have been warm then.
+  The last readable record is from 1 Jan 2020, 00:09, by the logger’s clock. Anything later is unknown, and may have been cut off the dump.
 
   Above the limit: 12 min
   Unknown: 16 min or more
@@ -37,8 +38,7 @@ test "the report can be copied or saved" {
 
 test "the report doesn't count blank slots, and lists each cause of unknown time" {
   tab = open_rough_night()
-  tab.click("Copy report")
-  expect (tab.copied() else "").lines()[9..] == [
+  expect report_lines(tab)[10..] == [
     "Warmest reading: −19.9 °C",
     "Records: 8, with 2 damaged",
     "Period, by the logger’s clock: 7 Jan 2027, 22:00 to 21:40",

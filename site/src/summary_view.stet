@@ -25,6 +25,7 @@ pub view Summary() {
         </p>
         <h2 id="headline">{@headline}</h2>
         <p id="caveat">{verdict.caveat(@points, session.summary)}</p>
+        if verdict.ending(session.dump) is some(ending) { <p id="ending">{ending}</p> }
       </hgroup>
       <LimitField/>
     </header>

@@ -84,6 +84,18 @@ pub fn caveat(points: [Point], summary: Report) -> Text {
   }
 }
 
+// Memories come in different sizes, so a dump that's cut between two slots looks like a whole one.
+// Only the reader can tell, from when the log stops.
+pub fn ending(dump: Log) -> Text? {
+  claim (result is not none) == any slot in dump.slots { slot is :intact(_) }
+  claim if result is some(said) and dump.newest_record() is some(newest) {
+    said.starts_with("The last readable record is from {words.moment(newest.clock)},")
+  }
+
+  clock = (try dump.newest_record()).clock
+  "The last readable record is from {words.moment(clock)}, by the logger’s clock. Anything later is unknown, and may have been cut off the dump."
+}
+
 fn unknown_time(totals: Totals) -> Text {
   claim if totals.unknown != 0 { result.starts_with(duration(totals.unknown)) }
   claim if totals.gaps != 0 {
