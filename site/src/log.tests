@@ -1,4 +1,5 @@
 import ./handover
+import ./helpers { cold_ring, full_reading, with_wrong_check }
 import ./logger { Logger }
 import ./record { Counter }
 import ./report
@@ -9,6 +10,7 @@ type Wait = Int where 0 <= it <= 5
 type Drift = Int where -40 <= it <= 40
 type Limit = Int where -260 <= it <= -140
 type SlotCount = Int where 2 <= it <= 40
+type AnySlotCount = Int where 1 <= it <= 2048
 type Offset = Int where 0 <= it < 8
 
 type Step =
@@ -264,6 +266,30 @@ test "damaging one more record leaves an order, and never adds to the time that'
     after = report.build((read(bytes) else panic("no order")).points, limit).totals
     expect after.cold <= before.cold and after.warm <= before.warm
   }
+}
+
+test "a slot that's stuck amid a memory of any size costs just what a wrong byte there would" (
+  slot_count: AnySlotCount,
+  stuck_number: u16,
+  extra_laps: u8,
+  place: u16,
+) {
+  // The record that the slot missed has at least one older record and two newer ones.
+  if slot_count < 4 { return }
+  behind = (Int(extra_laps) + 1) * slot_count
+  newest = stuck_number + behind + 2 + place % (slot_count - 3)
+
+  // A counter that has come round to within a lap of the right one gives nothing away.
+  if not (slot_count <= behind % 4096 <= 4096 - slot_count) { return }
+
+  var slots = cold_ring(slot_count, newest + 1)
+  slots[stuck_number % slot_count] = full_reading(stuck_number, temperature: -20)
+  stuck = read(slots.flat_map(slot => slot)) else panic("no order")
+  slots[stuck_number % slot_count] = with_wrong_check(full_reading(stuck_number + behind))
+  damaged = read(slots.flat_map(slot => slot)) else panic("no order")
+  expect stuck.points.map(point => (point.position, point.reading))
+    == damaged.points.map(point => (point.position, point.reading))
+  expect report.build(stuck.points, -180) == report.build(damaged.points, -180)
 }
 
 test "damage to the last record doesn't hide a blanked slot before it" {
