@@ -65,15 +65,20 @@ These are proved for every dump and every limit, from its bytes to the words of 
 
 - **Each point comes from the eight bytes at its address,** read as the table above says. A slot is
   left out as blank only if it's all `FF`. One wrong byte in a record or a blank slot always makes
-  it damaged. A record is also set aside as damaged just when another has its counter.
-  (record.stet, order.stet, log.stet)
+  it damaged. A record is also set aside as damaged just when another has its counter, or it's
+  stale. (record.stet, order.stet, log.stet)
 - **A blank slot that the logger has written past is a lost record,** and counts as damaged. That's
   just when a slot at a higher address has two or more bytes that aren't `FF`, as every record does.
   (record.stet, order.stet, log.stet)
+- **A stale record counts as damaged.** It's one that a stuck slot has kept from an earlier lap. A
+  record is stale just when the slots on both sides of it in the ring hold intact records, the one
+  after it has a counter two higher than the one before it, and its own is at least as many steps
+  from the one between theirs as the dump has slots, counting the shorter way round. Shared counters
+  are set aside first, and then all of the records are judged at once. (order.stet, log.stet)
 - **Order follows the counter,** across its rollover and whatever the clock says. No written slot is
   dropped or repeated. Damage that follows a record in the ring comes after that record and before
-  every newer one. Bytes are refused just when there are none or too many, or when their counters
-  don't fit in half of their range. (log.stet, intake.stet)
+  every newer one. Bytes are refused just when there are none or too many, or when the counters of
+  their intact records don't fit in half of their range. (log.stet, intake.stet)
 - **After a damaged record, no temperature is given until the next full reading.** A temperature is
   given just when there's a full reading and then an unbroken run of changes, and it's their sum. So
   a missing record or a restart also breaks the run. (readings.stet, log.stet)
@@ -115,7 +120,8 @@ These are only tested:
 - That the report matches what really happened in the room. A simulated logger has random power
   cuts and clock changes. Its memory then gets wrong bytes, and blanked, zeroed, stale, copied and
   swapped slots, and is cut short (log.tests). It has at most 40 slots, none gets more than one
-  wrong byte, and a stale one is only a lap behind.
+  wrong byte, and a stale one is only a lap behind. One stuck slot is also tried in memories of any
+  size, up to 256 laps behind.
 - That "What if it were damaged?" leaves the records in order, and never adds to the known time.
 
 One thing has only been tried by hand, since a test can't put a file on the clipboard: a picture
@@ -136,6 +142,13 @@ five minutes for each step of the counter looks like no change. And the page may
 memory is blank from some slot to its end, or the dump was cut between two slots, since memories
 come in different sizes. An all-clear is only for the time from the oldest record that's left to the
 newest, so check the time of the last readable record, which is under the verdict.
+
+The rule about stale records has limits. A stuck slot that it misses is read like any other, so it
+can get the dump refused, or have its old reading shown as the newest. It misses one that's beside a
+damaged or stuck slot, one where the newest or the oldest record belongs, and one whose counter has
+come round to within a lap of the right one. It can also set aside a good record, and call it stale:
+one between two slots that stuck on the same lap, or the newest, if the slot before it is one lap
+behind. That time is then unknown, even if the reading was warm.
 
 ## The code
 

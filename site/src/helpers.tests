@@ -23,7 +23,10 @@ pub fn full_reading(number: Int, temperature: SensorValue = -200) -> List<u8> {
 // The bytes of each slot, once that logger has written this many records in a cold room.
 pub fn cold_ring(slot_count: Size, record_count: Size) -> List<List<u8>> {
   var slots = List.filled(slot_count, List.filled(8, u8(0xFF)))
-  for number in max(record_count - slot_count, 0)..record_count { slots[number % slot_count] = full_reading(number) }
+  for number in max(record_count - slot_count, 0)..record_count {
+    slots[number % slot_count] = full_reading(number)
+  }
+
   slots
 }
 

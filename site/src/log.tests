@@ -111,6 +111,26 @@ fn harmed(memory: [u8], facts: [Fact], harms: [Harm]) -> List<u8> {
   slots.flat_map(slot => slot)[..size]
 }
 
+// The records that the rule about stale slots sets aside, found by counting steps one at a time.
+fn stale_records(memory: [u8]) -> List<List<u8>> {
+  slots = memory.chunks(8).map(slot => slot.list())
+  claimed = slots.map(slot => record.decode(slot).record()?.counter)
+  counters = claimed.map(own => if claimed.count(other => other == own) == 1 { own } else { none })
+  ring = [counters[counters.size - 1]] + counters + [counters[0]]
+  var found = List<List<u8>>()
+  for position, slot in slots {
+    [some(before), some(own), some(after)] = ring[position..position + 3] else continue
+    var is_near = false
+    for steps in 1 - slots.size..slots.size {
+      if (before + 1 + steps).floor_mod(4096) == own { is_near = true }
+    }
+
+    if (before + 2) % 4096 == after and not is_near { found.push(slot) }
+  }
+
+  found
+}
+
 // Which of the logger's records each point is, or none if its bytes aren't any of them.
 fn numbers(dump: Log, facts: [Fact]) -> List<Int?> {
   dump.points.map(point => {
@@ -139,9 +159,11 @@ test "a damaged memory gives every record that survives once, in the order it wa
   (written, facts) = run(slot_count, counter, steps)
   memory = harmed(written, facts, harms)
   log = read(memory) else panic("no order")
+  stale = stale_records(memory)
   survivors = facts
     .map(fact => fact.bytes)
     .filter(bytes => memory.chunks(8).list().count(slot => slot == bytes) == 1)
+    .filter(bytes => not stale.has(bytes))
 
   intact = log.points.filter(point => point.slot is :intact(_))
   expect intact.map(point => log.bytes_at(point.position).list()) == survivors

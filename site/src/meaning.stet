@@ -82,6 +82,7 @@ fn describe_damage(damage: Damage, bytes: [u8]) -> Text {
     :cut_short => "The dump stops after {bytes.size} of this record’s eight bytes."
     :shared_counter => "Another record has the same counter, so neither can be placed."
     :blanked => "This slot is blank, but the logger has written past it, so a record was lost."
+    :stale(expected) => "This record is left from an earlier lap: counter {expected} belonged here."
   }
 }
 

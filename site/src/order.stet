@@ -9,11 +9,50 @@ pub const half_range = counter_range / 2
 // A slot that isn't erased. `position` counts slots from the start of the memory.
 pub data Entry { position: Size, slot: Slot }
 
+// Reads every slot, and sets aside each record that a stuck slot has kept from an earlier lap. All
+// are judged at once, so a stale record still counts as its neighbors' neighbor.
+pub fn read_slots(bytes: [u8]) -> List<Slot> {
+  claim are_read_from(result, bytes)
+
+  slots = decode_slots(bytes)
+  List.filled_by(slots.size, position => {
+    before = slots[(position - 1).floor_mod(slots.size)]
+    after = slots[(position + 1) % slots.size]
+    unless_stale(before, slots[position], after, slots.size)
+  })
+}
+
+fn unless_stale(before: Slot, slot: Slot, after: Slot, slot_count: Size) -> Slot {
+  (:intact(previous), :intact(own), :intact(next)) = (before, slot, after) else return slot
+  if steps_between(previous.counter, next.counter) != 2 { return slot }
+
+  expected = (previous.counter + 1) % counter_range
+  distance = min(steps_between(own.counter, expected), steps_between(expected, own.counter))
+  if distance >= slot_count { :damaged(:stale(expected)) } else { slot }
+}
+
+// Each slot is as it was decoded, unless it's a record whose neighbors in the ring leave room for
+// just one counter, and its own is a lap or more from that one, whichever way it's counted.
+pub spec fn are_read_from(slots: [Slot], bytes: [u8]) -> Bool {
+  slots.size == bytes.size.ceil_div(8) and every i in 0..slots.size {
+    if decoded(bytes, if i == 0 { slots.size - 1 } else { i - 1 }) is :intact(before)
+        and decoded(bytes, i) is :intact(own)
+        and decoded(bytes, if i == slots.size - 1 { 0 } else { i + 1 }) is :intact(after)
+        and after.counter == (before.counter + 2) % 4096
+        and slots.size <= (own.counter - before.counter - 1).floor_mod(4096) <= 4096 - slots.size {
+      slots[i] is :damaged(:stale(expected)) and (expected + 1) % 4096 == after.counter
+    } else {
+      slots[i] == decoded(bytes, i)
+    }
+  }
+}
+
 // Decodes every slot. If two records have one counter, there's no telling which of them belongs in
 // the sequence, so both count as damaged. So does a blank slot that the logger has written
 // past, since it fills its memory from the start.
-pub fn read_slots(bytes: [u8]) -> List<Slot> {
-  claim are_read_from(result, bytes)
+fn decode_slots(bytes: [u8]) -> List<Slot> {
+  claim result.size == bytes.size.ceil_div(8)
+  claim every i in 0..result.size { result[i] == decoded(bytes, i) }
 
   slots = List.filled_by(
     bytes.size.ceil_div(slot_size),
@@ -39,27 +78,21 @@ pub fn read_slots(bytes: [u8]) -> List<Slot> {
   })
 }
 
-// Each slot is what its own bytes say, unless it's a record and another has the same counter, or
-// it's blank and a slot at a higher address has been written.
-pub spec fn are_read_from(slots: [Slot], bytes: [u8]) -> Bool {
-  slots.size == bytes.size.ceil_div(8) and every i in 0..slots.size {
-    own = record.decode(slot_bytes(bytes, i))
-    is_shared = any j in 0..slots.size {
-      j != i and have_one_counter(own, record.decode(slot_bytes(bytes, j)))
-    }
+// A slot is what its own bytes say, unless it's a record and another has the same counter, or it's
+// blank and a slot at a higher address has been written.
+spec fn decoded(bytes: [u8], i: Size) -> Slot {
+  require i * 8 < bytes.size
 
-    is_blanked = own == :erased
-      and any j in i + 1..slots.size { record.was_written(slot_bytes(bytes, j)) }
-
-    slots[i]
-      == if is_shared {
-        :damaged(:shared_counter)
-      } else if is_blanked {
-        :damaged(:blanked)
-      } else {
-        own
-      }
+  slot_count = bytes.size.ceil_div(8)
+  own = record.decode(slot_bytes(bytes, i))
+  is_shared = any j in 0..slot_count {
+    j != i and have_one_counter(own, record.decode(slot_bytes(bytes, j)))
   }
+
+  is_blanked = own == :erased
+    and any j in i + 1..slot_count { record.was_written(slot_bytes(bytes, j)) }
+
+  if is_shared { :damaged(:shared_counter) } else if is_blanked { :damaged(:blanked) } else { own }
 }
 
 pub spec fn have_one_counter(one: Slot, other: Slot) -> Bool {

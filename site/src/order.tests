@@ -10,6 +10,16 @@ fn positions(slots: [Slot]) -> List<Int>? {
   (try oldest_first(slots)).map(entry => Int(entry.position))
 }
 
+fn read_counters(counters: [Counter]) -> List<Slot> {
+  read_slots(counters.flat_map(counter => record.encode(Record {
+    counter,
+    clock: 0,
+    event: :change(0),
+  })))
+}
+
+fn stale(expected: Counter) -> Slot { :damaged(:stale(expected)) }
+
 test "the oldest record is the one after the last overwrite" {
   expect positions([numbered(14), numbered(15), numbered(12), numbered(13)]) == [2, 3, 0, 1]
 }
@@ -51,15 +61,42 @@ test "counters that are half of their range apart have no order" {
 }
 
 test "two records with one counter are both damaged" {
-  bytes =
-    [5, 6, 5].flat_map(counter => record.encode(Record { counter, clock: 0, event: :change(0) }))
-  expect read_slots(bytes) == [:damaged(:shared_counter), numbered(6), :damaged(:shared_counter)]
+  expect read_counters([5, 6, 5])
+    == [:damaged(:shared_counter), numbered(6), :damaged(:shared_counter)]
 }
 
 test "a damaged record shares its counter with nothing" {
   good = record.encode(Record { counter: 5, clock: 0, event: :change(0) })
   expect read_slots(good + good[..7] + [good[7] ^ 1] + good[..7])
     == [numbered(5), broken, :damaged(:cut_short)]
+}
+
+test "a record is stale from exactly a lap away, behind or ahead" {
+  for counter in [4093, 5, 2049] { expect read_counters([0, counter, 2, 3])[1] == stale(1) }
+  for counter in [4094, 4] {
+    expect read_counters([0, counter, 2, 3])[1] == numbered(counter)
+  }
+}
+
+test "the last slot is next to the first" {
+  expect read_counters([8, 13, 10, 11])[0] == stale(12)
+  expect read_counters([12, 9, 10, 100])[3] == stale(11)
+}
+
+test "shared counters are set aside before any record is judged stale" {
+  shared = Slot.damaged(:shared_counter)
+  expect read_counters([10, 100, 12, 100]) == [numbered(10), shared, numbered(12), shared]
+  expect read_counters([10, 100, 12, 12]) == [numbered(10), numbered(100), shared, shared]
+}
+
+test "all records are judged at once, so a stuck slot just before the newest takes it along" {
+  expect read_counters([10, 6, 12, 8, 9])
+    == [numbered(10), stale(11), stale(7), numbered(8), numbered(9)]
+}
+
+test "two stuck slots side by side are taken at their word" {
+  counters: List<Counter> = [20, 15, 16, 23, 24, 25]
+  expect read_counters(counters) == counters.map(counter => numbered(counter))
 }
 
 test "any ring is read from its write position" (

@@ -38,6 +38,7 @@ pub type Damage =
   | cut_short
   | shared_counter
   | blanked
+  | stale(expected: Counter)
 
 pub type Slot = erased | damaged(Damage) | intact(Record)
 
