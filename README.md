@@ -75,6 +75,8 @@ These are proved for every dump and every limit, from its bytes to the words of 
   after it has a counter two higher than the one before it, and its own is at least as many steps
   from the one between theirs as the dump has slots, counting the shorter way round. Shared counters
   are set aside first, and then all of the records are judged at once. (order.stet, log.stet)
+- **No record of a sound memory is set aside as stale,** whatever its size, and wherever it wraps or
+  rolls over. (order.stet)
 - **Order follows the counter,** across its rollover and whatever the clock says. No written slot is
   dropped or repeated. Damage that follows a record in the ring comes after that record and before
   every newer one. Bytes are refused just when there are none or too many, or when the counters of

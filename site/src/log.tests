@@ -150,6 +150,14 @@ test "an undamaged memory is read in the order it was written" (
     == List.filled_by(kept, age => (facts.size - kept + age) % slot_count)
 }
 
+test "a sound memory of any size has no damage, wherever it wraps or rolls over" (
+  slot_count: AnySlotCount,
+  record_count: u16,
+) {
+  log = read(cold_ring(slot_count, record_count).flat_map(slot => slot)) else panic("no order")
+  expect log.damaged_count() == 0 and log.points.size == min(slot_count, record_count)
+}
+
 test "a damaged memory gives every record that survives once, in the order it was written" (
   slot_count: SlotCount,
   counter: Counter,

@@ -47,6 +47,22 @@ pub spec fn are_read_from(slots: [Slot], bytes: [u8]) -> Bool {
   }
 }
 
+// No record of a sound memory is set aside as stale, whatever its size, and wherever it wraps or
+// rolls over. The logger began its latest lap with the counter `first`, and has written `lap_size`
+// slots of it. The others are from the lap before. Any slot may also be blank or unreadable.
+pub proof fn sound_records_are_never_stale(bytes: [u8], first: Counter, lap_size: Size) {
+  spec slot_count = bytes.size.ceil_div(8)
+  require every i in 0..slot_count {
+    if record.decode(slot_bytes(bytes, i)) is :intact(found) {
+      found.counter == (first + i - if i < lap_size { 0 } else { slot_count }).floor_mod(4096)
+    }
+  }
+
+  claim if read_slots(bytes) returns slots {
+    every slot in slots { slot is not :damaged(:stale(_)) }
+  }
+}
+
 // Decodes every slot. If two records have one counter, there's no telling which of them belongs in
 // the sequence, so both count as damaged. So does a blank slot that the logger has written
 // past, since it fills its memory from the start.
