@@ -52,3 +52,37 @@ test "records that have only changed places aren't stale" {
   expect tab.count(css(".line.damaged")) == 0
   expect tab.texts(css("#headline")) == ["At or below −18.0 °C for all 25 min"]
 }
+
+test "damage that would leave the counters with no order isn't added, and the page says why" {
+  set_time_limit(120s)
+  tab = open_slots(largest_stuck_ring())
+  tab.click("Show the bytes at 0320")
+  tab.click("Older record")
+  tab.click("What if it were damaged?")
+  expect tab.is_visible(
+    "Nothing was changed. Without this record, the stale one beside it would be believed, and the counters would be too far apart to put in order."
+  )
+  expect selected(tab) == "−20.0 °C | Full reading | 1196 of 2048, at 0318"
+  expect tab.texts(css(".figures dd")) == ["0 min", "10 min", "170 h 25 min", "−20.0 °C"]
+  expect tab.count(css(".altered")) == 0
+}
+
+test "damage that would make unknown time count as cold isn't added, and the page says why" {
+  // Only record 0 shows that 100 is stale, and 100 would vouch for the time up to 101.
+  tab = open_slots([0, 100, 2, 101].map(number => full_reading(number)))
+  tab.click(css("#slot-0"))
+  tab.click("What if it were damaged?")
+  expect tab.texts(css(".figures dd")) == ["0 min", "8 h 25 min", "0 min", "−20.0 °C"]
+  expect tab.is_visible(
+    "Nothing was changed. Without this record, the stale one beside it would be believed, and unknown time would count as known."
+  )
+  expect tab.count(css(".altered")) == 0
+}
+
+test "other damage beside a stuck slot is added, and the slot is then read like any other" {
+  tab = open_slots([0, 100, 2, 3].map(number => full_reading(number)))
+  expect tab.texts(css(".line.damaged .address")) == ["0008"]
+  tab.click(css("#slot-0"))
+  tab.click("What if it were damaged?")
+  expect tab.texts(css(".line.damaged .address")) == ["0000"] and tab.count(css(".altered")) == 1
+}
