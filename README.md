@@ -40,6 +40,8 @@ It's written in Stet, whose pages are experimental. It has only been tried in Ch
 - **Click a point,** a stretch, a slot in the ring or a line of the dump to see its bytes and how
   its temperature was worked out. The arrow keys move along the chart and through the dump.
 - **What if it were damaged?** flips a bit in the selected record, to show what depends on it.
+  Beside a stale record, that gets the stale one believed. If the counters would then have no order,
+  or unknown time would become known, it changes nothing, and says why.
 - **Copy report** and **Save report** give the findings as plain text.
 
 ## The format

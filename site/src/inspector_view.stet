@@ -1,5 +1,6 @@
 // The selected record: its temperature, its bytes and what each of them means.
 import icons { Icon }
+import widgets/toasts
 import ./hex
 import ./meaning
 import ./record { slot_size }
@@ -71,9 +72,15 @@ view Working(index: Size) {
       </button>
     }
     if session.dump.points[index].slot is :intact(_) {
-      <button class="small ghost" on.click={session.damage_selected()}>
+      <button class="small ghost" on.click={try_damage()}>
         <Icon name={icons.zap}/>"What if it were damaged?"
       </button>
     }
   </div>
+}
+
+fn try_damage() {
+  session.damage_selected() catch refusal {
+    toasts.show(refusal.message(), kind: :warning, duration: 12s)
+  }
 }

@@ -1,3 +1,4 @@
+import ./experiment
 import ./handover
 import ./helpers { cold_ring, full_reading, with_wrong_check }
 import ./logger { Logger }
@@ -278,7 +279,23 @@ test "a cold night that fits in the memory gets the all-clear, for all of its le
   expect summary.totals.cold == facts[facts.size - 1].minute
 }
 
-// This is what the page's experiment does, and it counts on there still being an order.
+// Tries the page's experiment on each record of a memory whose counters are all close together.
+fn expect_no_gain_from_damage(log: Log, limit: Int) {
+  before = report.build(log.points, limit).totals
+  for point in log.points {
+    if point.slot is not :intact(_) { continue }
+    damaged = experiment.with_damage(log, point.position) catch refusal {
+      beside = [-1, 1].map(step => log.slots[(point.position + step).floor_mod(log.slots.size)])
+      expect refusal == :adds_known_time and beside.any(slot => slot is :damaged(:stale(_)))
+      continue
+    }
+
+    after = report.build(damaged.points, limit).totals
+    expect damaged.slots[point.position] == :damaged(:failed_check)
+    expect after.cold <= before.cold and after.warm <= before.warm
+  }
+}
+
 test "damaging one more record leaves an order, and never adds to the time that's known" (
   slot_count: SlotCount,
   counter: Counter,
@@ -288,13 +305,15 @@ test "damaging one more record leaves an order, and never adds to the time that'
 ) {
   (written, facts) = run(slot_count, counter, steps)
   log = read(harmed(written, facts, harms[..min(harms.size, 3)])) else panic("no order")
-  before = report.build(log.points, limit).totals
-  for point in log.points {
-    if point.slot is not :intact(_) { continue }
-    var bytes = copy log.bytes
-    bytes[point.position * 8 + 5] ^= 0x10
-    after = report.build((read(bytes) else panic("no order")).points, limit).totals
-    expect after.cold <= before.cold and after.warm <= before.warm
+  expect_no_gain_from_damage(log, limit)
+}
+
+test "added damage gains no known time in a small memory with any two records out of place" {
+  for one in 0..16 {
+    for other in 0..16 {
+      memory = [0, one, 2, other, 4].flat_map(number => full_reading(number))
+      expect_no_gain_from_damage(read(memory) else panic("no order"), -180)
+    }
   }
 }
 

@@ -1,7 +1,8 @@
 // What the page has open, and what the person has chosen.
 import ./examples { Example }
+import ./experiment
 import ./log { Log }
-import ./record { SensorValue, slot_size }
+import ./record { SensorValue }
 import ./report
 
 pub type Source = example(Example) | own(name: Text)
@@ -69,13 +70,12 @@ pub fn neighbor(distance: Int) -> Size? {
 
 pub fn step(distance: Int) { @selected = neighbor(distance) else @selected }
 
-// Flips one bit of the selected record, to show what depends on it.
+// If the damage is refused, nothing changes.
 pub fn damage_selected() {
   if @dump.slots[@selected] is not :intact(_) { return }
+  damaged = experiment.with_damage(@dump, @selected)
   if @original is none { @original = @dump }
-  var bytes = copy @dump.bytes
-  bytes[@selected * slot_size + 5] ^= 0x10
-  @dump = log.read(bytes) else panic("losing a record leaves the others in order")
+  @dump = damaged
 }
 
 pub fn undo_damage() {
