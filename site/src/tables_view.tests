@@ -1,7 +1,8 @@
 import test_tabs { BrowserTab, css, open_tab }
+import ./helpers { cold_ring, full_reading, with_wrong_check }
 import ./hex
 import ./logger { Logger }
-import ./page_helpers { open_short_night, selected }
+import ./page_helpers { open_short_night, open_slots, report_lines, selected }
 
 with test_tabs
 
@@ -22,6 +23,44 @@ test "each warm or unknown stretch is listed, with its cause and its bytes" {
   expect tab.texts(css("tbody tr:has(.swatch.unknown) .address")) == ["0028", "0058", "0008"]
   tab.click("Show the bytes at 0058")
   expect selected(tab) == "--.- °C | Damaged | 7 of 14, at 0058"
+}
+
+test "a warm reading between two damaged records has a row in the table and the report" {
+  var slots = cold_ring(7, 7)
+  slots[3] = full_reading(3, temperature: -20)
+  for position in [2, 4] { slots[position] = with_wrong_check(slots[position]) }
+
+  tab = open_slots(slots)
+  expect tab.texts(css(".figures dd")) == ["0 min", "20 min", "10 min", "−2.0 °C"]
+  expect rows(tab, 4) == [
+    "Unknown: damaged record | 7 Jan 2027, 20:05 to 20:25 | 20 min | 0010",
+    "Warm: one reading of −2.0 °C | 7 Jan 2027, 20:15 | Can’t be timed | 0018",
+  ]
+  expect report_lines(tab).filter(line => line.contains("See address")) == [
+    "1. Unknown: damaged record. 7 Jan 2027, 20:05 to 20:25. 20 min. See address 0010.",
+    "2. Warm: one reading of −2.0 °C. 7 Jan 2027, 20:15. Can’t be timed. See address 0018.",
+  ]
+  expect tab.texts(css("tbody tr:has(.swatch.warm) .address")) == ["0018"]
+  tab.click("Show the bytes at 0010")
+  tab.click("Show the bytes at 0018")
+  expect selected(tab) == "−2.0 °C | Full reading | 4 of 7, at 0018"
+}
+
+test "a lone warm reading is listed first if it's the oldest, and only while it's above the limit" {
+  var slots = cold_ring(6, 6).map(slot => with_wrong_check(slot))
+  for (number, temperature) in [(0, -20), (2, -30), (4, -180)] {
+    slots[number] = full_reading(number, temperature: temperature)
+  }
+
+  tab = open_slots(slots)
+  expect rows(tab, 4) == [
+    "Warm: one reading of −2.0 °C | 7 Jan 2027, 20:00 | Can’t be timed | 0000",
+    "Unknown: damaged record | 7 Jan 2027, 20:00 to ? | 20 min or more | 0008",
+    "Warm: one reading of −3.0 °C | 7 Jan 2027, 20:10 | Can’t be timed | 0010",
+  ]
+  expect tab.has_text(css("#ending"), "is from 7 Jan 2027, 20:20,")
+  tab.type("Limit in °C", "-3")
+  expect tab.texts(css("tbody .address")) == ["0000", "0008"]
 }
 
 test "raising the limit takes away the warm stretches, and leaves the unknown ones" {
