@@ -62,6 +62,20 @@ spec fn stands_for(row: StretchRow, stretch: Span, points: [Point]) -> Bool {
     and any point in points[stretch.from..=stretch.to] { point.position == row.position }
 }
 
+// Every reading above the limit is in a warm row of the list: its stretch's, or its own.
+pub proof fn no_warm_reading_is_left_out(points: [Point], limit: Int, index: Size) {
+  require index < points.size and spans.is_above(points[index], limit)
+  claim if report.build(points, limit) returns summary
+      and stretch_rows(points, summary.stretches) returns rows {
+    any row in rows {
+      row.is_warm
+        and (row.position == points[index].position or any stretch in summary.stretches {
+          stretch.from <= index <= stretch.to and stands_for(row, stretch, points)
+        })
+    }
+  }
+}
+
 table describe(cause: Cause) -> Str {
   :lost(:no_start)        => "no earlier full reading"
   :lost(:damage)          => "damaged record"

@@ -52,6 +52,7 @@ pub spec fn are_read_from(slots: [Slot], bytes: [u8]) -> Bool {
 // slots of it. The others are from the lap before. Any slot may also be blank or unreadable.
 pub proof fn sound_records_are_never_stale(bytes: [u8], first: Counter, lap_size: Size) {
   spec slot_count = bytes.size.ceil_div(8)
+
   require every i in 0..slot_count {
     if record.decode(slot_bytes(bytes, i)) is :intact(found) {
       found.counter == (first + i - if i < lap_size { 0 } else { slot_count }).floor_mod(4096)
