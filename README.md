@@ -103,6 +103,10 @@ These are proved for every dump and every limit, from its bytes to the words of 
   clock of the newest one, by the counter. (log.stet, verdict.stet)
 - **The tables leave nothing out.** Each warm or unknown stretch has a row, in order, with its
   length and a link to a point in it. So does each record, with its temperature. (listing.stet)
+- **Every reading above the limit is in a warm row of the list.** It has a row of its own, which
+  links to its bytes, just when it's in no warm stretch. That row comes after the row of the unknown
+  stretch that holds it or leads up to it, or first if it's the oldest record. Rows are numbered
+  straight through. (listing.stet)
 
 The first four are claims on the type `Log`, or on the functions that make one, so they hold for
 whichever dump the page has open. The proofs begin once the text has become bytes, and end where a

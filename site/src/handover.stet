@@ -32,7 +32,7 @@ pub fn text(title: Str, dump: Log, summary: Report, is_altered: Bool) -> Text {
     lines.push("Period, by the logger’s clock: {listing.period(oldest, newest)}")
   }
 
-  rows = listing.stretch_rows(dump.points, summary.stretches)
+  rows = listing.stretch_rows(dump.points, summary)
   if not rows.is_empty() {
     lines.extend(["", "Warm or unknown, from oldest to newest:"])
   }

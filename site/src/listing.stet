@@ -4,11 +4,11 @@ import ./hex
 import ./meaning
 import ./readings { Point }
 import ./record { slot_size }
-import ./report
+import ./report { Report }
 import ./spans { Cause, Span }
 import ./words
 
-// `position` is the slot that best shows why the stretch is listed.
+// `position` is the slot that best shows why the row is listed.
 pub data StretchRow {
   number: Int,
   is_warm: Bool,
@@ -21,36 +21,138 @@ pub data StretchRow {
 
 pub StretchRow is fields.Fields
 
-// Every stretch that isn't known to be cold, from oldest to newest.
-pub fn stretch_rows(points: [Point], stretches: [Span]) -> List<StretchRow> {
-  spec listed = stretches.filter(stretch => stretch.state != :cold)
-  claim result.size == listed.size
-  claim every i, row in result { row.number == i + 1 and stands_for(row, listed[i], points) }
+// What a row is about. A reading only has a row of its own if no warm stretch holds it.
+type Subject = stretch(Span) | reading(index: Size)
 
-  var rows = List<StretchRow>()
-  for stretch in stretches {
-    inside = points[stretch.from..=stretch.to]
-    (finding, evidence) = match stretch.state {
-      :cold => continue
-      :unknown(cause) => ("Unknown: {describe(cause)}", culprit(inside, cause))
-      :warm => {
-        peak = report.warmest(inside) else panic("a warm stretch has readings")
-        ("Warm: up to {words.degrees(peak.temperature() else never)}", peak)
+pub fn stretch_rows(points: [Point], summary: Report) -> List<StretchRow> {
+  spec listed = subjects(points, summary)
+  claim result.size == listed.size
+  claim every i, row in result {
+    row.number == i + 1 and match listed[i] {
+      :stretch(stretch) => stands_for(row, stretch, points)
+      :reading(index) => stands_for_reading(row, points[index])
+    }
+  }
+
+  // Every reading above the limit is in a warm row: its own, or its stretch's.
+  claim every index, point in points {
+    if spans.is_above(point, summary.limit) {
+      any row in result {
+        row.is_warm
+          and (row.position == point.position or any stretch in summary.stretches {
+            stretch.from <= index <= stretch.to and stands_for(row, stretch, points)
+          })
       }
     }
+  }
 
-    rows.push(StretchRow {
-      number: rows.size + 1,
-      is_warm: stretch.state == :warm,
-      finding,
-      period: period(points[stretch.from], points[stretch.to]),
-      length: words.length(stretch.minutes, stretch.gaps),
-      position: evidence.position,
-      address: hex.address_text(evidence.position * slot_size),
+  var rows = List<StretchRow>()
+  for subject in subjects(points, summary) {
+    rows.push(match subject {
+      :stretch(stretch) => stretch_row(rows.size + 1, stretch, points)
+      :reading(index) => reading_row(rows.size + 1, points[index])
     })
   }
 
   rows
+}
+
+// Every stretch that isn't known to be cold, and every lone warm reading, from oldest to newest.
+fn subjects(points: [Point], summary: Report) -> List<Subject> {
+  claim every subject in result {
+    match subject {
+      :stretch(stretch) => summary.stretches.has(stretch) and stretch.state != :cold
+      :reading(index) => index < points.size and is_lone(index, points, summary)
+    }
+  }
+
+  claim every stretch in summary.stretches {
+    stretch.state == :cold or result.has(:stretch(stretch))
+  }
+
+  claim every index in 0..points.size {
+    if is_lone(index, points, summary) { result.has(:reading(index)) }
+  }
+
+  claim result.size
+    == summary.stretches.count(stretch => stretch.state != :cold)
+      + range_list(0, points.size).count(index => is_lone(index, points, summary))
+
+  // A reading comes after a stretch that holds it or leads up to it, and before one that it begins.
+  claim every i in 1..result.size {
+    match (result[i - 1], result[i]) {
+      (:stretch(earlier), :stretch(later)) => earlier.from <= later.from
+      (:stretch(earlier), :reading(later)) => earlier.from < later
+      (:reading(earlier), :stretch(later)) => earlier <= later.from
+      (:reading(earlier), :reading(later)) => earlier <= later
+    }
+  }
+
+  stretches = summary.stretches.filter(stretch => stretch.state != :cold)
+  var found = stretches.map(stretch => Subject.stretch(stretch))
+  for index in 0..points.size {
+    if is_lone(index, points, summary) { found.push(:reading(index)) }
+  }
+
+  found.sorted_by(place)
+}
+
+fn is_lone(index: Size, points: [Point], summary: Report) -> Bool {
+  require index < points.size
+  claim result
+    == (spans.is_above(points[index], summary.limit) and every stretch in summary.stretches {
+      if stretch.state == :warm { index < stretch.from or stretch.to < index }
+    })
+
+  points[index].temperature() is some(temperature)
+    and temperature > summary.limit
+    and not summary.stretches.any(
+      stretch => stretch.from <= index <= stretch.to and stretch.state == :warm
+    )
+}
+
+fn place(subject: Subject) -> (Size, Int) {
+  match subject {
+    :reading(index) => (index, 0)
+    :stretch(stretch) => (stretch.from, 1)
+  }
+}
+
+fn stretch_row(number: Int, stretch: Span, points: [Point]) -> StretchRow {
+  inside = points[stretch.from..=stretch.to]
+  (finding, evidence) = match stretch.state {
+    :cold => panic("a cold stretch isn't listed")
+    :unknown(cause) => ("Unknown: {describe(cause)}", culprit(inside, cause))
+    :warm => {
+      peak = report.warmest(inside) else panic("a warm stretch has readings")
+      ("Warm: up to {words.degrees(peak.temperature() else never)}", peak)
+    }
+  }
+
+  StretchRow {
+    number,
+    is_warm: stretch.state == :warm,
+    finding,
+    period: period(points[stretch.from], points[stretch.to]),
+    length: words.length(stretch.minutes, stretch.gaps),
+    position: evidence.position,
+    address: hex.address_text(evidence.position * slot_size),
+  }
+}
+
+fn reading_row(number: Int, point: Point) -> StretchRow {
+  (:intact(found), :known(temperature, _)) =
+    (point.slot, point.reading) else panic("a warm reading comes from a record")
+
+  StretchRow {
+    number,
+    is_warm: true,
+    finding: "Warm: one reading of {words.degrees(temperature)}",
+    period: words.moment(found.clock),
+    length: "Can’t be timed",
+    position: point.position,
+    address: hex.address_text(point.position * slot_size),
+  }
 }
 
 // A row has its stretch's state and length, and links to the bytes of a point in that stretch.
@@ -62,18 +164,11 @@ spec fn stands_for(row: StretchRow, stretch: Span, points: [Point]) -> Bool {
     and any point in points[stretch.from..=stretch.to] { point.position == row.position }
 }
 
-// Every reading above the limit is in a warm row of the list: its stretch's, or its own.
-pub proof fn no_warm_reading_is_left_out(points: [Point], limit: Int, index: Size) {
-  require index < points.size and spans.is_above(points[index], limit)
-  claim if report.build(points, limit) returns summary
-      and stretch_rows(points, summary.stretches) returns rows {
-    any row in rows {
-      row.is_warm
-        and (row.position == points[index].position or any stretch in summary.stretches {
-          stretch.from <= index <= stretch.to and stands_for(row, stretch, points)
-        })
-    }
-  }
+spec fn stands_for_reading(row: StretchRow, point: Point) -> Bool {
+  row.is_warm
+    and row.finding.starts_with("Warm: one reading")
+    and row.length == "Can’t be timed"
+    and row.position == point.position
 }
 
 table describe(cause: Cause) -> Str {

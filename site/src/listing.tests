@@ -3,7 +3,7 @@ import ./record { Slot }
 
 fn listed(slots: [Slot]) -> List<Text> {
   points = points_of(slots)
-  stretch_rows(points, report.build(points, -180).stretches)
+  stretch_rows(points, report.build(points, -180))
     .map(row => "{row.finding} | {row.period} | {row.length} | {row.address}")
 }
 
@@ -39,4 +39,34 @@ test "damage at either end of the log has no time by the clock" {
     "Unknown: damaged record | ? to 1 Jan 2020, 00:05 | Can’t be timed | 0000",
     "Unknown: damaged record | 1 Jan 2020, 00:10 to ? | Can’t be timed | 0018",
   ]
+}
+
+test "lone readings follow the stretch that holds them or leads up to them, oldest first" {
+  expect listed([
+    broken,
+    intact(2, 600, :full(-30)),
+    broken,
+    intact(4, 610, :full(-20)),
+    intact(5, 700, :change(10)),
+  ])
+    == [
+      "Unknown: damaged record | ? to 1 Jan 2020, 10:10 | 10 min or more | 0000",
+      "Warm: one reading of −3.0 °C | 1 Jan 2020, 10:00 | Can’t be timed | 0008",
+      "Warm: one reading of −2.0 °C | 1 Jan 2020, 10:10 | Can’t be timed | 0018",
+      "Unknown: clock jumped | 1 Jan 2020, 10:10 to 11:40 | Can’t be timed | 0020",
+      "Warm: one reading of −1.0 °C | 1 Jan 2020, 11:40 | Can’t be timed | 0020",
+    ]
+}
+
+test "a reading at either end of a warm stretch has no row of its own" {
+  expect listed([broken, intact(2, 5, :full(-30)), intact(3, 10, :full(-20)), broken]) == [
+    "Unknown: damaged record | ? to 1 Jan 2020, 00:05 | Can’t be timed | 0000",
+    "Warm: up to −2.0 °C | 1 Jan 2020, 00:05 to 00:10 | 5 min | 0010",
+    "Unknown: damaged record | 1 Jan 2020, 00:10 to ? | Can’t be timed | 0018",
+  ]
+}
+
+test "a log of one warm reading has no stretch, but has a row" {
+  expect listed([intact(1, 0, :full(-179))])
+    == ["Warm: one reading of −17.9 °C | 1 Jan 2020, 00:00 | Can’t be timed | 0000"]
 }

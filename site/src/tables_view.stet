@@ -33,7 +33,7 @@ pub view Tables() {
 }
 
 view Stretches() {
-  live rows = listing.stretch_rows(session.dump.points, session.summary.stretches)
+  live rows = listing.stretch_rows(session.dump.points, session.summary)
   live columns = [
     column("finding", "Stretch", sortable: false),
     column("period", "By the logger’s clock", sortable: false),
