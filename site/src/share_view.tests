@@ -1,7 +1,11 @@
-import test_tabs
-import ./page_helpers { open_rough_night, open_short_night, report_lines, short_night }
+import test_tabs { css }
+import ./page_helpers {
+  open_rough_night, open_short_night, open_slots, report_lines, short_night, warm_ending,
+}
 
 with test_tabs
+
+const left_out = "The hex is copied. The damage that you added was left out."
 
 const expected_report = """
   Freezer log report
@@ -61,4 +65,19 @@ test "the hex is copied as it's listed" {
   tab = open_short_night()
   tab.click("Copy hex")
   expect tab.copied() == short_night + "\n"
+}
+
+test "added damage is left out of the copied hex, and the notice says so" {
+  tab = open_slots(warm_ending())
+  tab.click("Copy hex")
+  first_copy = tab.copied()
+  expect tab.is_visible("The hex is copied.") and not tab.is_visible(left_out)
+  tab.click(css(".picker"))
+  tab.press("home")
+  for _ in 0..3 { tab.press("right") }
+  tab.click("What if it were damaged?")
+  expect tab.texts(css(".line.damaged .address")) == ["0018"]
+  tab.click("Copy hex")
+  expect tab.copied() == first_copy
+  expect tab.is_visible(left_out)
 }
