@@ -1,4 +1,4 @@
-import test_tabs { css }
+import test_tabs { css, wait }
 import ./page_helpers {
   open_rough_night, open_short_night, open_slots, report_lines, short_night, warm_ending,
 }
@@ -80,4 +80,29 @@ test "added damage is left out of the copied hex, and the notice says so" {
   tab.click("Copy hex")
   expect tab.copied() == first_copy
   expect tab.is_visible(left_out)
+}
+
+type Step = add_damage | restore | reopen
+
+test "whatever has been tried out, the copied hex is the dump as it was opened" {
+  set_time_limit(120s)
+  tab = open_short_night()
+
+  // Damage comes both before and after each kind of step.
+  for step in [Step.add_damage, :add_damage, :restore, :add_damage, :reopen, :add_damage] {
+    match step {
+      :add_damage => {
+        tab.click("Older record")
+        tab.click("What if it were damaged?")
+      }
+      :restore => tab.click("Restore the dump")
+      :reopen => tab.paste("Paste a dump", short_night)
+    }
+
+    tab.click("Copy hex")
+    expect tab.copied() == short_night + "\n"
+    expect tab.is_visible(if step == :add_damage { left_out } else { "The hex is copied." })
+    wait(6s)
+    expect not tab.screen().contains("The hex is copied.")
+  }
 }
