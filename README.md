@@ -42,6 +42,7 @@ It's written in Stet, whose pages are experimental. It has only been tried in Ch
 - **What if it were damaged?** flips a bit in the selected record, to show what depends on it.
   Beside a stale record, that gets the stale one believed. If the counters would then have no order,
   or unknown time would become known, it changes nothing, and says why.
+- **Copy hex** gives the dump as it was opened. It leaves out any damage that you added, and says so.
 - **Copy report** and **Save report** give the findings as plain text.
 
 ## The format

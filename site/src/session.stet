@@ -14,6 +14,7 @@ pub var dump = read_example(:door_ajar)
 var original: Log? = none
 
 pub live is_altered = @original is not none
+pub live opened_bytes = if @original is some(untouched) { untouched.bytes } else { @dump.bytes }
 
 // The latest dump of the person's own, with its name, so that looking at an example doesn't lose
 // it.

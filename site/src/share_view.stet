@@ -21,10 +21,13 @@ pub view ReportButtons() {
 }
 
 pub view CopyHexButton() {
-  <button
-    class="small ghost"
-    on.click={await copy_text(hex.format(session.dump.bytes), "The hex is copied.")}
-  >
+  live notice = if session.is_altered {
+    "The hex is copied. The damage that you added was left out."
+  } else {
+    "The hex is copied."
+  }
+
+  <button class="small ghost" on.click={await copy_text(hex.format(session.opened_bytes), @notice)}>
     <Icon name={icons.clipboard_copy}/>
     "Copy hex"
   </button>
