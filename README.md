@@ -11,23 +11,6 @@ It's written in Stet, whose pages are experimental. It has only been tried in Ch
     stet test           # runs the tests, which need Chromium
     stet release        # writes the site to site/dist
 
-## Questions for the owner
-
-1. **Does the memory have a fixed size?** The page takes any, so it can't tell a dump whose end was
-   left off from a whole one, and can give the all-clear for the part that it has. With a fixed
-   size, it could refuse a short dump. It could also insist on `hexdump -C`'s closing address.
-2. **Should one stray counter stop the whole dump from being read?** A slot that has stuck, and kept
-   a record from 2,048 or more records ago, can get the dump refused. In the largest memory that
-   takes just one lap. If it's stuck for longer, its old reading can be shown as the newest. The
-   page could set aside a record that doesn't fit its neighbors, but the brief says that the counter
-   gives the order.
-3. **Does the logger ever erase ahead of itself?** The page assumes not. If it does, a memory that
-   has wrapped will never get the all-clear.
-4. **Should changes that add up to beyond ±60 °C count as damage?** The logger can't write them, but
-   the page believes them.
-5. **Should a lone warm reading get a row of its own?** Between two damaged records, it's in the
-   headline and on the chart, but the table and the report's list only call that stretch unknown.
-
 ## Using it
 
 - **Paste a dump** anywhere on the page, or drop a file on it. It reads plain hex, the output of
@@ -48,8 +31,9 @@ It's written in Stet, whose pages are experimental. It has only been tried in Ch
 ## The format
 
 The memory is a ring of up to 2,048 slots of eight bytes, and a blank slot is all `FF`. The logger
-fills it from address zero, and never erases. It writes a record at least every five minutes, and a
-full reading about once an hour.
+fills it from address zero, and never erases ahead of itself. It writes a record at least every five
+minutes, and a full reading about once an hour. Memories come in different sizes, and the page takes
+any of them.
 
 | Hex digits | Field | Meaning |
 |-|-|-|
@@ -109,7 +93,7 @@ These are proved for every dump and every limit, from its bytes to the words of 
   stretch that holds it or leads up to it, or first if it's the oldest record. Rows are numbered
   straight through. (listing.stet)
 
-The first four are claims on the type `Log`, or on the functions that make one, so they hold for
+The first six are claims on the type `Log`, or on the functions that make one, so they hold for
 whichever dump the page has open. The proofs begin once the text has become bytes, and end where a
 view is handed its values. They're about calls that return: indexes, sums and a few `panic`s are
 checked as the page runs, and one that fails stops that step or blanks that view.
@@ -132,6 +116,8 @@ These are only tested:
   wrong byte, and a stale one is only a lap behind. One stuck slot is also tried in memories of any
   size, up to 256 laps behind.
 - That "What if it were damaged?" leaves the records in order, and never adds to the known time.
+  Both are also checked each time that it's used.
+- That "Copy hex" gives the dump as it was opened.
 
 One thing has only been tried by hand, since a test can't put a file on the clipboard: a picture
 that's pasted along with the text is ignored.
@@ -142,6 +128,7 @@ that's pasted along with the text is ignored.
   warm, so a warm stretch can be up to five minutes too long at each end.
 - Where the clock goes back, is lost, or moves further than the records explain, the time is an
   unknown gap with no length. A power cut is timed if the clock was kept.
+- Changes that add up to beyond ±60 °C are believed.
 - Times are shown as the logger's clock had them, even after it has gone back to 2020.
 - Damage between the newest and the oldest record could be either, and is shown as the newest.
 
