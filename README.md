@@ -102,8 +102,8 @@ These are only tested:
 
 - Reading the pasted text, with generated output of `xxd`, `hexdump -C` and `od`, and telling a text
   file from raw bytes. All that's proved is that text gives no more bytes than a logger holds.
-- How a temperature, a date or a length of time is written. The verdict's claims share `degrees` and
-  `duration` with the code, so tests read those back.
+- How a temperature, a date or a length of time is written. The verdict's claims share `degrees`,
+  `duration` and `moment` with the code, so tests check those.
 - The order within a run of damaged slots, and where damage goes if no record leads up to it.
 - The rest of each row of the tables, the text report, the marks on the chart, and the explanation
   of each byte.
