@@ -19,7 +19,9 @@ It's written in Stet, whose pages are experimental. It has only been tried in Ch
   doesn't replace the open dump.
 - **Try an example.** There are four, and **Copy hex** gives you one to edit and paste back.
   **Back to your dump** returns to the last one that you opened.
-- **Set the limit,** which starts at −18 °C.
+- **Set the limit,** which starts at −18 °C, and the **allowed minutes in a row,** a whole number
+  from 1 to 1440 that starts at 30. Anything else gets a hint, and leaves the last good value in
+  force. Opening another dump keeps both.
 - **Click a point,** a stretch, a slot in the ring or a line of the dump to see its bytes and how
   its temperature was worked out. The arrow keys move along the chart and through the dump.
 - **What if it were damaged?** flips a bit in the selected record, to show what depends on it.
@@ -45,6 +47,40 @@ any of them.
 | | | `D`, a door event: a signed byte of tenths, and `01` for opened or `00` for closed |
 | | | `B`, a restart: `00`, and `01` if the clock was lost or `00` if it was kept |
 | 2 | Check | CRC-8 of the other seven bytes, with polynomial 0x07 and starting from 0 |
+
+## Spells and the allowance
+
+The page judges the whole log against the allowance, with one exception. If the log opens with a
+stretch of "no earlier full reading" that ends at a full reading, judging starts there.
+
+A cold reading is a known temperature at or below the limit. A spell runs from one cold reading to
+the next, unless the time between them is known cold. One also begins at the first judged record,
+and ends at the newest, if that isn't a cold reading. Damaged records count as records.
+
+- **At least** is its longest run of readings above the limit with no unknown time between them,
+  from the first to the last.
+- **At most** is all of its warm and unknown minutes. There's no upper bound if it holds a gap of
+  unknown length, or either end isn't a cold reading.
+
+A spell is "Over" if its at-least exceeds the allowance. Otherwise it's "Possibly over" if its
+at-most exceeds the allowance or has no bound, and otherwise it's "Within". The decision, in the
+summary and the report, is the first of these that applies:
+
+1. Over, with the greatest at-least, if any spell is over.
+2. Possibly over, with their count, if any spells are.
+3. Too few records to judge, if less than a minute is judged.
+4. Within, with the period that's judged.
+
+The table "Spells" and the end of the report list each spell. Its link selects its warmest reading
+above the limit, the oldest on a tie. Failing that, it selects its first record with no temperature,
+or else its last record. The chart marks each spell that's over or possibly over.
+
+These must always hold:
+
+- The decision is never "Within" if the room could have been above the limit for longer than the
+  allowance, in a row, in the period that it names.
+- "Over" rests only on an unbroken run of warm readings, never on unknown time.
+- Every warm or unknown minute that's judged is in exactly one spell, and no cold minute is in any.
 
 ## The rules
 
