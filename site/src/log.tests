@@ -1,9 +1,11 @@
+import ./decision
 import ./experiment
 import ./handover
 import ./helpers { cold_ring, full_reading, with_wrong_check }
 import ./logger { Logger }
 import ./record { Counter }
 import ./report
+import ./spells
 import ./verdict
 import ./words
 
@@ -248,6 +250,52 @@ test "with a flat battery, every length that's given is the time that really pas
     if span.gaps > 0 { continue }
     (from, to) = (number[span.from] else panic("damaged"), number[span.to] else panic("damaged"))
     expect span.minutes == facts[to].minute - facts[from].minute
+  }
+}
+
+// The longest that the room was above the limit in a row, as (at least, at most), going by all that
+// the logger measured. Nothing is known of the room during a power cut.
+fn real_warm_run(facts: [Fact], limit: Int) -> (Int, Int) {
+  var at_least = 0, at_most = 0, surely = 0, possibly = 0
+  for i in 1..facts.size {
+    (before, after) = (facts[i - 1], facts[i])
+    (was_warm, is_warm) = (before.temperature > limit, after.temperature > limit)
+    minutes = after.minute - before.minute
+    surely = if was_warm and is_warm and not after.is_restart { surely + minutes } else { 0 }
+    if not was_warm and not before.is_restart { possibly = 0 }
+    if was_warm or is_warm or after.is_restart { possibly += minutes }
+    (at_least, at_most) = (max(at_least, surely), max(at_most, possibly))
+  }
+
+  (at_least, at_most)
+}
+
+test "over and within are true of the room, however its memory is damaged" (
+  slot_count: SlotCount,
+  counter: Counter,
+  drawn: List<Step>,
+  limit: Limit,
+  harms: List<Harm>,
+) {
+  // Nobody sets the clock, since a small move can't be seen in a dump.
+  steps = drawn.map(step => if step is :move_clock(_) { Step.sample(5, 0) } else { step })
+  (written, facts) = run(slot_count, counter, steps)
+  for harm_count in [0, 1, 2, harms.size] {
+    log = read(harmed(written, facts, harms[..min(harm_count, harms.size)])) else panic("no order")
+    judged = log.points[spells.first_judged(log.points)..]
+      .filter(point => point.slot is :intact(_))
+      .filter_map(point => facts.find_where(fact => fact.bytes == log.bytes_at(point.position)))
+    if judged.is_empty() { continue }
+    (at_least, at_most) = real_warm_run(facts[judged[0]..=judged[judged.size - 1]], limit)
+
+    // These are the allowances at which a mistake would show first.
+    if decision.Allowance.of(max(at_least, 1)) is some(enough) {
+      expect decision.decide(log.points, limit, enough).judgment != some(:over)
+    }
+
+    if decision.Allowance.of(min(at_most - 1, 1440)) is some(too_little) {
+      expect decision.decide(log.points, limit, too_little).judgment != some(:within)
+    }
   }
 }
 
