@@ -101,3 +101,7 @@ pub fn report_lines(tab: BrowserTab) -> List<Text> {
 pub fn selected(tab: BrowserTab) -> Text {
   tab.texts(css("#inspector .display, #inspector h2, #place")).join(" | ")
 }
+
+pub fn decided(tab: BrowserTab) -> Text { tab.texts(css("#decision")).join(" | ") }
+
+pub fn allow(tab: BrowserTab, minutes: Str) { tab.type("Allowed minutes in a row", minutes) }

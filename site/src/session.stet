@@ -1,4 +1,5 @@
 // What the page has open, and what the person has chosen.
+import ./decision { Allowance }
 import ./examples { Example }
 import ./experiment
 import ./log { Log }
@@ -23,6 +24,7 @@ var own: (Text, Log)? = none
 pub live can_go_back = @own is not none and @source is :example(_)
 
 pub var limit: SensorValue = -180
+pub var allowance: Allowance = 30
 
 // Views use this as a key, so that their filters and zoom don't carry over to another dump.
 pub var open_count = 0
@@ -59,6 +61,8 @@ pub fn go_back() {
 pub fn open_example(example: Example) { open(:example(example), read_example(example)) }
 
 pub fn set_limit(tenths: SensorValue) { @limit = tenths }
+
+pub fn set_allowance(minutes: Allowance) { @allowance = minutes }
 
 pub fn select(position: Size) { @selected = position }
 

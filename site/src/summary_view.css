@@ -15,11 +15,34 @@ hgroup p { margin: 0; color: var(--muted-foreground) }
   letter-spacing: -0.02em;
 }
 
-.limit { display: grid; gap: 0.25rem; width: 10.5rem }
-.limit label { font-size: 0.8125rem }
+.settings { display: grid; grid-template-columns: repeat(2, minmax(0, 10.5rem)); gap: 0.25rem 0.5rem }
+.limit, .allowance { display: grid; grid-row: span 3; grid-template-rows: subgrid }
+.settings label { display: block; align-self: end; font-size: 0.8125rem }
+.allowance input { width: 100%; text-align: center; font-weight: 600 }
 .stepper { display: flex; gap: 0.25rem }
 .stepper input { flex: 1; width: 0; min-width: 0; text-align: center; font-weight: 600 }
 .stepper button { flex: none }
+
+#decision {
+  --judged: var(--unknown);
+  display: flex;
+  align-items: center;
+  gap: 0.625rem;
+  max-width: none;
+  margin: 0.875rem 0 0;
+  padding: 0.625rem 0.875rem;
+  border: 2px solid var(--judged);
+  border-radius: var(--radius);
+  background: color-mix(in srgb, var(--judged) 10%, transparent);
+  font-size: 1.0625rem;
+  font-weight: 700;
+  line-height: 1.3;
+}
+
+#decision :global(svg) { flex: none; color: var(--judged); font-size: 1.375rem }
+#decision.over { --judged: var(--warm) }
+#decision.possibly_over { --judged: var(--warning); border-style: dashed }
+#decision.within { --judged: var(--cold) }
 
 footer {
   display: flex;

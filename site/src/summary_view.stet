@@ -1,5 +1,7 @@
-// The answer: how long the room was above the limit, and how much can't be known.
+// The answer: how long the room was above the limit, how much can't be known, and whether that's
+// within the allowance.
 import icons { Icon }
+import ./decision { Judgment }
 import ./record { SensorValue }
 import ./report
 import ./session
@@ -10,9 +12,7 @@ import ./words { degrees, duration }
 pub view Summary() {
   live points = session.dump.points
   live finding = verdict.finding(@points, session.summary)
-
-  // A line mustn't break between a temperature and its unit.
-  live headline = verdict.headline(@points, session.summary).replace(" °C", "\u{A0}°C")
+  live headline = unbroken(verdict.headline(@points, session.summary))
 
   <section class="panel summary is-{@finding.name}" aria-label="Summary">
     <header>
@@ -27,8 +27,9 @@ pub view Summary() {
         <p id="caveat">{verdict.caveat(@points, session.summary)}</p>
         if verdict.ending(session.dump) is some(ending) { <p id="ending">{ending}</p> }
       </hgroup>
-      <LimitField/>
+      <div class="settings"><LimitField/><AllowanceField/></div>
     </header>
+    <Decision/>
     <footer><Figures/><div class="share"><ReportButtons/></div></footer>
     if session.is_altered {
       <p class="altered" role="status">
@@ -37,6 +38,27 @@ pub view Summary() {
       </p>
     }
   </section>
+}
+
+// A line mustn't break between a temperature and its unit.
+fn unbroken(sentence: Str) -> Text { sentence.replace(" °C", "\u{A0}°C") }
+
+view Decision() {
+  live decided = decision.decide(session.dump.points, session.limit, session.allowance)
+
+  <p id="decision" class={@decided.judgment?.name} role="status">
+    <JudgmentIcon judgment={@decided.judgment}/>
+    {unbroken(@decided.sentence)}
+  </p>
+}
+
+pub view JudgmentIcon(judgment: Judgment?) {
+  match judgment {
+    some(:over) => <Icon name={icons.octagon_x}/>
+    some(:possibly_over) => <Icon name={icons.triangle_alert}/>
+    some(:within) => <Icon name={icons.circle_check}/>
+    none => <Icon name={icons.circle_dashed}/>
+  }
 }
 
 view Figures() {
@@ -94,6 +116,32 @@ view LimitField() {
     <small id="limit-hint" class="danger" role="status">
       if not @is_valid {
         "Use −60 to 60, such as −18.5. Still showing {degrees(session.limit)}."
+      }
+    </small>
+  </div>
+}
+
+view AllowanceField() {
+  var typed = "{session.allowance}"
+
+  live is_valid = decision.read_allowance(@typed) is not none
+
+  <div class="allowance">
+    <label for="allowance">"Allowed minutes in a row"</label>
+    <input
+      id="allowance"
+      inputmode="numeric"
+      autocomplete="off"
+      aria-invalid={not @is_valid}
+      aria-describedby="allowance-hint"
+      value={edit @typed}
+      on.input={
+        if decision.read_allowance(@typed) is some(minutes) { session.set_allowance(minutes) }
+      }
+    />
+    <small id="allowance-hint" class="danger" role="status">
+      if not @is_valid {
+        "Use a whole number from 1 to 1440. Still showing {session.allowance} min."
       }
     </small>
   </div>

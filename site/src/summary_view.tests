@@ -1,8 +1,9 @@
-import test_tabs { BrowserTab, css, open_tab }
-import ./helpers { cold_ring, with_wrong_check }
+import test_tabs { BrowserTab, css, open_blank_tab, open_tab }
+import ./helpers { cold_ring, evening, with_wrong_check }
 import ./hex
 import ./page_helpers {
-  open_rough_night, open_short_night, open_slots, paste_dump, report_lines, warm_ending,
+  allow, decided, open_rough_night, open_short_night, open_slots, paste_dump, report_lines,
+  warm_ending,
 }
 
 with test_tabs
@@ -66,4 +67,59 @@ test "a dump in which every record is damaged has no last readable record" {
     "Every record is damaged. Check that the dump begins at its first byte, and was pasted once."
   expect tab.texts(css("#headline ~ p")) == [caveat]
   expect report_lines(tab)[4..7] == [caveat, "", "Above the limit: 0 min"]
+}
+
+test "the decision follows the allowance, and the headline doesn't" {
+  tab = open_tab("/")
+  expect tab.value("Allowed minutes in a row") == "30"
+  expect tab.texts(css("#headline, #decision.over")) == [
+    "Above −18.0 °C for 2 h 10 min",
+    "Over the allowance of 30 min: above −18.0 °C for at least 1 h 20 min in a row.",
+  ]
+  allow(tab, "80")
+  expect tab.texts(css("#headline, #decision.possibly_over"))
+    == ["Above −18.0 °C for 2 h 10 min", "Possibly over the allowance of 1 h 20 min, in 2 spells."]
+}
+
+test "an allowance that can't be used gets a hint, and leaves the last one in force" {
+  tab = open_slots(evening("..WWWWW....."))
+  field = "Allowed minutes in a row"
+  for typed in ["0", "1441", "2.5", ""] {
+    allow(tab, "19")
+    expect tab.texts(css("#allowance-hint")).all(it => it.is_empty())
+
+    // Typing 1441 a key at a time would pass through 144, which is a good value.
+    tab.press_in(field, "ctrl+a")
+    if typed.is_empty() { tab.press("backspace") } else { tab.paste(field, typed) }
+    expect tab.value(field) == typed
+    expect tab.is_visible("Use a whole number from 1 to 1440. Still showing 19 min.")
+    expect decided(tab)
+      == "Over the allowance of 19 min: above −18.0 °C for at least 20 min in a row."
+  }
+
+  tab.type("Limit in °C", "-10")
+  expect tab.texts(css("#decision.within"))
+    == ["Within the allowance of 19 min, from 7 Jan 2027, 20:00 to 20:55."]
+}
+
+test "opening another dump keeps the allowance" {
+  tab = open_tab("/")
+  allow(tab, "29")
+  paste_dump(tab, hex.format(evening("..WWWWW.....").flat_map(slot => slot)))
+  expect tab.value("Allowed minutes in a row") == "29"
+  expect decided(tab) == "Possibly over the allowance of 29 min, in 1 spell."
+}
+
+test "one cold record is too few to judge, and isn't colored as within" {
+  tab = open_slots(evening("."))
+  expect tab.texts(css("#decision:not(.within)")) == ["There are too few records to judge."]
+}
+
+test "on a phone, the decision is on the first screen, and the allowance is beside the limit" {
+  tab = open_blank_tab()
+  tab.resize(360, 740)
+  tab.visit("/")
+  shown = tab.bounding_box(css("#decision"))
+  expect shown.y + shown.height < 740.0
+  expect tab.bounding_box(css("#allowance")).y == tab.bounding_box(css("#limit")).y
 }
