@@ -1,11 +1,19 @@
 // The report as plain text, for the next shift or the food safety file.
+import ./decision { Allowance }
 import ./listing
 import ./log { Log }
 import ./report { Report }
+import ./spell_listing { SpellRow }
 import ./verdict
 import ./words { duration }
 
-pub fn text(title: Str, dump: Log, summary: Report, is_altered: Bool) -> Text {
+pub fn text(
+  title: Str,
+  dump: Log,
+  summary: Report,
+  allowance: Allowance,
+  is_altered: Bool,
+) -> Text {
   var lines: List<Text> = ["Freezer log report", title]
   if is_altered {
     lines.push("NOT THE ORIGINAL DUMP: damage was added to it as an experiment.")
@@ -17,6 +25,7 @@ pub fn text(title: Str, dump: Log, summary: Report, is_altered: Bool) -> Text {
     verdict.caveat(dump.points, summary),
   ])
   if verdict.ending(dump) is some(ending) { lines.push(ending) }
+  lines.push(decision.decide(dump.points, summary.limit, allowance).sentence)
 
   totals = summary.totals
   lines.extend([
@@ -43,5 +52,15 @@ pub fn text(title: Str, dump: Log, summary: Report, is_altered: Bool) -> Text {
     )
   }
 
+  spell_rows = spell_listing.rows(dump.points, summary.limit, allowance)
+  if not spell_rows.is_empty() { lines.extend(["", "Spells, from oldest to newest:"]) }
+  for row in spell_rows { lines.push(spell_line(row)) }
+
   lines.join("\n") + "\n"
+}
+
+fn spell_line(row: SpellRow) -> Text {
+  bound = row.at_most.map(minutes => "at most {duration(minutes)}") else "with no upper bound"
+  peak = row.warmest.map(warmest => "Up to {words.degrees(warmest)}") else "No warm reading"
+  "{row.number}. {row.judgment.label}. {row.period}. At least {duration(row.at_least)}, {bound}. {peak}. See address {row.address}."
 }

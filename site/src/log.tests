@@ -309,7 +309,7 @@ test "however a memory is cut or damaged, its report gives the time of the last 
   log = read(harmed(written, facts, harms)) else panic("no order")
   last_written =
     facts.map(fact => record.decode(fact.bytes)).last_where(slot => log.slots.has(slot))
-  said = handover.text("", log, report.build(log.points, -180), false)
+  said = handover.text("", log, report.build(log.points, -180), 30, false)
   time =
     said.cut_text("The last readable record is from ").1.map(rest => Text(rest.cut_text(", by").0))
   expect time == last_written?.record().map(found => words.moment(found.clock))

@@ -1,6 +1,6 @@
 import test_tabs { css, wait }
 import ./page_helpers {
-  open_rough_night, open_short_night, open_slots, report_lines, short_night, warm_ending,
+  allow, open_rough_night, open_short_night, open_slots, report_lines, short_night, warm_ending,
 }
 
 with test_tabs
@@ -14,6 +14,7 @@ const expected_report = """
   Above −18.0 °C for 12 min.
   The temperature is unknown for 16 min, plus 1 gap of unknown length. The room may have been warm then.
   The last readable record is from 1 Jan 2020, 00:09, by the logger’s clock. Anything later is unknown, and may have been cut off the dump.
+  Possibly over the allowance of 30 min, in 1 spell.
 
   Above the limit: 12 min
   Unknown: 16 min or more
@@ -29,6 +30,10 @@ const expected_report = """
   4. Unknown: logger restarted. 7 Jan 2027, 22:33 to 1 Jan 2020, 00:00. Can’t be timed. See address 0008.
   5. Warm: up to −17.0 °C. 1 Jan 2020, 00:00 to 00:05. 5 min. See address 0010.
 
+  Spells, from oldest to newest:
+  1. Within. 7 Jan 2027, 22:12 to 22:30. At least 4 min, at most 18 min. Up to −12.0 °C. See address 0050.
+  2. Possibly over. 7 Jan 2027, 22:33 to 1 Jan 2020, 00:05. At least 0 min, with no upper bound. Up to −17.0 °C. See address 0010.
+
   """
 
 test "the report can be copied or saved" {
@@ -42,7 +47,7 @@ test "the report can be copied or saved" {
 
 test "the report doesn't count blank slots, and lists each cause of unknown time" {
   tab = open_rough_night()
-  expect report_lines(tab)[10..] == [
+  expect report_lines(tab)[11..] == [
     "Warmest reading: −19.9 °C",
     "Records: 8, with 2 damaged",
     "Period, by the logger’s clock: 7 Jan 2027, 22:00 to 21:40",
@@ -51,7 +56,22 @@ test "the report doesn't count blank slots, and lists each cause of unknown time
     "1. Unknown: missing records. 7 Jan 2027, 22:05 to 22:20. 15 min. See address 0010.",
     "2. Unknown: clock jumped. 7 Jan 2027, 22:20 to 21:25. Can’t be timed. See address 0020.",
     "3. Unknown: damaged record. 7 Jan 2027, 21:25 to 21:40. 15 min. See address 0028.",
+    "",
+    "Spells, from oldest to newest:",
+    "1. Within. 7 Jan 2027, 22:05 to 22:20. At least 0 min, at most 15 min. No warm reading. See address 0010.",
+    "2. Possibly over. 7 Jan 2027, 22:20 to 21:25. At least 0 min, with no upper bound. No warm reading. See address 0020.",
+    "3. Within. 7 Jan 2027, 21:25 to 21:40. At least 0 min, at most 15 min. No warm reading. See address 0028.",
   ]
+}
+
+test "the report follows the allowance and the limit" {
+  tab = open_short_night()
+  allow(tab, "6")
+  tab.type("Limit in °C", "-19")
+  lines = report_lines(tab)
+  expect lines[6] == "Over the allowance of 6 min: above −19.0 °C for at least 7 min in a row."
+  expect lines[lines.size - 2]
+    == "1. Over. 7 Jan 2027, 22:10 to 22:30. At least 7 min, at most 20 min. Up to −12.0 °C. See address 0050."
 }
 
 test "a report on a dump with added damage says so" {

@@ -57,7 +57,7 @@ test "the summary and the report say when the log stops, in case the dump was cu
   ending = "The last readable record is from 7 Jan 2027, {time}, by the logger’s clock. Anything later is unknown, and may have been cut off the dump."
   tab = open_slots(warm_ending()[..slot_count])
   expect tab.texts(css("#headline, #headline ~ p")) == [headline, caveat, ending]
-  expect report_lines(tab)[3..7] == ["{headline}.", caveat, ending, ""]
+  expect report_lines(tab)[3..8] == ["{headline}.", caveat, ending, decided(tab), ""]
 }
 
 test "a dump in which every record is damaged has no last readable record" {
@@ -66,7 +66,8 @@ test "a dump in which every record is damaged has no last readable record" {
   caveat =
     "Every record is damaged. Check that the dump begins at its first byte, and was pasted once."
   expect tab.texts(css("#headline ~ p")) == [caveat]
-  expect report_lines(tab)[4..7] == [caveat, "", "Above the limit: 0 min"]
+  expect report_lines(tab)[4..8]
+    == [caveat, "Possibly over the allowance of 30 min, in 1 spell.", "", "Above the limit: 0 min"]
 }
 
 test "the decision follows the allowance, and the headline doesn't" {

@@ -39,6 +39,7 @@ test "a warm reading between two damaged records has a row in the table and the 
   expect report_lines(tab).filter(line => line.contains("See address")) == [
     "1. Unknown: damaged record. 7 Jan 2027, 20:05 to 20:25. 20 min. See address 0010.",
     "2. Warm: one reading of −2.0 °C. 7 Jan 2027, 20:15. Can’t be timed. See address 0018.",
+    "1. Within. 7 Jan 2027, 20:05 to 20:25. At least 0 min, at most 20 min. Up to −2.0 °C. See address 0018.",
   ]
   expect tab.texts(css("tbody tr:has(.swatch.warm) .address")) == ["0018"]
   tab.click("Show the bytes at 0010")

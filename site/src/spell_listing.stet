@@ -1,0 +1,59 @@
+// The rows of the list of spells, for the table and the report.
+import fields
+import ./decision { Allowance, Judgment }
+import ./hex
+import ./listing
+import ./readings { Point }
+import ./record { slot_size }
+import ./report
+import ./spells { Spell }
+import ./words
+
+// `at_most` is none if there's no upper bound, and `warmest` if no reading is above the limit.
+pub data SpellRow {
+  number: Int,
+  judgment: Judgment,
+  period: Text,
+  at_least: Int,
+  at_most: Int?,
+  warmest: Int?,
+  position: Size,
+  address: Text,
+}
+
+pub SpellRow is fields.Fields
+
+pub fn rows(points: [Point], limit: Int, allowance: Allowance) -> List<SpellRow> {
+  found = spells.find(points, limit)
+  List.filled_by(found.size, index => row_for(index + 1, found[index], points, limit, allowance))
+}
+
+fn row_for(
+  number: Int,
+  spell: Spell,
+  points: [Point],
+  limit: Int,
+  allowance: Allowance,
+) -> SpellRow {
+  inside = points[spell.from..=spell.to]
+  peak = warmest_above(inside, limit)
+  evidence =
+    peak else inside.first_where(point => point.temperature() is none) else points[spell.to]
+
+  SpellRow {
+    number,
+    judgment: decision.judge(spell, allowance),
+    period: listing.period(points[spell.from], points[spell.to]),
+    at_least: spell.at_least,
+    at_most: spell.at_most,
+    warmest: peak?.temperature(),
+    position: evidence.position,
+    address: hex.address_text(evidence.position * slot_size),
+  }
+}
+
+// On a tie, this is the oldest.
+fn warmest_above(points: [Point], limit: Int) -> Point? {
+  peak = try report.warmest(points)
+  if peak.temperature() is some(temperature) and temperature > limit { peak } else { none }
+}
