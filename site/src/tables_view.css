@@ -3,4 +3,7 @@
 .filters { margin: 0.625rem 0 0.25rem }
 .tables :global(tr:not(:hover, :has([aria-current]))) { --row-background: var(--card) }
 .tables :global(thead th) { background: var(--card) }
-.period { white-space: normal }
+.period, .wraps { white-space: normal }
+.over :global(svg) { color: var(--warm) }
+.possibly_over :global(svg) { color: var(--warning) }
+.within :global(svg) { color: var(--cold) }

@@ -1,19 +1,23 @@
-// The stretches that need attention, and the whole sequence of records.
+// The stretches that need attention, the spells that they make up, and the whole sequence of
+// records.
 import extra/data_table { column }
 import widgets/tabs
 import ./listing
 import ./session
+import ./spell_listing
+import ./summary_view { JudgmentIcon }
 import ./words
 
 table Listing | label: Str {
   stretches   | "Warm or unknown"
+  spells      | "Spells"
   records     | "Every record"
 }
 
 pub view Tables() {
   var shown = Listing.stretches
 
-  <section class="panel tables" aria-label="Stretches and records">
+  <section class="panel tables" aria-label="Stretches, spells and records">
     <tabs.Tabs
       id="tables"
       aria-label="Lists"
@@ -26,6 +30,7 @@ pub view Tables() {
     <tabs.Panel id="tables">
       match @shown {
         :stretches => <Stretches key={session.open_count}/>
+        :spells => <Spells key={session.open_count}/>
         :records => <Records key={session.open_count}/>
       }
     </tabs.Panel>
@@ -60,6 +65,41 @@ view Stretches() {
           {row.finding}
         </span>
         "period" => <span class="period">{row.period}</span>
+        "address" => <BytesLink position={row.position} address={row.address}/>
+        else => "{@table.cell_text(row, field)}"
+      }
+    }
+  </data_table.Table>
+  if @table.page_count > 1 { <data_table.Footer table={@table}/> }
+}
+
+view Spells() {
+  live rows = spell_listing.rows(session.dump.points, session.limit, session.allowance)
+  live columns = [
+    column("judgment", "Judgment", sortable: false),
+    column("period", "By the logger’s clock", sortable: false),
+    column("at_least", "At least", sortable: false, numeric: true),
+    column("at_most", "At most", sortable: false, numeric: true),
+    column("warmest", "Warmest", sortable: false, numeric: true),
+    column("address", "Bytes", sortable: false),
+  ]
+  live table = data_table.table(@rows, row => "{row.number}", @columns)
+
+  <data_table.Table table={@table} label="Spells" empty="There are no spells.">
+    view cell(row, field) {
+      match field {
+        "judgment" => <span class="finding {row.judgment.name}">
+          <JudgmentIcon judgment={row.judgment}/>
+          {row.judgment.label}
+        </span>
+        "period" => <span class="period">{row.period}</span>
+        "at_least" => "{words.duration(row.at_least)}"
+        "at_most" => <span class.wraps={row.at_most is none}>
+          {row.at_most.map(words.duration) else "No upper bound"}
+        </span>
+        "warmest" => <span class.wraps={row.warmest is none}>
+          {row.warmest.map(words.degrees) else "No warm reading"}
+        </span>
         "address" => <BytesLink position={row.position} address={row.address}/>
         else => "{@table.cell_text(row, field)}"
       }

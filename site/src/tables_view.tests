@@ -1,8 +1,8 @@
 import test_tabs { BrowserTab, css, open_tab }
-import ./helpers { cold_ring, full_reading, with_wrong_check }
+import ./helpers { cold_ring, evening, full_reading, with_wrong_check }
 import ./hex
 import ./logger { Logger }
-import ./page_helpers { open_short_night, open_slots, report_lines, selected }
+import ./page_helpers { allow, decided, open_short_night, open_slots, report_lines, selected }
 
 with test_tabs
 
@@ -94,6 +94,66 @@ test "a quiet night has nothing to list" {
   expect tab.is_visible("No stretch is warm or unknown.")
 }
 
+test "each spell is listed with its judgment, both lengths, its warmest reading and its bytes" {
+  tab = open_tab("/")
+  tab.click("Spells")
+  expect rows(tab, 6) == [
+    "Within | 7 Jan 2027, 11:50 to 12:05 | 5 min | 15 min | −17.2 °C | 0378",
+    "Possibly over | 7 Jan 2027, 14:00 to 15:00 | 0 min | 1 h | No warm reading | 0448",
+    "Over | 7 Jan 2027, 21:10 to 23:20 | 1 h 20 min | 2 h 10 min | −8.2 °C | 0788",
+    "Possibly over | 8 Jan 2027, 01:20 to 1 Jan 2020, 00:10 | 5 min | No upper bound | −17.1 °C | 00B0",
+  ]
+  tab.click("Show the bytes at 00B0")
+  expect selected(tab) == "−17.1 °C | Full reading | 226 of 256, at 00B0"
+  allow(tab, "80")
+  expect tab.texts(css("tbody .finding")) == ["Within", "Within", "Possibly over", "Possibly over"]
+}
+
+test "a cold reading parts two spells, though the headline adds them up" {
+  tab = open_slots(evening(".WWW=WWW."))
+  tab.click("Spells")
+  expect tab.texts(css("#headline, tbody .address"))
+    == ["Above −18.0 °C for 40 min", "0008", "0028"]
+  tab.type("Limit in °C", "-10")
+  expect tab.is_visible("There are no spells.")
+}
+
+test "the opening changes are no spell, but they're still unknown time" {
+  tab = open_slots(evening("cccccccc...."))
+  tab.click("Spells")
+  expect tab.is_visible("There are no spells.")
+  expect decided(tab) == "Within the allowance of 30 min, from 7 Jan 2027, 20:40 to 20:55."
+  expect tab.texts(css("#headline")) == ["No reading above −18.0 °C, but the log is incomplete"]
+  expect tab.texts(css(".figures dd"))[1] == "40 min"
+}
+
+test "added damage puts a spell in doubt, until the dump is restored" {
+  tab = open_slots(evening("..WWWWWWWWWWW..."))
+  tab.click("Spells")
+  first_answer = (
+    "Over the allowance of 30 min: above −18.0 °C for at least 50 min in a row.",
+    "Over | 7 Jan 2027, 20:05 to 21:05 | 50 min | 1 h | −10.0 °C | 0010",
+  )
+  expect (decided(tab), rows(tab, 6).join("; ")) == first_answer
+  tab.click("Show the bytes at 0010")
+  for _ in 2..7 { tab.click("Newer record") }
+  tab.click("What if it were damaged?")
+  expect decided(tab) == "Possibly over the allowance of 30 min, in 1 spell."
+  expect rows(tab, 6)
+    == ["Possibly over | 7 Jan 2027, 20:05 to 21:05 | 20 min | 1 h | −10.0 °C | 0010"]
+  tab.click("Restore the dump")
+  expect (decided(tab), rows(tab, 6).join("; ")) == first_answer
+}
+
+test "every spell of a long list can be reached" {
+  tab = open_slots(evening(".W".repeat(30)))
+  tab.click("Spells")
+  var seen = tab.texts(css("tbody .address"))
+  tab.click("Next page")
+  seen.append(tab.texts(css("tbody .address")))
+  expect seen == List.filled_by(30, spell => hex.address_text((spell * 2 + 1) * 8))
+}
+
 test "the records follow the counter through its rollover, and not the clock" {
   tab = open_short_night()
   tab.click("Every record")
@@ -111,6 +171,7 @@ test "the records follow the counter through its rollover, and not the clock" {
 test "no column is cut off on a laptop" {
   tab = open_tab("/")
   tab.resize(each(1120, 1366), 768)
+  tab.click(each("Warm or unknown", "Spells"))
   (panel, link) = (tab.bounding_box(css(".tables")), tab.bounding_box("Show the bytes at 0788"))
   expect link.x + link.width < panel.x + panel.width
 }
