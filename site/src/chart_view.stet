@@ -1,6 +1,6 @@
 // The temperature from the oldest record to the newest.
 import ./axes { Scale }
-import ./marks_view { Events, Legend }
+import ./marks_view { Events, Legend, SpellMarks }
 import ./picker_view { Picker }
 import ./session
 import ./spans { Span }
@@ -27,7 +27,7 @@ pub view Chart() {
   <section class="panel" aria-labelledby="chart-title">
     <header><h2 id="chart-title">"Oldest to newest"</h2><Legend/></header>
     <div class="chart">
-      <div><Events xs={@xs}/></div>
+      <div><Events xs={@xs}/><SpellMarks xs={@xs}/></div>
       <svg class="degrees" aria-hidden="true">
         for line in @scale.lines() {
           <text x="100%" y="{@scale.y(line)}%">"{words.tenths(line).replace(".0", "")}°"</text>

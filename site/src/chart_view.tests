@@ -1,5 +1,6 @@
 import test_tabs { BoundingBox, BrowserTab, css }
-import ./page_helpers { open_short_night }
+import ./helpers { evening, record_at }
+import ./page_helpers { allow, open_short_night, open_slots }
 
 with test_tabs
 
@@ -35,6 +36,32 @@ test "each stretch and event is drawn over its own minutes" {
   expect tab.count(css(".events .event")) == 2 and tab.count(css(".plot .break")) == 1
   expect tab.texts(css(".times text")).join(" ")
     == "22:00 7 Jan 2027 22:05 22:10 22:15 22:20 22:25 22:30 00:00 1 Jan 2020 00:05"
+}
+
+test "each spell that's over or possibly over is marked from end to end, as the key shows" {
+  tab = open_short_night()
+  expect extents(tab, ".spells .spell") == [(33.0, 43.0)]
+  allow(tab, "4")
+  expect extents(tab, ".spells .possibly_over") == [(12.0, 30.0), (33.0, 43.0)]
+  tab.type("Limit in °C", "-19")
+  expect extents(tab, ".spells .over") == [(10.0, 30.0)]
+  expect extents(tab, ".spells .possibly_over") == [(33.0, 43.0)]
+  expect tab.texts(css(".legend li:has(.over)")) == ["Over"]
+  expect tab.texts(css(".legend li:has(.possibly_over)")) == ["Possibly over"]
+}
+
+test "a spell with no length is still marked, at the very end of the chart" {
+  tab = open_slots(evening("...") + [record_at(3, 10, :full(-100))])
+  (plot, mark) = (tab.bounding_box(css(".plot")), tab.bounding_box(css(".spells .spell")))
+  expect mark.width >= 4.0 and (mark.x + mark.width).round() == (plot.x + plot.width).round()
+}
+
+test "a spell that's zoomed out of view leaves no mark at the edge" {
+  tab = open_short_night()
+  expect tab.count(css(".spells .spell")) == 1
+  tab.click("Zoom in")
+  tab.click("Zoom in")
+  expect tab.count(css(".spells .spell")) == 0
 }
 
 test "each known reading has a dot at its own height, and no other record has one" {

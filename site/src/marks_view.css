@@ -6,6 +6,15 @@
 .door { display: block; width: 1rem; min-width: 4px; height: 7px; border-radius: 2px; background: var(--door) }
 .events > .door { translate: 0 -50% }
 
+.spells { position: relative; height: 0.75rem; overflow: hidden }
+
+/* A spell's bracket is filled if it's over and hollow if it's possibly over, so color isn't the only sign. */
+.spell { display: block; width: 1rem; height: 10px; border: 2px solid var(--foreground); border-bottom: 0 }
+.spell.over { background: var(--warm) }
+
+/* A spell with no length still shows, even at the newest end. */
+.spells > .spell { position: absolute; bottom: 0; left: min(var(--left), 100% - 7px); min-width: 7px }
+
 .damage { display: flex; color: var(--damage) }
 .damage :global(svg) { stroke-width: 3.5 }
 

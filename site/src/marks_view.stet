@@ -1,7 +1,9 @@
-// The strip of events above the chart, and the key to it.
+// The strips of events and spells above the chart, and the key to them.
 import icons { Icon }
+import ./decision { Judgment }
 import ./marks { Kind }
 import ./session
+import ./spells
 
 pub view Events(xs: [F64]) {
   live found = marks.find(session.dump.points, session.summary.spans)
@@ -18,9 +20,25 @@ pub view Events(xs: [F64]) {
   </div>
 }
 
+pub view SpellMarks(xs: [F64]) {
+  live found = spells.find(session.dump.points, session.limit)
+
+  <div class="spells" aria-hidden="true">
+    for spell in @found key spell.from {
+      judgment = decision.judge(spell, session.allowance)
+      (left, right) = (xs[spell.from], xs[spell.to])
+      if judgment == :within or left > 100.0 { continue }
+      <i class="spell {judgment.name}" style.--left="{left}%" style.width="{right - left}%"></i>
+    }
+  </div>
+}
+
 pub view Legend() {
   <ul class="legend" aria-label="Key to the chart">
     for kind in Kind.all { <li><Symbol kind={kind}/>{kind.label}</li> }
+    for judgment in [Judgment.over, :possibly_over] {
+      <li><i class="spell {judgment.name}"></i>{judgment.label}</li>
+    }
     <li><b>"?"</b>"Not to scale"</li>
   </ul>
 }
