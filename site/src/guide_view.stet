@@ -27,6 +27,7 @@ pub view Guide(on.close) {
     </div>
     <Kinds/>
     <Rules/>
+    <Spells/>
   </dialog.Dialog>
 }
 
@@ -59,6 +60,33 @@ view Rules() {
       <b>"Unknown is never cold. "</b>
       "The minutes between two readings are cold only if both are at or below the limit. If either "
       "is above it, they all count as warm."
+    </li>
+  </ul>
+}
+
+view Spells() {
+  <h3>"Spells and the allowance"</h3>
+  <ul>
+    <li>
+      <b>"A spell runs from one cold reading to the next, "</b>
+      "unless the time between them is known cold. So it joins warm and unknown time, and any "
+      "reading at or below the limit ends it."
+    </li>
+    <li>
+      <b>"It has two lengths. "</b>
+      "“At least” is its longest unbroken run of warm readings. “At most” is all of its warm and "
+      "unknown minutes, and has no bound if it holds a gap of unknown length or either end isn’t a "
+      "cold reading."
+    </li>
+    <li>
+      <b>"The worst spell decides. "</b>
+      "A spell is over if its at-least exceeds the allowance, and possibly over if its at-most does "
+      "or has no bound. Otherwise it’s within."
+    </li>
+    <li>
+      <b>"The whole log is judged, "</b>
+      "except for an opening stretch of “no earlier full reading” that ends at a full reading. "
+      "“Within” says nothing about any time outside the period that it names."
     </li>
   </ul>
 }
