@@ -1,7 +1,6 @@
 // Judges the spells against the minutes in a row for which the room may be above the limit.
 import ./listing
 import ./readings { Point }
-import ./spans
 import ./spells { Spell }
 import ./words { degrees, duration }
 
@@ -43,8 +42,7 @@ pub fn decide(points: [Point], limit: Int, allowance: Allowance) -> Decision {
   }
 
   judged = points[spells.first_judged(points)..]
-  minutes = spells.measured_minutes(spans.divide(judged, limit))
-    else panic("a spell that holds a gap is never within")
+  minutes = spells.measured_minutes(judged) else panic("a spell that holds a gap is never within")
   if minutes < 1 {
     return Decision { judgment: none, sentence: "There are too few records to judge." }
   }
