@@ -24,6 +24,12 @@ pub data SpellRow {
 pub SpellRow is fields.Fields
 
 pub fn rows(points: [Point], limit: Int, allowance: Allowance) -> List<SpellRow> {
+  claim if spells.find(points, limit) returns all {
+    result.size == all.size and every i, row in result {
+      row.number == i + 1 and stands_for(row, all[i], points, allowance)
+    }
+  }
+
   found = spells.find(points, limit)
   List.filled_by(found.size, index => row_for(index + 1, found[index], points, limit, allowance))
 }
@@ -56,4 +62,13 @@ fn row_for(
 fn warmest_above(points: [Point], limit: Int) -> Point? {
   peak = try report.warmest(points)
   if peak.temperature() is some(temperature) and temperature > limit { peak } else { none }
+}
+
+// A row has its spell's judgment and lengths, and links to the bytes of a point in that spell.
+spec fn stands_for(row: SpellRow, spell: Spell, points: [Point], allowance: Allowance) -> Bool {
+  row.judgment == decision.judge(spell, allowance)
+    and row.at_least == spell.at_least
+    and row.at_most == spell.at_most
+    and spell.from <= spell.to < points.size
+    and any point in points[spell.from..=spell.to] { point.position == row.position }
 }
