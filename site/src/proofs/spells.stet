@@ -13,11 +13,6 @@ spec fn reached(parts: [Span], done: Int) -> Int {
   if 0 < done <= parts.size { parts[done - 1].to } else { 0 }
 }
 
-proof fn some_span_holds(parts: [Span], point_count: Int, index: Int) {
-  require covers(parts, point_count) and 0 <= index < point_count - 1
-  claim any part in parts { part.from <= index < part.to }
-}
-
 proof fn cold_spans_are_cold_time(
   parts: [Span],
   points: [Point],
@@ -31,8 +26,6 @@ proof fn cold_spans_are_cold_time(
 
   prove every i in from..to {
     any part in parts { part.from <= i - from < part.to }
-  } by {
-    some_span_holds(parts, to - from + 1, i - from)
   }
 }
 
@@ -50,8 +43,6 @@ proof fn gaps_are_in_spans(parts: [Span], points: [Point], limit: Int) {
 
   prove every i in 0..points.size - 1 {
     any part in parts { part.from <= i < part.to }
-  } by {
-    some_span_holds(parts, points.size, i)
   }
 }
 
@@ -61,42 +52,8 @@ proof fn gaps_carry_over(points: [Point], from: Size, to: Size) {
   claim has_no_gap(points[from..=to], 0, to - from) == has_no_gap(points, from, to)
 }
 
-proof fn run_carries_over(
-  points: [Point],
-  from: Size,
-  to: Size,
-  first: Int,
-  last: Int,
-  limit: Int,
-) {
-  require from <= first <= last <= to < points.size
-  claim is_warm_run(points[from..=to], first - from, last - from, limit)
-    == is_warm_run(points, first, last, limit)
-  claim minutes_in(points[from..=to], first - from, last - from) == minutes_in(points, first, last)
-}
-
 proof fn longest_run_carries_over(minutes: Int, points: [Point], from: Size, to: Size, limit: Int) {
   require from < to < points.size
     and is_longest_run(minutes, points[from..=to], 0, to - from, limit)
   claim is_longest_run(minutes, points, from, to, limit)
-
-  prove every last in from..=to {
-    every first in from..=last {
-      if is_warm_run(points, first, last, limit) { minutes_in(points, first, last) <= minutes }
-    }
-  } by {
-    run_carries_over(points, from, to, first, last, limit)
-  }
-
-  prove every last in 0..=to - from {
-    every first in 0..=last {
-      if is_warm_run(points[from..=to], first, last, limit) {
-        is_warm_run(points, from + first, from + last, limit)
-          and minutes_in(points, from + first, from + last)
-            == minutes_in(points[from..=to], first, last)
-      }
-    }
-  } by {
-    run_carries_over(points, from, to, from + first, from + last, limit)
-  }
 }
