@@ -1,7 +1,10 @@
 import test_tabs { css, open_blank_tab, open_tab, wait }
+import ./helpers { evening }
 import ./hex
 import ./logger { Logger }
-import ./page_helpers { open_short_night, paste_dump, short_night }
+import ./page_helpers {
+  allow, decided, open_short_night, open_slots, paste_dump, report_lines, short_night,
+}
 
 with test_tabs
 
@@ -125,6 +128,18 @@ test "the largest dump is read" {
   tab = open_tab("/")
   tab.paste("Paste a dump", hex.format(logger.memory))
   expect tab.texts(css(".figures dd")) == ["1 h", "0 min", "169 h 35 min", "−10.0 °C"]
+}
+
+test "the largest dump is judged when every other reading is warm" {
+  set_time_limit(120s)
+  tab = open_slots(evening(".W".repeat(1024)))
+  expect decided(tab) == "Possibly over the allowance of 30 min, in 1 spell."
+  tab.click("Spells")
+  allow(tab, "9")
+  expect decided(tab) == "Possibly over the allowance of 9 min, in 1,024 spells."
+  expect tab.count(css(".spells .possibly_over")) == 1024
+  expect report_lines(tab).last()
+    == "1024. Possibly over. 14 Jan 2027, 22:30 to 22:35. At least 0 min, with no upper bound. Up to −10.0 °C. See address 3FF8."
 }
 
 test "clicking and typing at random breaks nothing" {
