@@ -1,8 +1,9 @@
 # Freezer Logger Dump Reader
 
 A freezer's display has died, and all that's left is a hex dump from its logger. Paste it into this
-page to see how long the room was above a limit, which stretches can't be known, and what each byte
-means. The logger is invented. The page has no server and saves nothing.
+page to see how long the room was above a limit, whether that's within an allowance, which stretches
+can't be known, and what each byte means. The logger is invented. The page has no server and saves
+nothing.
 
 It's written in Stet, whose pages are experimental. It has only been tried in Chromium.
 
@@ -73,18 +74,13 @@ summary and the report, is the first of these that applies:
 
 The table "Spells" and the end of the report list each spell. Its link selects its warmest reading
 above the limit, the oldest on a tie. Failing that, it selects its first record with no temperature,
-or else its last record. The chart marks each spell that's over or possibly over.
-
-These must always hold:
-
-- The decision is never "Within" if the room could have been above the limit for longer than the
-  allowance, in a row, in the period that it names.
-- "Over" rests only on an unbroken run of warm readings, never on unknown time.
-- Every warm or unknown minute that's judged is in exactly one spell, and no cold minute is in any.
+or else its last record. The chart has a filled bracket above each spell that's over, and a hollow
+one above each that's possibly over.
 
 ## The rules
 
-These are proved for every dump and every limit, from its bytes to the words of the verdict:
+These are proved for every dump and every limit, from its bytes to the words of the verdict
+and the decision:
 
 - **Each point comes from the eight bytes at its address,** read as the table above says. A slot is
   left out as blank only if it's all `FF`. One wrong byte in a record or a blank slot always makes
@@ -128,6 +124,18 @@ These are proved for every dump and every limit, from its bytes to the words of 
   links to its bytes, just when it's in no warm stretch. That row comes after the row of the unknown
   stretch that holds it or leads up to it, or first if it's the oldest record. Rows are numbered
   straight through. (listing.stet)
+- **Every warm or unknown minute that's judged is in exactly one spell, and no cold minute is in
+  any.** Where judging starts, each spell's ends and both of its lengths are as given above.
+  (spells.stet)
+- **The decision is never "Within" if the room could have been above the limit for longer than the
+  allowance,** in a row, in the period that it names. That is, each moment of it is known cold, or
+  lies between two cold readings that are no more than the allowance apart, with no gap of unknown
+  length between them. (decision.stet)
+- **"Over" rests only on an unbroken run of warm readings, never on unknown time.** It's the
+  decision just when such a run is longer than the allowance. (decision.stet)
+- **The decision is the first of the four that applies,** with its length, count or period. Each
+  spell has a row, in order, with its judgment, both lengths and a link to a point in it.
+  (decision.stet, spell_listing.stet)
 
 The first six are claims on the type `Log`, or on the functions that make one, so they hold for
 whichever dump the page has open. The proofs begin once the text has become bytes, and end where a
@@ -138,19 +146,22 @@ These are only tested:
 
 - Reading the pasted text, with generated output of `xxd`, `hexdump -C` and `od`, and telling a text
   file from raw bytes. All that's proved is that text gives no more bytes than a logger holds.
-- How a temperature, a date or a length of time is written. The verdict's claims share `degrees`,
-  `duration` and `moment` with the code, so tests check those.
+- How a temperature, a date, a period or a length of time is written. The claims of the verdict and
+  the decision share `degrees`, `duration`, `moment` and `period` with the code, so tests check
+  those.
 - The order within a run of damaged slots, and where damage goes if no record leads up to it.
-- The rest of each row of the tables, the text report, the marks on the chart, and the explanation
-  of each byte.
-- That the views are handed the open dump and the chosen limit, and all that they draw. The page
-  tests read back the figures, colors, lists, chart, ring and report, and compare them with two
-  dumps that were worked out by hand (page_helpers.tests).
-- That the report matches what really happened in the room. A simulated logger has random power
-  cuts and clock changes. Its memory then gets wrong bytes, and blanked, zeroed, stale, copied and
-  swapped slots, and is cut short (log.tests). It has at most 40 slots, none gets more than one
-  wrong byte, and a stale one is only a lap behind. One stuck slot is also tried in memories of any
-  size, up to 256 laps behind.
+- The rest of each row of the tables, including a spell's warmest reading and which of its points
+  the link selects. So are the text report, the marks on the chart, the explanation of each byte,
+  and reading the allowance that's typed.
+- That the views are handed the open dump and the chosen limit and allowance, and all that they
+  draw. The page tests read back the figures, colors, lists, chart, ring and report, and compare
+  them with two dumps that were worked out by hand (page_helpers.tests).
+- That the report matches what really happened in the room. A simulated logger has random power cuts
+  and clock changes, though nobody sets its clock when "Over" and "Within" are checked against the
+  room. Its memory then gets wrong bytes, and blanked, zeroed, stale, copied and swapped slots, and
+  is cut short (log.tests). It has at most 40 slots, none gets more than one wrong byte, and a stale
+  one is only a lap behind. One stuck slot is also tried in memories of any size, up to 256 laps
+  behind.
 - That "What if it were damaged?" leaves the records in order, and never adds to the known time.
   Both are also checked each time that it's used.
 - That "Copy hex" gives the dump as it was opened.
@@ -175,6 +186,12 @@ memory is blank from some slot to its end, or the dump was cut between two slots
 come in different sizes. An all-clear is only for the time from the oldest record that's left to the
 newest, so check the time of the last readable record, which is under the verdict.
 
+The decision has those limits too. Time between two cold readings up to five minutes apart is known
+cold, even if the allowance is shorter than that. And damage can hide a restart that lost the clock,
+if a second power cut then happens to bring the clock back to where it would have been. That takes
+a cut about as long as the clock had run since the start of 2020, so in practice the clock has to
+have been lost before. The spell then gets an upper bound that's too short.
+
 The rule about stale records has limits. A stuck slot that it misses is read like any other, so it
 can get the dump refused, or have its old reading shown as the newest. It misses one that's beside a
 damaged or stuck slot, one where the newest or the oldest record belongs, and one whose counter has
@@ -185,8 +202,8 @@ behind. That time is then unknown, even if the reading was warm.
 ## The code
 
 It's all in site/src. The bytes go through hex, record, order, readings, spans, report and verdict,
-which have no vars or views, and whose longer lemmas are in site/src/proofs. session.stet has the
-page's state, and the files that end in `_view` draw it.
+and from spans through spells and decision. Those have no vars or views, and their longer lemmas are
+in site/src/proofs. session.stet has the page's state, and the files that end in `_view` draw it.
 
 The page uses Stet's look, icons, data table, code field, dialog, tabs, toasts, range slider and
 uploads. It leaves out these parts:
