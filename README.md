@@ -23,6 +23,10 @@ It's written in Stet, whose pages are experimental. It has only been tried in Ch
 - **Set the limit,** which starts at −18 °C, and the **allowed minutes in a row,** a whole number
   from 1 to 1440 that starts at 30. Anything else gets a hint, and leaves the last good value in
   force. Opening another dump keeps both.
+- **Say when the stock came in,** if you like, to leave out the spells before that. It takes a real
+  date and time from 2020 to 2050 by the logger's clock, written as 2027-01-07 21:05. Anything else
+  gets a hint, and leaves the last good value in force. Emptying the field clears it, and so does
+  opening another dump, but trying out damage doesn't.
 - **Click a point,** a stretch, a slot in the ring or a line of the dump to see its bytes and how
   its temperature was worked out. The arrow keys move along the chart and through the dump.
 - **What if it were damaged?** flips a bit in the selected record, to show what depends on it.
@@ -76,6 +80,31 @@ The table "Spells" and the end of the report list each spell. Its link selects i
 above the limit, the oldest on a tie. Failing that, it selects its first record with no temperature,
 or else its last record. The chart has a filled bracket above each spell that's over, and a hollow
 one above each that's possibly over.
+
+## When the stock came in
+
+With that time set, each spell that ends at or before it is left out of the decision, the table
+"Spells", the chart's brackets and the report's list, and the rest are numbered from 1. A spell that
+was under way counts whole. "Within" names the period from that time to the newest record, and if
+that's less than a minute, there are too few records to judge. A note under the decision counts the
+spells that were left out. The headline, warnings, totals and other tables don't change.
+
+If the time is before the first judged record, nothing is left out, and the note gives that record's
+time. If that record is damaged, it has no time, so the note counts the spells as usual.
+
+A spell's end time alone can't show that it came before the stock, and "Within" must never cover
+time that could have been too warm. So a spell still counts, whatever its end time, in these cases:
+
+- **The clock went back, and may have shown the stock's time before it did.** The stock is taken to
+  have come in at the first chance. Before it went back, the clock may have run on unseen for five
+  minutes for each step of the counter.
+- **The clock was lost,** or may have been, and no record up to the stock's time shows that it got
+  back to where it was. So the last spell of "The door left ajar", which ends on 1 Jan 2020, always
+  counts.
+- **It ends on a damaged record,** and so has no end time.
+
+A spell that's still warm at the newest record ends there. It's left out if the stock came in then
+or later, and there are then too few records to judge.
 
 ## The rules
 
