@@ -1,6 +1,7 @@
 import ./helpers { broken, intact, points_of }
 import ./record { Event, Slot }
 import ./report
+import ./step_helpers { Step, every_short_log, slots_after }
 
 const cold = Event.full(-200)
 const warm = Event.full(-100)
@@ -68,38 +69,6 @@ test "the opening changes are left out only if they run straight into a full rea
   expect spells_in(slots_of([steady, steady]) + [intact(3, 1015, cold)]) == [spell(0, 2, 0, none)]
 }
 
-type Wait = Int where 0 <= it <= 5
-type Offset = Int where -2 <= it <= 3
-
-// Readings stay near the limit, so that it's often crossed or just met.
-type Step = reading(Wait, Offset) | change(Wait, Offset) | trouble(Trouble)
-
-type Trouble = damaged | missing | restart(minutes: u8, is_clock_lost: Bool) | move_clock(i8)
-
-fn slots_after(steps: [Step]) -> List<Slot> {
-  var slots = List<Slot>(), clock = 1000
-  for number, step in steps {
-    counter = (4090 + number) % 4096
-    clock = match step {
-      :reading(wait, _) | :change(wait, _) => clock + wait
-      :trouble(:damaged | :missing) => clock + 5
-      :trouble(:restart(minutes, is_clock_lost)) => if is_clock_lost { 0 } else { clock + minutes }
-      :trouble(:move_clock(minutes)) => max(clock + minutes, 0)
-    }
-
-    slots.push(match step {
-      :reading(_, offset) => intact(counter, clock, :full(-180 + offset))
-      :change(_, offset) => intact(counter, clock, :change(offset))
-      :trouble(:damaged) => broken
-      :trouble(:missing) => :erased
-      :trouble(:restart(_, is_clock_lost)) => intact(counter, clock, :restart(is_clock_lost))
-      :trouble(:move_clock(_)) => intact(counter, clock, steady)
-    })
-  }
-
-  slots
-}
-
 // The rules in the owner's words, worked slowly from the report's stretches.
 fn slow_spells(points: [Point], limit: Int) -> List<Spell> {
   if points.is_empty() { return [] }
@@ -149,18 +118,7 @@ test "the spells match a slow model" (steps: List<Step>) {
 }
 
 test "the spells of every short log match the slow model" {
-  choices = [
-    Step.reading(5, 0),
-    :reading(4, 1),
-    :change(3, 0),
-    :trouble(:damaged),
-    :trouble(:missing),
-    :trouble(:restart(20, false)),
-    :trouble(:move_clock(-1)),
-  ]
-
-  for number in 0..choices.size.pow(5) {
-    steps = List.filled_by(5, place => choices[number / choices.size.pow(place) % choices.size])
+  for steps in every_short_log() {
     points = points_of(slots_after(steps))
     expect find(points, -180) == slow_spells(points, -180)
   }
