@@ -1,10 +1,5 @@
 import ./examples { Example }
-import ./helpers { evening, full_reading, record_at }
-import ./log
-
-fn points_in(slots: [List<u8>]) -> List<Point> {
-  log.read(slots.flat_map(slot => slot))?.points else panic("no order")
-}
+import ./helpers { evening, full_reading, points_in, record_at }
 
 fn said(slots: [List<u8>], allowance: Allowance = 30, limit: Int = -180) -> Text {
   decide(points_in(slots), limit, allowance).sentence

@@ -1,4 +1,5 @@
 import time
+import ./log
 import ./order
 import ./readings { Point }
 import ./record { ClockTime, Counter, Event, Record, SensorValue, Slot }
@@ -13,10 +14,14 @@ pub fn intact(counter: Counter, clock: ClockTime, event: Event) -> Slot {
 // The points for slots that are already in order.
 pub fn points_of(slots: [Slot]) -> List<Point> { readings.rebuild(order.written(slots)) }
 
+// The logger's clock at this time on 7 Jan 2027.
+pub fn at(hour: Int, minute: Int) -> ClockTime {
+  words.clock_at(time.Date { year: 2027, month: 1, day: 7 }, hour, minute)
+}
+
 // The bytes of a record that's written this many minutes after 7 Jan 2027, 20:00.
 pub fn record_at(counter: Counter, minutes: Int, event: Event) -> List<u8> {
-  clock = words.clock_at(time.Date { year: 2027, month: 1, day: 7 }, 20, 0) + minutes
-  record.encode(Record { counter, clock, event })
+  record.encode(Record { counter, clock: at(20, 0) + minutes, event })
 }
 
 // The bytes of one record from a logger that takes a full reading every five minutes. Record 0 has
@@ -39,13 +44,28 @@ pub fn with_wrong_check(slot: [u8]) -> List<u8> { slot[..7] + [slot[7] ^ 1] }
 
 // That logger's records, with a character for each: `.` reads −20.0 °C, `=` −18.0 °C and `W`
 // −10.0 °C. `c` is a small change of 0, and `x` has a wrong check byte.
-pub fn evening(sketch: Str) -> List<List<u8>> {
-  List.filled_by(sketch.size, number => match sketch[number] {
-    '.' => full_reading(number)
-    '=' => full_reading(number, temperature: -180)
-    'W' => full_reading(number, temperature: -100)
-    'c' => record_at(number, 5 * number, :change(0))
-    'x' => with_wrong_check(full_reading(number))
-    else => panic("not a kind of record")
+pub fn evening(sketch: Str) -> List<List<u8>> { continued([], at(20, 0), sketch) }
+
+// Adds more of them, with the clock set to a new time. `L` is a restart that lost the clock.
+pub fn continued(slots: [List<u8>], clock: ClockTime, sketch: Str) -> List<List<u8>> {
+  slots + List.filled_by(sketch.size, step => {
+    event: Event = match sketch[step] {
+      '.' | 'x' => :full(-200)
+      '=' => :full(-180)
+      'W' => :full(-100)
+      'c' => :change(0)
+      'L' => :restart(true)
+      else => panic("not a kind of record")
+    }
+
+    bytes = record.encode(Record { counter: slots.size + step, clock: clock + 5 * step, event })
+    if sketch[step] == 'x' { with_wrong_check(bytes) } else { bytes }
   })
+}
+
+// Its spells run from 20:05 to 21:05 and from 21:35 to 21:55, and its newest record is from 22:55.
+pub fn two_spells() -> List<List<u8>> { evening("..WWWWWWWWWWW.......WWW.............") }
+
+pub fn points_in(slots: [List<u8>]) -> List<Point> {
+  log.read(slots.flat_map(slot => slot))?.points else panic("no order")
 }

@@ -21,16 +21,14 @@ pub fn minutes_between(before: Record, after: Record) -> Int? {
 
   minutes = after.clock - before.clock
   steps = steps_between(before.counter, after.counter)
+  is_plausible = (after.event == :restart(false) and steps == 1) or minutes <= steps * longest_wait
+  if is_plausible and minutes >= 0 and not may_lose_clock(before, after) { minutes } else { none }
+}
 
-  // One of the records that can't be read may be a restart that sent the clock back to zero.
-  could_be_lost = steps > 1 and after.clock <= (steps - 1) * longest_wait
-  is_believable = match after.event {
-    :restart(true) => false
-    :restart(false) if steps == 1 => true
-    else => minutes <= steps * longest_wait and not could_be_lost
-  }
-
-  if is_believable and minutes >= 0 { minutes } else { none }
+// One of the records that can't be read may be a restart that sent the clock back to zero.
+pub fn may_lose_clock(before: Record, after: Record) -> Bool {
+  unread = steps_between(before.counter, after.counter) - 1
+  after.event == :restart(true) or (unread > 0 and after.clock <= unread * longest_wait)
 }
 
 // Time is measured unless the clock goes back, may have been lost, or moves further than the

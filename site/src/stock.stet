@@ -1,6 +1,10 @@
 // Leaves out the spells that ended before the stock came in.
 import time
-import ./record { ClockTime }
+import ./order { steps_between }
+import ./readings { Point }
+import ./record { ClockTime, Record, longest_wait }
+import ./spans
+import ./spells { Spell }
 import ./words
 
 // Reads a time such as "2027-01-07 21:05".
@@ -15,4 +19,33 @@ pub fn read_time(typed: Str) -> ClockTime? {
   } else {
     none
   }
+}
+
+// The spells that count against the stock, from oldest to newest. With no time, they all do.
+pub fn counted_spells(points: [Point], limit: Int, came_in: ClockTime?) -> List<Spell> {
+  earlier = if came_in is some(clock) { count_earlier(points, clock) } else { 0 }
+  spells.find(points, limit).filter(spell => spell.to >= earlier)
+}
+
+// How many of the oldest points are known to be from no later than the stock. A clock that has gone
+// back can show an early time on a late record, so this goes by the records' order, and stops at
+// the first place where the stock could have come in.
+fn count_earlier(points: [Point], came_in: ClockTime) -> Size {
+  var count: Size = 0, previous: Record? = none, lost_at: ClockTime = 0
+  for index, point in points {
+    :intact(found) = point.slot else continue
+    if found.clock > came_in { break }
+    if previous is some(before) and spans.minutes_between(before, found) is none {
+      // The clock may have run on unseen, until the next record was due.
+      due = before.clock + steps_between(before.counter, found.counter) * longest_wait
+      if due > came_in { break }
+      if spans.may_lose_clock(before, found) { lost_at = max(lost_at, before.clock) }
+    }
+
+    // A lost clock makes every record look early, until it's set again.
+    if found.clock >= lost_at { count = index + 1 }
+    previous = found
+  }
+
+  count
 }

@@ -1,3 +1,6 @@
+import ./helpers { at, continued, evening, points_in, points_of, two_spells }
+import ./step_helpers { Step, every_short_log, slots_after }
+
 test "a time is read from the first minute of 2020 to the last of 2050" {
   (typed, written) = each(
     ("2020-01-01 00:00", "1 Jan 2020, 00:00"),
@@ -23,4 +26,97 @@ test "a time that isn't real, is out of range or is written another way is refus
 test "no half-typed time is taken for a whole one" {
   typed = "2027-01-07 21:05"
   for size in 0..typed.size { expect read_time(typed[..size]) is none }
+}
+
+// The record at which each spell that counts ends.
+fn ends(slots: [List<u8>], came_in: ClockTime?) -> List<Size> {
+  counted_spells(points_in(slots), -180, came_in).map(spell => spell.to)
+}
+
+test "a spell is left out from the minute at which it ends" {
+  expect ends(two_spells(), none) == [13, 23] and ends(two_spells(), at(19, 0)) == [13, 23]
+  expect ends(two_spells(), at(21, 4)) == [13, 23]
+  expect ends(two_spells(), at(21, 5)) == [23]
+  expect ends(two_spells(), at(21, 55)) == []
+}
+
+test "a spell that reaches the newest record is left out only if that record has a time" {
+  expect ends(evening("..WW"), at(20, 14)) == [3] and ends(evening("..WW"), at(20, 15)) == []
+  expect ends(evening("..Wx"), at(23, 0)) == [3]
+}
+
+test "if the clock showed the stock's time twice, the first one counts" {
+  // The clock reaches 20:55, and goes back to 20:00. The spells end at 20:10, 20:00 and 20:25.
+  slots = continued(evening(".W.........."), at(20, 0), "..WWW...........")
+  expect ends(slots, at(20, 9)) == [2, 12, 17]
+  expect ends(slots, at(20, 30)) == [12, 17]
+
+  // It could have gone back at any time up to 21:00, when the next record was due.
+  expect ends(slots, at(20, 59)) == [12, 17]
+  expect ends(slots, at(21, 0)) == []
+}
+
+test "damage can hide the first time that the clock showed the stock's time" {
+  slots = continued(evening("......xxxxxx"), at(20, 0), "..WWW...........")
+  expect ends(slots, at(20, 59)) == [12, 17] and ends(slots, at(21, 0)) == []
+}
+
+test "spells by a lost clock count until it has been set again, before the stock came in" {
+  lost = continued(evening(".W.."), 0, each("L..WW..", "x..WW.."))
+  expect ends(lost, at(20, 10)) == [5, 9] and ends(lost, at(23, 0)) == [5, 9]
+
+  set_again = continued(lost, at(22, 0), "....")
+  expect ends(set_again, at(21, 59)) == [5, 9, 11] and ends(set_again, at(22, 0)) == []
+}
+
+test "a spell counts if the stock could have come in among the opening changes" {
+  slots = continued(evening("cccccccc"), at(20, 0), ".W..........")
+  expect ends(slots, at(20, 20)) == [10] and ends(slots, at(20, 40)) == []
+}
+
+fn clock_of(point: Point) -> ClockTime? { point.slot.record()?.clock }
+
+// The times at which an answer could change.
+fn times_to_try(points: [Point]) -> List<ClockTime> {
+  points.filter_map(clock_of)
+    .flat_map(clock => [clock - 1, clock, clock + 1, clock + 5])
+    .filter_map(clock => ClockTime.of(clock))
+}
+
+// This is the rule in the owner's words.
+fn expect_end_times_to_decide(steps: [Step]) {
+  points = points_of(slots_after(steps.filter(step => match step {
+    :trouble(:move_clock(minutes)) => minutes >= 0
+    else => step is not :trouble(:restart(_, true))
+  })))
+
+  found = spells.find(points, -180)
+  for came_in in times_to_try(points) {
+    expect counted_spells(points, -180, came_in)
+      == found.filter(spell => not (clock_of(points[spell.to]) is some(end) and end <= came_in))
+  }
+}
+
+test "if the clock never goes back, a spell's end time decides" (steps: List<Step>) {
+  expect_end_times_to_decide(steps)
+}
+
+test "a spell's end time decides in every short log whose clock never goes back" {
+  set_time_limit(120s)
+  for steps in every_short_log() { expect_end_times_to_decide(steps) }
+}
+
+test "whatever the clock does, a spell that ends after the stock really came in counts" (
+  steps: List<Step>,
+) {
+  points = points_of(slots_after(steps))
+  found = spells.find(points, -180)
+  for arrival, point in points {
+    came_in = clock_of(point) else continue
+    counted = counted_spells(points, -180, came_in)
+    for spell in found.filter(it => it.to > arrival) {
+      is_same_minute = points[arrival..=spell.to].all(it => (clock_of(it) else came_in) == came_in)
+      expect counted.has(spell) or is_same_minute
+    }
+  }
 }
