@@ -1,7 +1,8 @@
 // Judges the spells against the minutes in a row for which the room may be above the limit.
-import ./listing
 import ./readings { Point }
+import ./record { ClockTime }
 import ./spells { Spell, is_bounded, is_known_cold, is_warm_run, minutes_in }
+import ./stock
 import ./words { degrees, duration }
 
 pub type Allowance = Int where 1 <= it <= 1440
@@ -26,22 +27,22 @@ pub fn judge(spell: Spell, allowance: Allowance) -> Judgment {
   if spell.at_most is some(minutes) and minutes <= allowance { :within } else { :possibly_over }
 }
 
-pub fn decide(points: [Point], limit: Int, allowance: Allowance) -> Decision {
-  spec first = spells.first_judged(points)
-  claim if spells.find(points, limit) returns all {
+pub fn decide(points: [Point], limit: Int, allowance: Allowance, came_in: ClockTime?) -> Decision {
+  spec named = named_period(points, came_in)
+  claim if stock.counted_spells(points, limit, came_in) returns all {
     result.judgment
       == if any spell in all { judge(spell, allowance) == :over } {
         some(Judgment.over)
       } else if any spell in all { judge(spell, allowance) == :possibly_over } {
         some(Judgment.possibly_over)
-      } else if minutes_in(points, first, points.size - 1) >= 1 {
+      } else if named is some((from, to)) and to - from >= 1 {
         some(Judgment.within)
       } else {
         none
       }
   }
 
-  claim if spells.find(points, limit) returns all {
+  claim if stock.counted_spells(points, limit, came_in) returns all {
     match result.judgment {
       some(:over) => any longest in all {
         (every spell in all { spell.at_least <= longest.at_least })
@@ -53,14 +54,14 @@ pub fn decide(points: [Point], limit: Int, allowance: Allowance) -> Decision {
         result.sentence
           == "Possibly over the allowance of {duration(allowance)}, in {count.with_noun("spell", "spells")}."
       }
-      some(:within) => first < points.size
+      some(:within) => named is some((from, to))
         and result.sentence
-          == "Within the allowance of {duration(allowance)}, from {listing.period(points[first], points[points.size - 1])}."
+          == "Within the allowance of {duration(allowance)}, from {words.period(from, to)}."
       none => result.sentence == "There are too few records to judge."
     }
   }
 
-  found = spells.find(points, limit)
+  found = stock.counted_spells(points, limit, came_in)
   allowed = "the allowance of {duration(allowance)}"
 
   if found.max_by(spell => spell.at_least) is some(worst) and judge(worst, allowance) == :over {
@@ -78,14 +79,20 @@ pub fn decide(points: [Point], limit: Int, allowance: Allowance) -> Decision {
     }
   }
 
-  judged = points[spells.first_judged(points)..]
-  minutes = spells.measured_minutes(judged) else panic("a spell that holds a gap is never within")
-  if minutes < 1 {
-    return Decision { judgment: none, sentence: "There are too few records to judge." }
+  // No spell that counts holds a gap, so the clock can be believed for the whole period.
+  (start, end) = (stock.start_of_period(points, came_in), points.last()?.clock())
+  if start is some(from) and end is some(to) and from < to {
+    Decision { judgment: :within, sentence: "Within {allowed}, from {words.period(from, to)}." }
+  } else {
+    Decision { judgment: none, sentence: "There are too few records to judge." }
   }
+}
 
-  period = listing.period(judged[0], judged[judged.size - 1])
-  Decision { judgment: :within, sentence: "Within {allowed}, from {period}." }
+// From the first judged record to the newest, or from the stock's time unless that's earlier.
+spec fn named_period(points: [Point], came_in: ClockTime?) -> (ClockTime, ClockTime)? {
+  first = points.get(spells.first_judged(points))?.clock()
+  is_early = came_in is some(clock) and first is some(judged) and clock < judged
+  (try (if came_in is none or is_early { first } else { came_in }), try points.last()?.clock())
 }
 
 // The harm would be spoiled stock that's released on the page's word. If it says "Within", each
@@ -93,7 +100,7 @@ pub fn decide(points: [Point], limit: Int, allowance: Allowance) -> Decision {
 // than the allowance, by a clock that can be believed.
 pub proof fn within_leaves_no_room(points: [Point], limit: Int, allowance: Allowance, moment: Int) {
   require spells.first_judged(points) <= moment < points.size - 1
-  claim if decide(points, limit, allowance) returns decided
+  claim if decide(points, limit, allowance, none) returns decided
       and decided.sentence.starts_with("Within") {
     is_known_cold(points, moment, limit) or any before in 0..=moment {
       any after in moment + 1..points.size {
@@ -105,7 +112,7 @@ pub proof fn within_leaves_no_room(points: [Point], limit: Int, allowance: Allow
 
 // The other harm would be good stock that's thrown away over time that nobody measured.
 pub proof fn over_rests_on_warm_readings(points: [Point], limit: Int, allowance: Allowance) {
-  claim if decide(points, limit, allowance) returns decided
+  claim if decide(points, limit, allowance, none) returns decided
       and decided.sentence.starts_with("Over") {
     any last in 0..points.size {
       any first in 0..=last {
@@ -124,7 +131,9 @@ pub proof fn long_warm_run_is_over(
   last: Int,
 ) {
   require is_warm_run(points, first, last, limit) and minutes_in(points, first, last) > allowance
-  claim if decide(points, limit, allowance) returns decided { decided.sentence.starts_with("Over") }
+  claim if decide(points, limit, allowance, none) returns decided {
+    decided.sentence.starts_with("Over")
+  }
 }
 
 expect ["1", " 30 ", "1440"].map(read_allowance) == [some(1), some(30), some(1440)]

@@ -1,8 +1,13 @@
 import ./examples { Example }
-import ./helpers { evening, full_reading, points_in, record_at }
+import ./helpers { at, continued, evening, full_reading, points_in, record_at, two_spells }
 
-fn said(slots: [List<u8>], allowance: Allowance = 30, limit: Int = -180) -> Text {
-  decide(points_in(slots), limit, allowance).sentence
+fn said(
+  slots: [List<u8>],
+  allowance: Allowance = 30,
+  limit: Int = -180,
+  came_in: ClockTime? = none,
+) -> Text {
+  decide(points_in(slots), limit, allowance, came_in).sentence
 }
 
 test "the door left ajar is over, unless its whole warm run is allowed" {
@@ -54,7 +59,7 @@ test "less than a minute is too little to judge, unless there's a spell in doubt
     full_reading(0), record_at(1, 0, :full(-100)), record_at(2, 0, :full(-200)),
   ]
   for slots in [evening(""), evening("."), evening("cc."), same_minute] {
-    expect decide(points_in(slots), -180, 30) == too_few
+    expect decide(points_in(slots), -180, 30, none) == too_few
   }
 
   expect said([full_reading(0), record_at(1, 1, :full(-200))])
@@ -62,4 +67,57 @@ test "less than a minute is too little to judge, unless there's a spell in doubt
   for lone in ["W", "x", "c"] {
     expect said(evening(lone)) == "Possibly over the allowance of 30 min, in 1 spell."
   }
+}
+
+test "a spell that was under way when the stock came in counts whole" {
+  over = "Over the allowance of 30 min: above −18.0 °C for at least 50 min in a row."
+  expect said(two_spells()) == over and said(two_spells(), came_in: at(21, 4)) == over
+  expect said(two_spells(), came_in: at(21, 5))
+    == "Within the allowance of 30 min, from 7 Jan 2027, 21:05 to 22:55."
+  expect said(two_spells(), allowance: 15, came_in: at(21, 54))
+    == "Possibly over the allowance of 15 min, in 1 spell."
+}
+
+test "the period runs from the stock's time, and has to last a minute" {
+  expect said(two_spells(), came_in: at(21, 57))
+    == "Within the allowance of 30 min, from 7 Jan 2027, 21:57 to 22:55."
+  expect said(two_spells(), came_in: at(22, 54))
+    == "Within the allowance of 30 min, from 7 Jan 2027, 22:54 to 22:55."
+  for late in [at(22, 55), at(9, 0) + 24 * 60] {
+    expect said(two_spells(), came_in: late) == "There are too few records to judge."
+  }
+
+  expect said(evening("..xx"), came_in: at(23, 0))
+    == "Possibly over the allowance of 30 min, in 1 spell."
+}
+
+test "unknown time before the stock came in is left out too" {
+  slots = evening("..xxxxxxxx..............")
+  expect said(slots, came_in: at(20, 49)) == "Possibly over the allowance of 30 min, in 1 spell."
+  expect said(slots, came_in: at(20, 50))
+    == "Within the allowance of 30 min, from 7 Jan 2027, 20:50 to 21:55."
+
+  damaged_start = evening("x....") + [List.filled(8, u8(0xFF))]
+  expect said(damaged_start, came_in: at(20, 5))
+    == "Within the allowance of 30 min, from 7 Jan 2027, 20:05 to 20:20."
+}
+
+test "the period never takes in the opening changes, however early the stock came in" {
+  expect said(evening("cccccccc...."), came_in: each(at(19, 0), at(20, 39)))
+    == "Within the allowance of 30 min, from 7 Jan 2027, 20:40 to 20:55."
+}
+
+test "a clock that goes back can't hide a spell from the stock that was there" {
+  // The stock comes in at 21:30. The clock then goes back to 20:00, and the room is warm until
+  // 21:00.
+  slots = continued(evening(".".repeat(24)), at(20, 0), "..WWWWWWWWWW" + ".".repeat(24))
+  expect said(slots, came_in: at(21, 30))
+    == "Over the allowance of 30 min: above −18.0 °C for at least 45 min in a row."
+  expect said(slots, came_in: at(22, 0))
+    == "Within the allowance of 30 min, from 7 Jan 2027, 22:00 to 22:55."
+}
+
+test "the door left ajar keeps the spell in which its clock was lost" {
+  expect said([Example.door_ajar.bytes()], came_in: each(at(23, 20), at(9, 0) + 24 * 60))
+    == "Possibly over the allowance of 30 min, in 1 spell."
 }

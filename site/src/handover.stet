@@ -2,8 +2,10 @@
 import ./decision { Allowance }
 import ./listing
 import ./log { Log }
+import ./record { ClockTime }
 import ./report { Report }
 import ./spell_listing { SpellRow }
+import ./stock
 import ./verdict
 import ./words { duration }
 
@@ -12,6 +14,7 @@ pub fn text(
   dump: Log,
   summary: Report,
   allowance: Allowance,
+  came_in: ClockTime?,
   is_altered: Bool,
 ) -> Text {
   var lines: List<Text> = ["Freezer log report", title]
@@ -25,7 +28,8 @@ pub fn text(
     verdict.caveat(dump.points, summary),
   ])
   if verdict.ending(dump) is some(ending) { lines.push(ending) }
-  lines.push(decision.decide(dump.points, summary.limit, allowance).sentence)
+  lines.push(decision.decide(dump.points, summary.limit, allowance, came_in).sentence)
+  if came_in is some(clock) { lines.push(stock.note(dump.points, summary.limit, clock)) }
 
   totals = summary.totals
   lines.extend([
@@ -52,7 +56,7 @@ pub fn text(
     )
   }
 
-  spell_rows = spell_listing.rows(dump.points, summary.limit, allowance)
+  spell_rows = spell_listing.rows(dump.points, summary.limit, allowance, came_in)
   if not spell_rows.is_empty() { lines.extend(["", "Spells, from oldest to newest:"]) }
   for row in spell_rows { lines.push(spell_line(row)) }
 

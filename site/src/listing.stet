@@ -191,14 +191,7 @@ fn culprit(inside: [Point], cause: Cause) -> Point {
 fn is_restart(point: Point) -> Bool { point.slot.record()?.event is some(:restart(_)) }
 
 // The two ends by the logger's clock, which may have jumped in between.
-pub fn period(first: Point, last: Point) -> Text {
-  (start, end) = (first.slot.record()?.clock, last.slot.record()?.clock)
-  if start is some(from) and end is some(to) and words.date(from) == words.date(to) {
-    return "{words.moment(from)} to {words.time_of_day(to)}"
-  }
-
-  "{start.map(words.moment) else "?"} to {end.map(words.moment) else "?"}"
-}
+pub fn period(first: Point, last: Point) -> Text { words.period(first.clock(), last.clock()) }
 
 pub data RecordRow {
   number: Int,

@@ -290,11 +290,37 @@ test "over and within are true of the room, however its memory is damaged" (
 
     // These are the allowances at which a mistake would show first.
     if decision.Allowance.of(max(at_least, 1)) is some(enough) {
-      expect decision.decide(log.points, limit, enough).judgment != some(:over)
+      expect decision.decide(log.points, limit, enough, none).judgment != some(:over)
     }
 
     if decision.Allowance.of(min(at_most - 1, 1440)) is some(too_little) {
-      expect decision.decide(log.points, limit, too_little).judgment != some(:within)
+      expect decision.decide(log.points, limit, too_little, none).judgment != some(:within)
+    }
+  }
+}
+
+test "within is true of the room since the stock came in, though the clock may be lost" (
+  slot_count: SlotCount,
+  counter: Counter,
+  drawn: List<Step>,
+  limit: Limit,
+  harms: List<Harm>,
+) {
+  steps = drawn.map(step => if step is :move_clock(_) { Step.sample(5, 0) } else { step })
+  (written, facts) = run(slot_count, counter, steps)
+  for harm_count in [0, 1, harms.size] {
+    log = read(harmed(written, facts, harms[..min(harm_count, harms.size)])) else panic("no order")
+    number = numbers(log, facts)
+    last_intact = log.points.find_last_where(point => point.slot is :intact(_)) else continue
+    newest = number[last_intact] else panic("damaged")
+
+    // The stock comes in just as one of the judged records is written.
+    for index in spells.first_judged(log.points)..log.points.size {
+      (some(came_in), some(arrival)) = (log.points[index].clock(), number[index]) else continue
+      (_, at_most) = real_warm_run(facts[arrival..=newest], limit)
+      if decision.Allowance.of(min(at_most - 1, 1440)) is some(too_little) {
+        expect decision.decide(log.points, limit, too_little, came_in).judgment != some(:within)
+      }
     }
   }
 }
@@ -309,7 +335,7 @@ test "however a memory is cut or damaged, its report gives the time of the last 
   log = read(harmed(written, facts, harms)) else panic("no order")
   last_written =
     facts.map(fact => record.decode(fact.bytes)).last_where(slot => log.slots.has(slot))
-  said = handover.text("", log, report.build(log.points, -180), 30, false)
+  said = handover.text("", log, report.build(log.points, -180), 30, none, false)
   time =
     said.cut_text("The last readable record is from ").1.map(rest => Text(rest.cut_text(", by").0))
   expect time == last_written?.record().map(found => words.moment(found.clock))

@@ -1,6 +1,6 @@
 // Works out the temperature at each entry, by adding changes to the last full reading.
 import ./order { Entry, counter_of, steps_between }
-import ./record { Slot }
+import ./record { ClockTime, Slot }
 
 // Why a temperature isn't known. It stays unknown until the next full reading.
 pub type Loss = no_start | damage | missing_records | restart
@@ -14,6 +14,12 @@ pub fn Point.temperature(self) -> Int? {
   claim if @reading is :known(temperature, _) { result == temperature } else { result is none }
 
   if @reading is :known(temperature, _) { temperature } else { none }
+}
+
+pub fn Point.clock(self) -> ClockTime? {
+  claim if @slot is :intact(found) { result == found.clock } else { result is none }
+
+  @slot.record()?.clock
 }
 
 pub fn full_temperature(slot: Slot) -> Int? {

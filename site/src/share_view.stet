@@ -34,7 +34,9 @@ pub view CopyHexButton() {
 }
 
 fn report_text() -> Text {
-  handover.text(session.title, session.dump, session.summary, session.allowance, session.is_altered)
+  handover.text(
+    session.title, session.dump, session.summary, session.allowance, none, session.is_altered,
+  )
 }
 
 fn copy_text(text: Str, notice: Str) {

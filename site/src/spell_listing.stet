@@ -4,9 +4,10 @@ import ./decision { Allowance, Judgment }
 import ./hex
 import ./listing
 import ./readings { Point }
-import ./record { slot_size }
+import ./record { ClockTime, slot_size }
 import ./report
 import ./spells { Spell }
+import ./stock
 import ./words
 
 // `at_most` is none if there's no upper bound, and `warmest` if no reading is above the limit.
@@ -23,14 +24,19 @@ pub data SpellRow {
 
 pub SpellRow is fields.Fields
 
-pub fn rows(points: [Point], limit: Int, allowance: Allowance) -> List<SpellRow> {
-  claim if spells.find(points, limit) returns all {
+pub fn rows(
+  points: [Point],
+  limit: Int,
+  allowance: Allowance,
+  came_in: ClockTime?,
+) -> List<SpellRow> {
+  claim if stock.counted_spells(points, limit, came_in) returns all {
     result.size == all.size and every i, row in result {
       row.number == i + 1 and stands_for(row, all[i], points, allowance)
     }
   }
 
-  found = spells.find(points, limit)
+  found = stock.counted_spells(points, limit, came_in)
   List.filled_by(found.size, index => row_for(index + 1, found[index], points, limit, allowance))
 }
 

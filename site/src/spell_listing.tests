@@ -1,13 +1,18 @@
 import time
 import ./examples { Example }
 import ./handover
-import ./helpers { evening, full_reading, record_at }
+import ./helpers { at, evening, full_reading, record_at, two_spells }
 import ./log
 
 // The lines that follow the heading of the report's list of spells.
-fn listed(slots: [List<u8>], allowance: Allowance = 30, limit: Int = -180) -> List<Text> {
+fn listed(
+  slots: [List<u8>],
+  allowance: Allowance = 30,
+  limit: Int = -180,
+  came_in: ClockTime? = none,
+) -> List<Text> {
   dump = log.read(slots.flat_map(slot => slot)) else panic("no order")
-  said = handover.text("", dump, report.build(dump.points, limit), allowance, false)
+  said = handover.text("", dump, report.build(dump.points, limit), allowance, came_in, false)
   list = said.cut_text("\n\nSpells, from oldest to newest:\n").1 else return []
   expect not list.is_blank()
   list.lines().map(line => Text(line))
@@ -83,4 +88,12 @@ test "a spell in which every record is a cold reading links to its last" {
   expect listed([full_reading(0), full_reading(3, temperature: -210)]) == [
     "1. Within. 7 Jan 2027, 20:00 to 20:15. At least 0 min, at most 15 min. No warm reading. See address 0008.",
   ]
+}
+
+test "the spells that count against the stock are numbered from 1, and are otherwise the same" {
+  expect listed(two_spells(), came_in: at(21, 4)) == listed(two_spells())
+  expect listed(two_spells(), came_in: at(21, 5)) == [
+    "1. Within. 7 Jan 2027, 21:35 to 21:55. At least 10 min, at most 20 min. Up to −10.0 °C. See address 00A0.",
+  ]
+  expect listed(two_spells(), came_in: at(21, 57)) == []
 }

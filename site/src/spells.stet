@@ -121,7 +121,7 @@ fn longest_warm_run(points: [Point], parts: [Span], limit: Int) -> Int {
 }
 
 // Returns none if there's a gap of unknown length.
-pub fn measured_minutes(points: [Point]) -> Int? {
+fn measured_minutes(points: [Point]) -> Int? {
   claim (result is not none) == (points.size <= 1 or has_no_gap(points, 0, points.size - 1))
   claim if result is some(minutes) { minutes == minutes_in(points, 0, points.size - 1) }
 

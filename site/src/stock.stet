@@ -27,6 +27,24 @@ pub fn counted_spells(points: [Point], limit: Int, came_in: ClockTime?) -> List<
   spells.find(points, limit).filter(spell => spell.to >= earlier)
 }
 
+// The time from which "Within" runs.
+pub fn start_of_period(points: [Point], came_in: ClockTime?) -> ClockTime? {
+  first = points.get(spells.first_judged(points))?.clock()
+  clock = came_in else return first
+  max(clock, first else clock)
+}
+
+// What's said under the decision.
+pub fn note(points: [Point], limit: Int, came_in: ClockTime) -> Text {
+  opening = "Stock came in {words.moment(came_in)}."
+  if start_of_period(points, came_in) is some(start) and start > came_in {
+    return "{opening} Nothing before {words.moment(start)} is judged."
+  }
+
+  left_out = spells.find(points, limit).size - counted_spells(points, limit, came_in).size
+  "{opening} Earlier spells left out: {left_out.with_commas()}."
+}
+
 // How many of the oldest points are known to be from no later than the stock. A clock that has gone
 // back can show an early time on a late record, so this goes by the records' order, and stops at
 // the first place where the stock could have come in.

@@ -74,11 +74,10 @@ test "a spell counts if the stock could have come in among the opening changes" 
   expect ends(slots, at(20, 20)) == [10] and ends(slots, at(20, 40)) == []
 }
 
-fn clock_of(point: Point) -> ClockTime? { point.slot.record()?.clock }
-
 // The times at which an answer could change.
 fn times_to_try(points: [Point]) -> List<ClockTime> {
-  points.filter_map(clock_of)
+  points
+    .filter_map(point => point.clock())
     .flat_map(clock => [clock - 1, clock, clock + 1, clock + 5])
     .filter_map(clock => ClockTime.of(clock))
 }
@@ -93,7 +92,7 @@ fn expect_end_times_to_decide(steps: [Step]) {
   found = spells.find(points, -180)
   for came_in in times_to_try(points) {
     expect counted_spells(points, -180, came_in)
-      == found.filter(spell => not (clock_of(points[spell.to]) is some(end) and end <= came_in))
+      == found.filter(spell => not (points[spell.to].clock() is some(end) and end <= came_in))
   }
 }
 
@@ -112,11 +111,35 @@ test "whatever the clock does, a spell that ends after the stock really came in 
   points = points_of(slots_after(steps))
   found = spells.find(points, -180)
   for arrival, point in points {
-    came_in = clock_of(point) else continue
+    came_in = point.clock() else continue
     counted = counted_spells(points, -180, came_in)
     for spell in found.filter(it => it.to > arrival) {
-      is_same_minute = points[arrival..=spell.to].all(it => (clock_of(it) else came_in) == came_in)
+      is_same_minute = points[arrival..=spell.to].all(it => (it.clock() else came_in) == came_in)
       expect counted.has(spell) or is_same_minute
     }
+  }
+}
+
+test "the note counts the spells that are left out" {
+  (came_in, time_of_day, count) = each(
+    (at(20, 0), "20:00", 0),
+    (at(21, 4), "21:04", 0),
+    (at(21, 5), "21:05", 1),
+    (at(21, 57), "21:57", 2),
+    (at(22, 55), "22:55", 2),
+  )
+
+  expect note(points_in(two_spells()), -180, came_in)
+    == "Stock came in 7 Jan 2027, {time_of_day}. Earlier spells left out: {count}."
+}
+
+test "the note says where judging starts, if that's known to be after the stock came in" {
+  expect note(points_in(evening("cccccccc....")), -180, at(20, 39))
+    == "Stock came in 7 Jan 2027, 20:39. Nothing before 7 Jan 2027, 20:40 is judged."
+
+  blank = List.filled(8, u8(0xFF))
+  for slots in [evening("x....") + [blank], [blank]] {
+    expect note(points_in(slots), -180, at(19, 0))
+      == "Stock came in 7 Jan 2027, 19:00. Earlier spells left out: 0."
   }
 }

@@ -44,7 +44,7 @@ pub view Summary() {
 fn unbroken(sentence: Str) -> Text { sentence.replace(" °C", "\u{A0}°C") }
 
 view Decision() {
-  live decided = decision.decide(session.dump.points, session.limit, session.allowance)
+  live decided = decision.decide(session.dump.points, session.limit, session.allowance, none)
 
   <p id="decision" class={@decided.judgment?.name} role="status">
     <JudgmentIcon judgment={@decided.judgment}/>

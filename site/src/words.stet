@@ -52,6 +52,15 @@ pub fn date(clock: ClockTime) -> Text {
 
 pub fn moment(clock: ClockTime) -> Text { "{date(clock)}, {time_of_day(clock)}" }
 
+// An end whose time isn't known is written as "?".
+pub fn period(start: ClockTime?, end: ClockTime?) -> Text {
+  if start is some(from) and end is some(to) and date(from) == date(to) {
+    return "{moment(from)} to {time_of_day(to)}"
+  }
+
+  "{start.map(moment) else "?"} to {end.map(moment) else "?"}"
+}
+
 pub fn clock_at(day: time.Date, hour: Int, minute: Int) -> ClockTime {
   time.days_between(clock_start, day) * minutes_a_day + hour * 60 + minute
 }
