@@ -3,7 +3,7 @@ import ./helpers { evening }
 import ./hex
 import ./logger { Logger }
 import ./page_helpers {
-  allow, decided, open_short_night, open_slots, paste_dump, report_lines, short_night,
+  allow, answer, decided, open_short_night, open_slots, paste_dump, report_lines, short_night,
 }
 
 with test_tabs
@@ -140,6 +140,12 @@ test "the largest dump is judged when every other reading is warm" {
   expect tab.count(css(".spells .possibly_over")) == 1024
   expect report_lines(tab).last()
     == "1024. Possibly over. 14 Jan 2027, 22:30 to 22:35. At least 0 min, with no upper bound. Up to −10.0 °C. See address 3FF8."
+
+  tab.type("Stock came in", "2027-01-14 22:20")
+  expect answer(tab) == [
+    "Possibly over the allowance of 9 min, in 2 spells.",
+    "Stock came in 14 Jan 2027, 22:20. Earlier spells left out: 1,022.",
+  ]
 }
 
 test "clicking and typing at random breaks nothing" {

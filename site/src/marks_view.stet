@@ -3,7 +3,7 @@ import icons { Icon }
 import ./decision { Judgment }
 import ./marks { Kind }
 import ./session
-import ./spells
+import ./stock
 
 pub view Events(xs: [F64]) {
   live found = marks.find(session.dump.points, session.summary.spans)
@@ -21,7 +21,7 @@ pub view Events(xs: [F64]) {
 }
 
 pub view SpellMarks(xs: [F64]) {
-  live found = spells.find(session.dump.points, session.limit)
+  live found = stock.counted_spells(session.dump.points, session.limit, session.came_in)
 
   <div class="spells" aria-hidden="true">
     for spell in @found key spell.from {

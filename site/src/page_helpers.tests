@@ -105,3 +105,12 @@ pub fn selected(tab: BrowserTab) -> Text {
 pub fn decided(tab: BrowserTab) -> Text { tab.texts(css("#decision")).join(" | ") }
 
 pub fn allow(tab: BrowserTab, minutes: Str) { tab.type("Allowed minutes in a row", minutes) }
+
+// Replaces the field's text in one go, as typing would empty it on the way.
+pub fn set_stock(tab: BrowserTab, typed: Str) {
+  tab.press_in("Stock came in", "ctrl+a")
+  if typed.is_empty() { tab.press("backspace") } else { tab.paste("Stock came in", typed) }
+}
+
+// The decision, and the note under it if there is one.
+pub fn answer(tab: BrowserTab) -> List<Text> { tab.texts(css("#decision, #decision + p")) }

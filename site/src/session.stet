@@ -3,7 +3,7 @@ import ./decision { Allowance }
 import ./examples { Example }
 import ./experiment
 import ./log { Log }
-import ./record { SensorValue }
+import ./record { ClockTime, SensorValue }
 import ./report
 
 pub type Source = example(Example) | own(name: Text)
@@ -26,6 +26,9 @@ pub live can_go_back = @own is not none and @source is :example(_)
 pub var limit: SensorValue = -180
 pub var allowance: Allowance = 30
 
+// When the stock came in, by the clock of the open dump's logger.
+pub var came_in: ClockTime? = none
+
 // Views use this as a key, so that their filters and zoom don't carry over to another dump.
 pub var open_count = 0
 
@@ -45,6 +48,7 @@ fn open(take new_source: Source, take new_dump: Log) {
   @source = new_source
   @dump = new_dump
   @original = none
+  @came_in = none
   @open_count += 1
   @selected = first_choice(@dump)
 }
@@ -63,6 +67,8 @@ pub fn open_example(example: Example) { open(:example(example), read_example(exa
 pub fn set_limit(tenths: SensorValue) { @limit = tenths }
 
 pub fn set_allowance(minutes: Allowance) { @allowance = minutes }
+
+pub fn set_came_in(clock: ClockTime?) { @came_in = clock }
 
 pub fn select(position: Size) { @selected = position }
 

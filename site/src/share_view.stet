@@ -35,7 +35,8 @@ pub view CopyHexButton() {
 
 fn report_text() -> Text {
   handover.text(
-    session.title, session.dump, session.summary, session.allowance, none, session.is_altered,
+    session.title, session.dump, session.summary, session.allowance, session.came_in,
+    session.is_altered,
   )
 }
 

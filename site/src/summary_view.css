@@ -3,7 +3,7 @@
 .is-cold { --tone: var(--cold) }
 
 .summary > header { align-items: start }
-hgroup { flex: 1 1 20rem; display: grid; gap: 0.125rem }
+hgroup { flex: 1 1 28rem; display: grid; gap: 0.125rem }
 hgroup p { margin: 0; color: var(--muted-foreground) }
 .source { font-size: 0.8125rem; font-weight: 600; overflow-wrap: anywhere }
 .source button { margin-inline-start: 0.75rem; font: inherit }
@@ -15,10 +15,11 @@ hgroup p { margin: 0; color: var(--muted-foreground) }
   letter-spacing: -0.02em;
 }
 
-.settings { display: grid; grid-template-columns: repeat(2, minmax(0, 10.5rem)); gap: 0.25rem 0.5rem }
-.limit, .allowance { display: grid; grid-row: span 3; grid-template-rows: subgrid }
+.settings { display: grid; grid-template-columns: repeat(3, minmax(0, 10.5rem)); gap: 0.25rem 0.5rem }
+.limit, .allowance, .stock { display: grid; grid-row: span 3; grid-template-rows: subgrid }
 .settings label { display: block; align-self: end; font-size: 0.8125rem }
-.allowance input { width: 100%; text-align: center; font-weight: 600 }
+.allowance input, .stock input { width: 100%; text-align: center; font-weight: 600 }
+.stock input::placeholder { font-size: 0.8125rem; font-weight: 400 }
 .stepper { display: flex; gap: 0.25rem }
 .stepper input { flex: 1; width: 0; min-width: 0; text-align: center; font-weight: 600 }
 .stepper button { flex: none }
@@ -43,6 +44,7 @@ hgroup p { margin: 0; color: var(--muted-foreground) }
 #decision.over { --judged: var(--warm) }
 #decision.possibly_over { --judged: var(--warning); border-style: dashed }
 #decision.within { --judged: var(--cold) }
+#stock-note { max-width: none; margin: 0.375rem 0 0; font-weight: 600 }
 
 footer {
   display: flex;
@@ -74,6 +76,8 @@ dd { margin: 0; font-size: 1.125rem; font-weight: 600; font-variant-numeric: tab
 }
 
 @media (max-width: 40rem) {
+  .settings { grid-template-columns: repeat(2, minmax(0, 10.5rem)) }
+  .stock { grid-column: span 2 }
   .figures { grid-template-columns: 1fr 1fr }
   dd { font-size: 1rem }
 }

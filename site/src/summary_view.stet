@@ -6,6 +6,7 @@ import ./record { SensorValue }
 import ./report
 import ./session
 import ./share_view { ReportButtons }
+import ./stock
 import ./verdict
 import ./words { degrees, duration }
 
@@ -27,7 +28,9 @@ pub view Summary() {
         <p id="caveat">{verdict.caveat(@points, session.summary)}</p>
         if verdict.ending(session.dump) is some(ending) { <p id="ending">{ending}</p> }
       </hgroup>
-      <div class="settings"><LimitField/><AllowanceField/></div>
+      <div class="settings">
+        <LimitField/><AllowanceField/><StockField key={session.open_count}/>
+      </div>
     </header>
     <Decision/>
     <footer><Figures/><div class="share"><ReportButtons/></div></footer>
@@ -44,12 +47,16 @@ pub view Summary() {
 fn unbroken(sentence: Str) -> Text { sentence.replace(" °C", "\u{A0}°C") }
 
 view Decision() {
-  live decided = decision.decide(session.dump.points, session.limit, session.allowance, none)
+  live decided =
+    decision.decide(session.dump.points, session.limit, session.allowance, session.came_in)
 
   <p id="decision" class={@decided.judgment?.name} role="status">
     <JudgmentIcon judgment={@decided.judgment}/>
     {unbroken(@decided.sentence)}
   </p>
+  if session.came_in is some(clock) {
+    <p id="stock-note" role="status">{stock.note(session.dump.points, session.limit, clock)}</p>
+  }
 }
 
 pub view JudgmentIcon(judgment: Judgment?) {
@@ -142,6 +149,31 @@ view AllowanceField() {
     <small id="allowance-hint" class="danger" role="status">
       if not @is_valid {
         "Use a whole number from 1 to 1440. Still showing {session.allowance} min."
+      }
+    </small>
+  </div>
+}
+
+view StockField() {
+  var typed = ""
+
+  live is_valid = @typed.is_blank() or stock.read_time(@typed) is not none
+
+  <div class="stock">
+    <label for="stock">"Stock came in"</label>
+    <input
+      id="stock"
+      placeholder="YYYY-MM-DD HH:MM"
+      autocomplete="off"
+      aria-invalid={not @is_valid}
+      aria-describedby="stock-hint"
+      value={edit @typed}
+      on.input={if @is_valid { session.set_came_in(stock.read_time(@typed)) }}
+    />
+    <small id="stock-hint" class="danger" role="status">
+      if not @is_valid {
+        "Use a real date and time from 2020 to 2050, such as 2027-01-07 21:05. "
+        "Still showing {session.came_in.map(words.moment) else "every spell"}."
       }
     </small>
   </div>

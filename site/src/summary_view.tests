@@ -1,9 +1,9 @@
 import test_tabs { BrowserTab, css, open_blank_tab, open_tab }
-import ./helpers { cold_ring, evening, with_wrong_check }
+import ./helpers { cold_ring, evening, two_spells, with_wrong_check }
 import ./hex
 import ./page_helpers {
-  allow, decided, open_rough_night, open_short_night, open_slots, paste_dump, report_lines,
-  warm_ending,
+  allow, answer, decided, open_rough_night, open_short_night, open_slots, paste_dump, report_lines,
+  set_stock, warm_ending,
 }
 
 with test_tabs
@@ -104,6 +104,7 @@ test "an allowance that can't be used gets a hint, and leaves the last one in fo
 }
 
 test "opening another dump keeps the allowance" {
+  set_time_limit(120s)
   tab = open_tab("/")
   allow(tab, "29")
   paste_dump(tab, hex.format(evening("..WWWWW.....").flat_map(slot => slot)))
@@ -123,4 +124,133 @@ test "on a phone, the decision is on the first screen, and the allowance is besi
   shown = tab.bounding_box(css("#decision"))
   expect shown.y + shown.height < 740.0
   expect tab.bounding_box(css("#allowance")).y == tab.bounding_box(css("#limit")).y
+}
+
+const over = "Over the allowance of 30 min: above −18.0 °C for at least 50 min in a row."
+
+const since_21_05: List<Text> = [
+  "Within the allowance of 30 min, from 7 Jan 2027, 21:05 to 22:55.",
+  "Stock came in 7 Jan 2027, 21:05. Earlier spells left out: 1.",
+]
+
+fn open_at_21_05() -> BrowserTab {
+  tab = open_slots(two_spells())
+  tab.type("Stock came in", "2027-01-07 21:05")
+  tab
+}
+
+test "the stock's time changes the decision, the brackets and the spells, and nothing else" {
+  set_time_limit(120s)
+  tab = open_slots(two_spells())
+  unaffected = css("#headline, #caveat, #ending, .figures dd, tbody td")
+  (shown, reported) = (tab.texts(unaffected), report_lines(tab))
+  expect tab.value("Stock came in") == "" and answer(tab) == [over]
+  expect shown[0] == "Above −18.0 °C for 1 h 20 min" and tab.count(css("tbody .address")) == 2
+
+  set_stock(tab, "2027-01-07 21:04")
+  expect answer(tab) == [over, "Stock came in 7 Jan 2027, 21:04. Earlier spells left out: 0."]
+  expect tab.count(css(".spells .spell")) == 1
+
+  set_stock(tab, "2027-01-07 21:05")
+  expect answer(tab) == since_21_05 and tab.count(css(".spells .spell")) == 0
+  expect tab.texts(unaffected) == shown
+  expect report_lines(tab)
+    == reported[..6] + since_21_05 + reported[7..reported.size - 2] + [
+      "1. Within. 7 Jan 2027, 21:35 to 21:55. At least 10 min, at most 20 min. Up to −10.0 °C. See address 00A0.",
+    ]
+
+  tab.click("Spells")
+  expect tab.texts(css("tbody td")).join(" | ")
+    == "Within | 7 Jan 2027, 21:35 to 21:55 | 10 min | 20 min | −10.0 °C | 00A0"
+}
+
+test "the spells since the stock came in follow the allowance and the limit" {
+  tab = open_at_21_05()
+  allow(tab, "15")
+  expect decided(tab) == "Possibly over the allowance of 15 min, in 1 spell."
+  expect tab.count(css(".spells .spell")) == 1 and tab.count(css(".spells .possibly_over")) == 1
+  tab.type("Limit in °C", "-10")
+  expect answer(tab) == [
+    "Within the allowance of 15 min, from 7 Jan 2027, 21:05 to 22:55.",
+    "Stock came in 7 Jan 2027, 21:05. Earlier spells left out: 0.",
+  ]
+}
+
+test "stock that came in after the newest record gets no judgment" {
+  tab = open_slots(two_spells())
+  set_stock(tab, "2027-01-08 09:00")
+  expect answer(tab) == [
+    "There are too few records to judge.",
+    "Stock came in 8 Jan 2027, 09:00. Earlier spells left out: 2.",
+  ]
+}
+
+test "unknown time that's left out of the decision is still in the total" {
+  tab = open_slots(evening("..xxxxxxxx.............."))
+  set_stock(tab, "2027-01-07 20:49")
+  expect decided(tab) == "Possibly over the allowance of 30 min, in 1 spell."
+  expect tab.texts(css(".figures dd"))[1] == "45 min"
+  set_stock(tab, "2027-01-07 20:50")
+  expect answer(tab) == [
+    "Within the allowance of 30 min, from 7 Jan 2027, 20:50 to 21:55.",
+    "Stock came in 7 Jan 2027, 20:50. Earlier spells left out: 1.",
+  ]
+  expect tab.texts(css(".figures dd"))[1] == "45 min"
+}
+
+test "the quiet night is judged from the stock's time, or from its first record if that's later" {
+  tab = open_tab("/")
+  tab.type("Example", "A quiet night")
+  for (typed, start, remark) in [
+    ("23:00", "23:00", "Earlier spells left out: 0."),
+    ("17:00", "18:00", "Nothing before 4 Jan 2027, 18:00 is judged."),
+    ("18:00", "18:00", "Earlier spells left out: 0."),
+  ] {
+    set_stock(tab, "2027-01-04 {typed}")
+    expect answer(tab) == [
+      "Within the allowance of 30 min, from 4 Jan 2027, {start} to 5 Jan 2027, 06:00.",
+      "Stock came in 4 Jan 2027, {typed}. {remark}",
+    ]
+  }
+}
+
+test "a time that can't be used gets a hint, and leaves the last one in force until it's emptied" {
+  tab = open_at_21_05()
+  hint = "Use a real date and time from 2020 to 2050, such as 2027-01-07 21:05."
+  for typed in ["2027-02-30 10:00", "2027-01-07 24:00", "2019-12-31 23:00", "tonight"] {
+    set_stock(tab, typed)
+    expect tab.value("Stock came in") == typed and answer(tab) == since_21_05
+    expect tab.is_visible("{hint} Still showing 7 Jan 2027, 21:05.")
+  }
+
+  set_stock(tab, "")
+  expect answer(tab) == [over] and tab.texts(css("#stock-hint")).all(it => it.is_empty())
+  set_stock(tab, "tonight")
+  expect answer(tab) == [over] and tab.is_visible("{hint} Still showing every spell.")
+}
+
+test "trying out damage keeps the stock's time, and opening another dump clears it" {
+  set_time_limit(120s)
+  tab = open_at_21_05()
+  for button in ["What if it were damaged?", "Restore the dump"] {
+    tab.click(button)
+    expect tab.value("Stock came in") == "2027-01-07 21:05" and answer(tab) == since_21_05
+  }
+
+  tab.type("Example", "A quiet night")
+  expect tab.value("Stock came in") == "" and answer(tab).size == 1
+  set_stock(tab, "2027-01-07 21:05")
+  set_stock(tab, "tonight")
+  tab.click("Back to your dump")
+  expect tab.value("Stock came in") == "" and answer(tab) == [over]
+  expect tab.texts(css("#stock-hint")).all(it => it.is_empty())
+}
+
+test "the stock's field is beside the allowance, and fits a phone with its hint and its note" {
+  tab = open_at_21_05()
+  expect tab.bounding_box(css("#stock")).y == tab.bounding_box(css("#allowance")).y
+  tab.resize(320, 740)
+  expect not tab.overflows_horizontally(css("#stock"))
+  set_stock(tab, "tonight")
+  expect not tab.overflows_horizontally(css("html"))
 }

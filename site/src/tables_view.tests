@@ -154,6 +154,14 @@ test "every spell of a long list can be reached" {
   expect seen == List.filled_by(30, spell => hex.address_text((spell * 2 + 1) * 8))
 }
 
+test "the spells that count are shown, though the list was on a later page" {
+  tab = open_slots(evening(".W".repeat(30)))
+  tab.click("Spells")
+  tab.click("Next page")
+  tab.type("Stock came in", "2027-01-08 00:40")
+  expect tab.texts(css("tbody .address")) == ["01C8", "01D8"]
+}
+
 test "the records follow the counter through its rollover, and not the clock" {
   tab = open_short_night()
   tab.click("Every record")
