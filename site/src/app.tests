@@ -77,11 +77,12 @@ test "a limit that can't be read leaves the last one in use, and says so" {
     and tab.texts(css("#limit-hint")).all(it => it.is_empty())
 }
 
-test "the guide takes a record apart, explains spells, and closes again" {
+test "the guide takes a record apart, explains spells and the stock, and closes again" {
   tab = open_tab("/")
   tab.click("How it’s read")
   expect tab.texts(css(".specimen code"))[..4] == ["A", "3A2", "385608", "FF2E"]
   expect tab.has_text(css("dialog"), "A spell runs from one cold reading to the next, unless")
+  expect tab.has_text(css("dialog"), "“Stock came in” leaves out earlier spells.")
   tab.press("escape")
   expect tab.count(css("dialog")) == 0
 }

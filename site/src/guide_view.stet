@@ -28,6 +28,7 @@ pub view Guide(on.close) {
     <Kinds/>
     <Rules/>
     <Spells/>
+    <Stock/>
   </dialog.Dialog>
 }
 
@@ -87,6 +88,29 @@ view Spells() {
       <b>"The whole log is judged, "</b>
       "except for an opening stretch of “no earlier full reading” that ends at a full reading. "
       "“Within” says nothing about any time outside the period that it names."
+    </li>
+  </ul>
+}
+
+view Stock() {
+  <h3>"When the stock came in"</h3>
+  <ul>
+    <li>
+      <b>"“Stock came in” leaves out earlier spells. "</b>
+      "Give the time by the logger’s clock, as 2027-01-07 21:05. A spell that ended at or before it "
+      "isn’t judged, listed or marked on the chart, and one that was under way counts whole. “Within” "
+      "then runs from that time to the newest record."
+    </li>
+    <li>
+      <b>"A spell that could be later still counts, "</b>
+      "whatever its end time says. If the clock went back and could have shown the stock’s time "
+      "twice, the first is used. If it was lost, no spell from then on is left out unless it was "
+      "set again before the stock came in. Nor is one that ends on a damaged record."
+    </li>
+    <li>
+      <b>"The rest is still about the whole log: "</b>
+      "the headline, the warnings, the totals and the other tables. Empty the field to judge every "
+      "spell again."
     </li>
   </ul>
 }
