@@ -2,7 +2,7 @@
 import ./readings { Point }
 import ./record { ClockTime }
 import ./spells { Spell, is_bounded, is_known_cold, is_warm_run, minutes_in }
-import ./stock
+import ./stock { is_since_stock }
 import ./words { degrees, duration }
 
 pub type Allowance = Int where 1 <= it <= 1440
@@ -81,6 +81,8 @@ pub fn decide(points: [Point], limit: Int, allowance: Allowance, came_in: ClockT
 
   // No spell that counts holds a gap, so the clock can be believed for the whole period.
   (start, end) = (stock.start_of_period(points, came_in), points.last()?.clock())
+  prove named == if start is some(from) and end is some(to) { some((from, to)) } else { none }
+  prove every spell in found { judge(spell, allowance) == :within }
   if start is some(from) and end is some(to) and from < to {
     Decision { judgment: :within, sentence: "Within {allowed}, from {words.period(from, to)}." }
   } else {
@@ -98,9 +100,16 @@ spec fn named_period(points: [Point], came_in: ClockTime?) -> (ClockTime, ClockT
 // The harm would be spoiled stock that's released on the page's word. If it says "Within", each
 // moment of the period is known cold, or lies between two cold readings that are no further apart
 // than the allowance, by a clock that can be believed.
-pub proof fn within_leaves_no_room(points: [Point], limit: Int, allowance: Allowance, moment: Int) {
+pub proof fn within_leaves_no_room(
+  points: [Point],
+  limit: Int,
+  allowance: Allowance,
+  came_in: ClockTime?,
+  moment: Int,
+) {
   require spells.first_judged(points) <= moment < points.size - 1
-  claim if decide(points, limit, allowance, none) returns decided
+  require is_since_stock(points, moment, came_in)
+  claim if decide(points, limit, allowance, came_in) returns decided
       and decided.sentence.starts_with("Within") {
     is_known_cold(points, moment, limit) or any before in 0..=moment {
       any after in moment + 1..points.size {
@@ -108,11 +117,29 @@ pub proof fn within_leaves_no_room(points: [Point], limit: Int, allowance: Allow
       }
     }
   }
+
+  prove if decide(points, limit, allowance, came_in) returns decided
+      and decided.sentence.starts_with("Within") {
+    decided.judgment == some(Judgment.within)
+  }
+
+  prove if decide(points, limit, allowance, came_in) returns decided
+      and decided.judgment == some(Judgment.within)
+      and spells.find(points, limit) returns all {
+    every spell in all {
+      if moment < spell.to { judge(spell, allowance) == :within }
+    }
+  }
 }
 
 // The other harm would be good stock that's thrown away over time that nobody measured.
-pub proof fn over_rests_on_warm_readings(points: [Point], limit: Int, allowance: Allowance) {
-  claim if decide(points, limit, allowance, none) returns decided
+pub proof fn over_rests_on_warm_readings(
+  points: [Point],
+  limit: Int,
+  allowance: Allowance,
+  came_in: ClockTime?,
+) {
+  claim if decide(points, limit, allowance, came_in) returns decided
       and decided.sentence.starts_with("Over") {
     any last in 0..points.size {
       any first in 0..=last {
@@ -122,17 +149,43 @@ pub proof fn over_rests_on_warm_readings(points: [Point], limit: Int, allowance:
   }
 }
 
-// Warm readings that outlast the allowance always get "Over", wherever they are in the log.
+// Warm readings that outlast the allowance always get "Over", if they end after the stock came in.
 pub proof fn long_warm_run_is_over(
   points: [Point],
   limit: Int,
   allowance: Allowance,
+  came_in: ClockTime?,
   first: Int,
   last: Int,
 ) {
   require is_warm_run(points, first, last, limit) and minutes_in(points, first, last) > allowance
-  claim if decide(points, limit, allowance, none) returns decided {
+  require is_since_stock(points, last - 1, came_in)
+  claim if decide(points, limit, allowance, came_in) returns decided {
     decided.sentence.starts_with("Over")
+  }
+}
+
+// A time before the first judged record leaves nothing out, and doesn't stretch the period.
+pub proof fn early_stock_changes_nothing(
+  points: [Point],
+  limit: Int,
+  allowance: Allowance,
+  came_in: ClockTime,
+) {
+  require points.get(spells.first_judged(points))?.clock() is some(first) and came_in < first
+  claim if decide(points, limit, allowance, came_in) returns decided
+      and decide(points, limit, allowance, none) returns usual {
+    decided == usual
+  }
+
+  prove named_period(points, came_in) == named_period(points, none)
+  prove if spells.find(points, limit) returns all {
+    every spell in all { not stock.is_left_out(spell, points, came_in) }
+  }
+
+  prove if stock.counted_spells(points, limit, came_in) returns counted
+      and stock.counted_spells(points, limit, none) returns all {
+    counted == all
   }
 }
 

@@ -3,7 +3,7 @@ import time
 import ./order { steps_between }
 import ./readings { Point }
 import ./record { ClockTime, Record, longest_wait }
-import ./spans
+import ./spans { can_be_timed }
 import ./spells { Spell }
 import ./words
 
@@ -23,6 +23,24 @@ pub fn read_time(typed: Str) -> ClockTime? {
 
 // The spells that count against the stock, from oldest to newest. With no time, they all do.
 pub fn counted_spells(points: [Point], limit: Int, came_in: ClockTime?) -> List<Spell> {
+  // A spell that counts is just as it would be with no time.
+  claim if spells.find(points, limit) returns all {
+    result == all.filter(spell => not is_left_out(spell, points, came_in))
+  }
+
+  // Time since the stock came in is never left out, whatever the clock did afterward.
+  claim if spells.find(points, limit) returns all {
+    every spell in all {
+      every moment in 0..spell.to {
+        if is_since_stock(points, moment, came_in) { result.has(spell) }
+      }
+    }
+  }
+
+  claim if spells.find(points, limit) returns all {
+    every spell in result { all.has(spell) }
+  }
+
   earlier = if came_in is some(clock) { count_earlier(points, clock) } else { 0 }
   spells.find(points, limit).filter(spell => spell.to >= earlier)
 }
@@ -36,6 +54,15 @@ pub fn start_of_period(points: [Point], came_in: ClockTime?) -> ClockTime? {
 
 // What's said under the decision.
 pub fn note(points: [Point], limit: Int, came_in: ClockTime) -> Text {
+  claim if points.get(spells.first_judged(points))?.clock() is some(first) and came_in < first {
+    result
+      == "Stock came in {words.moment(came_in)}. Nothing before {words.moment(first)} is judged."
+  } else if spells.find(points, limit) returns all {
+    count = all.count(spell => is_left_out(spell, points, came_in))
+    result
+      == "Stock came in {words.moment(came_in)}. Earlier spells left out: {count.with_commas()}."
+  }
+
   opening = "Stock came in {words.moment(came_in)}."
   if start_of_period(points, came_in) is some(start) and start > came_in {
     return "{opening} Nothing before {words.moment(start)} is judged."
@@ -49,8 +76,17 @@ pub fn note(points: [Point], limit: Int, came_in: ClockTime) -> Text {
 // back can show an early time on a late record, so this goes by the records' order, and stops at
 // the first place where the stock could have come in.
 fn count_earlier(points: [Point], came_in: ClockTime) -> Size {
+  claim result == 0 or is_earlier(points, result - 1, came_in)
+  claim every i in result..points.size { not is_earlier(points, i, came_in) }
+
   var count: Size = 0, previous: Record? = none, lost_at: ClockTime = 0
   for index, point in points {
+    invariant previous == record_before(points, index)
+    invariant stays_before(points, index, came_in)
+    invariant every clock: ClockTime { is_caught_up(points, index, clock) == (clock >= lost_at) }
+    invariant count <= index and (count == 0 or is_earlier(points, count - 1, came_in))
+    invariant every i in count..index { not is_earlier(points, i, came_in) }
+
     :intact(found) = point.slot else continue
     if found.clock > came_in { break }
     if previous is some(before) and spans.minutes_between(before, found) is none {
@@ -66,4 +102,79 @@ fn count_earlier(points: [Point], came_in: ClockTime) -> Size {
   }
 
   count
+}
+
+// A spell is left out if its last record, or any after it, is known to be no later than the stock.
+pub spec fn is_left_out(spell: Spell, points: [Point], came_in: ClockTime?) -> Bool {
+  came_in is some(clock) and any i in spell.to..points.size { is_earlier(points, i, clock) }
+}
+
+spec fn is_earlier(points: [Point], index: Int, came_in: ClockTime) -> Bool {
+  0 <= index < points.size
+    and points[index].slot is :intact(found)
+    and stays_before(points, index + 1, came_in)
+    and is_caught_up(points, index + 1, found.clock)
+}
+
+// Whether the clock can't have passed the stock's time in the oldest `count` points.
+spec fn stays_before(points: [Point], count: Int, came_in: ClockTime) -> Bool {
+  count <= points.size and every i in 0..count {
+    if points[i].slot is :intact(b) {
+      b.clock <= came_in
+        and if record_before(points, i) is some(a) and not can_be_timed(a, b) {
+          a.clock + 5 * steps_between(a.counter, b.counter) <= came_in
+        }
+    }
+  }
+}
+
+// Whether `clock` is at or past each time at which the clock was lost in the oldest `count` points.
+spec fn is_caught_up(points: [Point], count: Int, clock: ClockTime) -> Bool {
+  count <= points.size and every i in 0..count {
+    if record_before(points, i) is some(a) and points[i].slot is :intact(b) and may_be_lost(a, b) {
+      a.clock <= clock
+    }
+  }
+}
+
+spec fn may_be_lost(before: Record, after: Record) -> Bool {
+  unread = steps_between(before.counter, after.counter) - 1
+  after.event == :restart(true) or (unread > 0 and after.clock <= 5 * unread)
+}
+
+// The nearest intact record that's older than this point.
+spec fn record_before(points: [Point], index: Int) -> Record? {
+  claim if result is some(found) {
+    any i in 0..index { points.get(i)?.slot == :intact(found) }
+  }
+
+  if not (0 < index <= points.size) { return none }
+  if points[index - 1].slot is :intact(found) { found } else { record_before(points, index - 1) }
+}
+
+// Whether the time just after this point comes no sooner than the minutes in which the clock first
+// passes the stock's time. It goes by the records' order, whatever the clock says later.
+pub spec fn is_since_stock(points: [Point], moment: Int, came_in: ClockTime?) -> Bool {
+  clock = came_in else return true
+  any later in 0..points.size {
+    points[later].slot is :intact(found)
+      and found.clock > clock
+      and every i in moment + 1..later { i >= 0 and points[i].slot is not :intact(_) }
+  }
+}
+
+// This is the owner's rule, which holds as it stands until the clock goes back or may be lost.
+pub proof fn end_time_decides(points: [Point], spell: Spell, came_in: ClockTime) {
+  require spell.to < points.size
+    and (spell.to == points.size - 1 or points[spell.to].slot is :intact(_))
+  require every later in 0..points.size {
+    every earlier in 0..later {
+      if points[earlier].slot is :intact(a) and points[later].slot is :intact(b) {
+        a.clock <= b.clock and if record_before(points, later) == a { not may_be_lost(a, b) }
+      }
+    }
+  }
+
+  claim is_left_out(spell, points, came_in)
+    == (points[spell.to].clock() is some(end) and end <= came_in)
 }
