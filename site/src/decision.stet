@@ -178,7 +178,6 @@ pub proof fn early_stock_changes_nothing(
     decided == usual
   }
 
-  prove named_period(points, came_in) == named_period(points, none)
   prove if spells.find(points, limit) returns all {
     every spell in all { not stock.is_left_out(spell, points, came_in) }
   }

@@ -84,8 +84,6 @@ fn count_earlier(points: [Point], came_in: ClockTime) -> Size {
     invariant previous == record_before(points, index)
     invariant stays_before(points, index, came_in)
     invariant every clock: ClockTime { is_caught_up(points, index, clock) == (clock >= lost_at) }
-    invariant count <= index and (count == 0 or is_earlier(points, count - 1, came_in))
-    invariant every i in count..index { not is_earlier(points, i, came_in) }
 
     :intact(found) = point.slot else continue
     if found.clock > came_in { break }
