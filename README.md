@@ -55,8 +55,9 @@ any of them.
 
 ## Spells and the allowance
 
-The page judges the whole log against the allowance, with one exception. If the log opens with a
-stretch of "no earlier full reading" that ends at a full reading, judging starts there.
+Unless it's told when the stock came in, the page judges the whole log against the allowance, with
+one exception. If the log opens with a stretch of "no earlier full reading" that ends at a full
+reading, judging starts there.
 
 A cold reading is a known temperature at or below the limit. A spell runs from one cold reading to
 the next, unless the time between them is known cold. One also begins at the first judged record,
@@ -98,9 +99,9 @@ time that could have been too warm. So a spell still counts, whatever its end ti
 - **The clock went back, and may have shown the stock's time before it did.** The stock is taken to
   have come in at the first chance. Before it went back, the clock may have run on unseen for five
   minutes for each step of the counter.
-- **The clock was lost,** or may have been, and no record up to the stock's time shows that it got
-  back to where it was. So the last spell of "The door left ajar", which ends on 1 Jan 2020, always
-  counts.
+- **The clock was lost,** or may have been, before the spell ended, and no record from its end up to
+  the stock's time shows that the clock got back to where it was. So the last spell of "The door
+  left ajar", which ends on 1 Jan 2020, always counts.
 - **It ends on a damaged record,** and so has no end time.
 
 A spell that's still warm at the newest record ends there. It's left out if the stock came in then
@@ -159,12 +160,19 @@ and the decision:
 - **The decision is never "Within" if the room could have been above the limit for longer than the
   allowance,** in a row, in the period that it names. That is, each moment of it is known cold, or
   lies between two cold readings that are no more than the allowance apart, with no gap of unknown
-  length between them. (decision.stet)
-- **"Over" rests only on an unbroken run of warm readings, never on unknown time.** It's the
-  decision just when such a run is longer than the allowance. (decision.stet)
-- **The decision is the first of the four that applies,** with its length, count or period. Each
-  spell has a row, in order, with its judgment, both lengths and a link to a point in it.
-  (decision.stet, spell_listing.stet)
+  length between them. With a time for the stock, that covers everything from where the records
+  first pass that time, whatever the clock does afterward. (decision.stet)
+- **"Over" rests only on an unbroken run of warm readings, never on unknown time.** That run is
+  longer than the allowance, and any such run gets "Over", unless it ended before the records first
+  pass the stock's time. (decision.stet)
+- **The decision is the first of the four that applies** to the spells that count, with its length,
+  count or period. Each of those spells has a row, in order and numbered from 1, with its judgment,
+  both lengths and a link to a point in it. (decision.stet, spell_listing.stet)
+- **Spells are left out just as "When the stock came in" says,** and the rest keep their ends and
+  both lengths. With no time, none is left out. If the clock never goes back and can't have been
+  lost, a spell is left out just when its end time is at or before the stock's. The note has their
+  count, or else the time of the first judged record, and the decision is then as it is with no
+  time. (stock.stet, decision.stet)
 
 The first six are claims on the type `Log`, or on the functions that make one, so they hold for
 whichever dump the page has open. The proofs begin once the text has become bytes, and end where a
@@ -175,16 +183,18 @@ These are only tested:
 
 - Reading the pasted text, with generated output of `xxd`, `hexdump -C` and `od`, and telling a text
   file from raw bytes. All that's proved is that text gives no more bytes than a logger holds.
-- How a temperature, a date, a period or a length of time is written. The claims of the verdict and
-  the decision share `degrees`, `duration`, `moment` and `period` with the code, so tests check
-  those.
+- How a temperature, a date, a period or a length of time is written. The claims of the verdict,
+  the decision and the note share `degrees`, `duration`, `moment` and `period` with the code, so
+  tests check those.
 - The order within a run of damaged slots, and where damage goes if no record leads up to it.
 - The rest of each row of the tables, including a spell's warmest reading and which of its points
   the link selects. So are the text report, the marks on the chart, the explanation of each byte,
-  and reading the allowance that's typed.
-- That the views are handed the open dump and the chosen limit and allowance, and all that they
-  draw. The page tests read back the figures, colors, lists, chart, ring and report, and compare
-  them with two dumps that were worked out by hand (page_helpers.tests).
+  and reading the allowance and the stock's time that are typed.
+- That the views are handed the open dump and the chosen limit, allowance and stock's time, and all
+  that they draw. The page tests read back the figures, colors, lists, chart, ring and report, and
+  compare them with two dumps that were worked out by hand (page_helpers.tests).
+- That there's no note without a time for the stock, and that the headline, warnings, totals and
+  other tables don't depend on it. The functions that work those out are never given it.
 - That the report matches what really happened in the room. A simulated logger has random power cuts
   and clock changes, though nobody sets its clock when "Over" and "Within" are checked against the
   room. Its memory then gets wrong bytes, and blanked, zeroed, stale, copied and swapped slots, and
@@ -221,6 +231,10 @@ if a second power cut then happens to bring the clock back to where it would hav
 a cut about as long as the clock had run since the start of 2020, so in practice the clock has to
 have been lost before. The spell then gets an upper bound that's too short.
 
+The stock's time has to be by the logger's clock, and the page only knows of the times that the dump
+shows. If the clock went back before the oldest record, or just after a power cut that damage has
+hidden, it may have shown that time earlier than the page can tell.
+
 The rule about stale records has limits. A stuck slot that it misses is read like any other, so it
 can get the dump refused, or have its old reading shown as the newest. It misses one that's beside a
 damaged or stuck slot, one where the newest or the oldest record belongs, and one whose counter has
@@ -231,8 +245,9 @@ behind. That time is then unknown, even if the reading was warm.
 ## The code
 
 It's all in site/src. The bytes go through hex, record, order, readings, spans, report and verdict,
-and from spans through spells and decision. Those have no vars or views, and their longer lemmas are
-in site/src/proofs. session.stet has the page's state, and the files that end in `_view` draw it.
+and from spans through spells, stock and decision. Those have no vars or views, and their longer
+lemmas are in site/src/proofs. session.stet has the page's state, and the files that end in `_view`
+draw it.
 
 The page uses Stet's look, icons, data table, code field, dialog, tabs, toasts, range slider and
 uploads. It leaves out these parts:
