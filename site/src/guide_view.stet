@@ -85,7 +85,7 @@ view Spells() {
       "or has no bound. Otherwise it’s within."
     </li>
     <li>
-      <b>"The whole log is judged, "</b>
+      <b>"With “Stock came in” empty, the whole log is judged, "</b>
       "except for an opening stretch of “no earlier full reading” that ends at a full reading. "
       "“Within” says nothing about any time outside the period that it names."
     </li>
