@@ -109,27 +109,29 @@ or later, and there are then too few records to judge.
 
 ## The rules
 
-These are proved for every dump and every limit, from its bytes to the words of the verdict
-and the decision:
+These are proved for every dump and every limit, from its bytes to the words of the verdict (the
+headline and the lines under it) and the decision. They all go by what the records show. So damage
+that passes the check, or a change of the clock that the records hide, can still give a false
+all-clear or "Within". "Where the brief was silent" has those cases.
 
 - **Each point comes from the eight bytes at its address,** read as the table above says. A slot is
   left out as blank only if it's all `FF`. One wrong byte in a record or a blank slot always makes
-  it damaged. A record is also set aside as damaged just when another has its counter, or it's
-  stale. (record.stet, order.stet, log.stet)
-- **A blank slot that the logger has written past is a lost record,** and counts as damaged. That's
-  just when a slot at a higher address has two or more bytes that aren't `FF`, as every record does.
-  (record.stet, order.stet, log.stet)
+  it damaged. A record that reads correctly is set aside as damaged just when another has its
+  counter, or it's stale. (record.stet, order.stet, log.stet)
+- **A blank slot that the logger has written past is a lost record,** and counts as damaged. The
+  logger has written past it if a slot at a higher address has two or more bytes that aren't `FF`,
+  as every record does. (record.stet, order.stet, log.stet)
 - **A stale record counts as damaged.** It's one that a stuck slot has kept from an earlier lap. A
-  record is stale just when the slots on both sides of it in the ring hold intact records, the one
-  after it has a counter two higher than the one before it, and its own is at least as many steps
-  from the one between theirs as the dump has slots, counting the shorter way round. Shared counters
-  are set aside first, and then all of the records are judged at once. (order.stet, log.stet)
+  record is called stale just when the intact records on both sides of it leave room for exactly one
+  counter, and its own is a lap or more from that one, counting the shorter way round. A lap is the
+  number of slots in the dump. A neighbor with a shared counter isn't intact, but one that's stale
+  itself still counts. (order.stet, log.stet)
 - **No record of a sound memory is set aside as stale,** whatever its size, and wherever it wraps or
   rolls over. (order.stet)
 - **Order follows the counter,** across its rollover and whatever the clock says. No written slot is
   dropped or repeated. Damage that follows a record in the ring comes after that record and before
-  every newer one. Bytes are refused just when there are none or too many, or when the counters of
-  their intact records don't fit in half of their range. (log.stet, intake.stet)
+  every newer one. A dump is refused just when it's empty or too large, or its intact records'
+  counters span more than 2,048 values. (log.stet, intake.stet)
 - **After a damaged record, no temperature is given until the next full reading.** A temperature is
   given just when there's a full reading and then an unbroken run of changes, and it's their sum. So
   a missing record or a restart also breaks the run. (readings.stet, log.stet)
@@ -137,47 +139,58 @@ and the decision:
   records, at most five minutes apart, whose temperatures are both known and at or below the limit.
   It's warm if it lies between two such records but either is above. Everything else is unknown, and
   has a cause that the records show. (spans.stet, report.stet)
-- **Lengths come from the clock, where it can be believed.** If it goes back, is lost, or moves
-  further than the records explain, there's a gap with no length. So there is for damage at either
-  end of the log, and where the clock is so near zero that a damaged or missing record could have
-  been the restart that lost it. The stretches cover the log with no hole or overlap, each has the
-  minutes and gaps of its parts, and they add up to the totals. (spans.stet, report.stet)
-- **The all-clear is given just when** the log lasts a minute or more, and all of it is cold. It's
-  then for the log's whole length. The headline begins with "Above" just when a reading is, and
-  gives the warm total if there is one. Any damage or unknown stretch brings a warning under it.
-  (verdict.stet)
+- **Lengths come from the clock, where it can be believed.** Where it goes back, is lost, or moves
+  further than the records explain, there's a gap of unknown length. There's also one for damage at
+  either end of the log, and where the clock is so near zero that a damaged or missing record could
+  have been the restart that lost it. The stretches cover the log with no hole or overlap, and their
+  minutes and gaps add up to the totals. (spans.stet, report.stet)
+- **The all-clear, "At or below", is given just when** the log lasts a minute or more, and all of it
+  is cold. It's then for the log's whole length. The headline begins with "Above" just when a
+  reading is above the limit, and gives the warm total if there is one. Any damage or unknown
+  stretch brings a warning under it. (verdict.stet)
 - **The verdict says when the log stops,** just when the dump has an intact record. It gives the
   clock of the newest one, by the counter. (log.stet, verdict.stet)
 - **The tables leave nothing out.** Each warm or unknown stretch has a row, in order, with its
   length and a link to a point in it. So does each record, with its temperature. (listing.stet)
-- **Every reading above the limit is in a warm row of the list.** It has a row of its own, which
-  links to its bytes, just when it's in no warm stretch. That row comes after the row of the unknown
-  stretch that holds it or leads up to it, or first if it's the oldest record. Rows are numbered
-  straight through. (listing.stet)
+- **Every reading above the limit is in a warm row of "Warm or unknown".** If it's in no warm
+  stretch, it has a row of its own, which links to its bytes. That row follows the unknown stretch
+  that holds it or leads up to it, or comes first if it's the oldest record. (listing.stet)
 - **Every warm or unknown minute that's judged is in exactly one spell, and no cold minute is in
   any.** Where judging starts, each spell's ends and both of its lengths are as given above.
   (spells.stet)
 - **The decision is never "Within" if the room could have been above the limit for longer than the
-  allowance,** in a row, in the period that it names. That is, each moment of it is known cold, or
-  lies between two cold readings that are no more than the allowance apart, with no gap of unknown
-  length between them. With a time for the stock, that covers everything from where the records
-  first pass that time, whatever the clock does afterward. (decision.stet)
+  allowance,** in a row, in the period that it names. What's proved is that each judged moment is
+  known cold, or lies between two cold readings that are no more than the allowance apart, with no
+  gap of unknown length between them. With a time for the stock, the proof covers only the judged
+  time from where the records first pass that time. (decision.stet)
 - **"Over" rests only on an unbroken run of warm readings, never on unknown time.** That run is
-  longer than the allowance, and any such run gets "Over", unless it ended before the records first
-  pass the stock's time. (decision.stet)
+  longer than the allowance. Any such run gets "Over", unless it ended before any record showed a
+  time later than the stock's. (decision.stet)
 - **The decision is the first of the four that applies** to the spells that count, with its length,
   count or period. Each of those spells has a row, in order and numbered from 1, with its judgment,
   both lengths and a link to a point in it. (decision.stet, spell_listing.stet)
-- **Spells are left out just as "When the stock came in" says,** and the rest keep their ends and
-  both lengths. With no time, none is left out. If the clock never goes back and can't have been
-  lost, a spell is left out just when its end time is at or before the stock's. The note has their
-  count, or else the time of the first judged record, and the decision is then as it is with no
-  time. (stock.stet, decision.stet)
+- **Only spells that ended by the time the stock came in are left out.** That's proved if the clock
+  never goes back and can't have been lost: a spell is then left out just when its end time is at or
+  before the stock's. For any clock, it's proved that a spell counts if any record up to its end
+  shows a later time than the stock's. (stock.stet)
+- **The stock's time changes no spell that counts,** and the note says how many were left out. With
+  no time, none is. If the time is before the first judged record, the decision is as it is with no
+  time, and the note gives that record's time. (stock.stet, decision.stet)
 
-The first six are claims on the type `Log`, or on the functions that make one, so they hold for
-whichever dump the page has open. The proofs begin once the text has become bytes, and end where a
-view is handed its values. They're about calls that return: indexes, sums and a few `panic`s are
-checked as the page runs, and one that fails stops that step or blanks that view.
+**If the clock went back or was lost, don't rely on "Stock came in" alone.** Read the table "Warm or
+unknown" too. The stock may have come in sooner than the page assumes, and no proof covers the time
+in between. REVIEWS.md has three dumps on which the page falls short of "When the stock came in":
+
+- The clock went back during a power cut. The page allows only five minutes for the cut, so it can
+  leave out a spell that's over, and say "Within".
+- The clock went back in the opening stretch that isn't judged. "Within" can then name time from
+  that stretch, and the note doesn't say so.
+- The restart that lost the clock is the oldest record. The spells after it are then left out.
+
+The first six rules are claims on the type `Log`, or on the functions that make one, so they hold
+for whichever dump the page has open. The proofs begin once the text has become bytes, and end where
+a view is handed its values. They don't rule out a crash: indexes, sums and a few `panic`s are
+checked as the page runs, and a check that fails stops that step or blanks that view.
 
 These are only tested:
 
@@ -220,10 +233,12 @@ that's pasted along with the text is ignored.
 
 Some things can't be seen in a dump. Damage to several bytes of a record passes the check about once
 in 256 times, and can then make a warm hour look cold. A clock change that leaves two records within
-five minutes for each step of the counter looks like no change. And the page may not notice if the
-memory is blank from some slot to its end, or the dump was cut between two slots, since memories
-come in different sizes. An all-clear is only for the time from the oldest record that's left to the
-newest, so check the time of the last readable record, which is under the verdict.
+five minutes for each step of the counter looks like no change. So does one during a power cut, if
+the restart's time is no earlier than the record before it, and the cut is then timed wrongly. And
+the page may not notice if the memory is blank from some slot to its end, or the dump was cut
+between two slots, since memories come in different sizes. An all-clear is only for the time from
+the oldest record that's left to the newest, so check the time of the last readable record, which is
+under the verdict.
 
 The decision has those limits too. Time between two cold readings up to five minutes apart is known
 cold, even if the allowance is shorter than that. And damage can hide a restart that lost the clock,
