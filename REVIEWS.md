@@ -90,3 +90,103 @@ since this review. The decision's two limits that the ticket accepts aren't repe
    the newest record. A minute earlier, it's "Over". The ticket asks for this.
 9. **After a lost clock, a time by that clock leaves nothing out.** On "The door left ajar",
    `2020-01-01 01:00` still gets "Over" for the evening before, so good stock could be held.
+
+## 9 Jan 2027, second review, at a048f44
+
+I looked at how a dump gets in, and at the views that the first review didn't compare. I drove the
+built page in Chromium with real key presses, clicks and the clipboard. I pasted with the focus in
+a dozen places, dropped files on the page and its dialogs, and tried mangled dumps, odd limits and
+allowances, the tables' filter and sort, Back, Reload, dark mode and "Save report". On 400 generated
+dumps, the order, each record's temperature, bytes and clock, the ring, the chart's dots and axes,
+clicks on the zoomed chart, and the report's links all matched what the simulated logger wrote.
+With seven awkward 2,048-slot dumps, no click or key took over 0.3 s.
+
+The numbers go on from the first review's, whose bugs are still open.
+
+### Bugs
+
+The limit is −18.0 °C and the allowance is 30.
+
+**4. A paste that the page refuses lands in the dialog twice, with no message.**
+
+    Freezer 2
+    A000385590FF9C75 A001385595FF9C9C A00238559AFF9CA0 A00338559FFF9C49
+    A0043855A4FF9C9B A0053855A9FF9C23 A0063855AEFF9C4E A0073855B3FF9C54
+
+Load the page, and press Ctrl+V with that on the clipboard.
+
+- **Right:** the dialog holds the text once, and says "Line 1: “Freezer” isn’t hex", as it does if
+  the text is pasted into the dialog and read. With that line deleted, the dump gets "Over the
+  allowance of 30 min: above −18.0 °C for at least 35 min in a row."
+- **Seen:** the dialog shows no message, and a second copy is spliced in at the mistake, so that it
+  begins "FreezerFreezer 2". Delete what isn't hex and choose "Read the dump", and it's "No
+  temperature can be recovered" and "Every record is damaged". A mistyped digit, a lost line, blank
+  memory and counters with no order were all doubled too.
+
+**5. A paste is ignored just after an example is chosen, and the example's all-clear stays.**
+
+Choose "A quiet night" from the list. Without clicking anything else, press Ctrl+V with the two hex
+lines of bug 4 on the clipboard.
+
+- **Right:** the dump opens, and it's "Over". README.md says to paste "anywhere on the page", and it
+  works after a click on the headline.
+- **Seen:** nothing happens. The page still says "At or below −18.0 °C for all 12 h" and "Within".
+  Only the example's name and the dates show that this isn't the pasted dump.
+
+**6. Records are dropped from the end of a line without a word, and the rest get the all-clear.**
+
+This is `hexdump -C` that has lost its line breaks and its closing address. The last two of its four
+records read −10.0 °C.
+
+    00000000 a0 00 38 55 90 ff 38 00 a0 01 38 55 95 ff 38 e9 |..8U..8...8U..8.| 00000010 a0 02 38 55 9a ff 9c a0 a0 03 38 55 9f ff 9c 49 |..8U......8U...I|
+
+This one has the letter O for a zero in its third record, which is the warm one.
+
+    0000: A000385590FF3800  A001385595FF38E9  AO0238559AFF9CA0
+
+- **Right:** a refusal that points to the mistake, or for the first, "Above −18.0 °C for 10 min".
+  hex.stet says that "nothing that isn't understood is skipped".
+- **Seen:** both get "At or below −18.0 °C for all 5 min", "Every minute from the oldest record to
+  the newest is accounted for." and "Within". A 36-record dump that's "Over" did the same when it
+  was joined like the first, and when its lines ended in a bare CR. With its closing address, the
+  joined dump is refused, so this is rare.
+
+**7. A spell that's over is left out, if the clock is lost a second time.**
+
+    A00000001EFF38DA B0010000000001D6 A002000000FF9C73 A003000005FF9C9A A00400000AFF9C02
+    A00500000FFF9CEB A006000014FF9CDE A007000019FF9C66 A00800001EFF9CE0 A009000023FF9CB9
+    A00A000028FF9C2E A00B00002DFF38B2
+
+The battery is flat, so the oldest record is already from 1 Jan 2020, 00:30. Then come "Restart,
+clock lost", 40 minutes at −10.0 °C, and a cold reading. The clock is never set. Type
+`2027-01-07 21:05` in "Stock came in". This is like bug 3, but the restart isn't the oldest record.
+
+- **Right:** "Over", for at least 40 min, with 0 left out. "How it’s read" says that once the clock
+  is lost, "no spell from then on is left out unless it was set again". README.md only asks that the
+  clock "got back to where it was", so the two disagree here.
+- **Seen:** "There are too few records to judge.", and "Earlier spells left out: 1."
+
+**8. The paste dialog can't be used with the keyboard alone.**
+
+Open "Paste a dump", paste any dump, and press Tab.
+
+- **Right:** some key reaches "Read the dump" and "Open a file".
+- **Seen:** Tab and Shift+Tab only change the text's indent, and Ctrl+Enter does nothing. Escape,
+  which the code field's guide gives as the way out, closes the dialog.
+
+### Gaps for the owner to decide
+
+I saw each of these on the page. README.md gives the rules behind 10 and 11, but not this harm.
+
+10. **In a full 2,048-slot memory, a slot that stays stuck is believed every other week,** since its
+    counter comes round after two laps. I stuck one hourly full reading at −20.0 °C, where the room
+    was at −10.0 °C from 18:00 to 18:55. The changes after it then read as cold, so "Over" became
+    "No reading above −18.0 °C", with 0 damaged. With stock at 18:10, it's "Within".
+11. **One wrong bit in unused memory holds up a cold log.** With 36 cold records and one `FE` in
+    blank slot 250, that slot is shown as the oldest record, and it's "Possibly over". If the stock
+    came in three days before the log begins, the note doesn't say that those days aren't judged.
+12. **An address with no colon is read as data if longer groups follow it,** as in
+    `0008 A001385595FF38E9`. The dump opens with most records damaged, and nothing points to the
+    addresses. The ticket's evening went from "Over" to "Possibly over".
+13. **A stray paste wipes the text that was waiting in the closed dialog,** and Ctrl+Z doesn't bring
+    it back. That text could be a dump that was typed or corrected by hand.
