@@ -62,6 +62,12 @@ const rough_night = """
   0048: FF FF FF FF FF FF FF FF
   """
 
+// Eight readings of −10.0 °C, five minutes apart.
+pub const warm_dump = """
+  A000385590FF9C75 A001385595FF9C9C A00238559AFF9CA0 A00338559FFF9C49
+  A0043855A4FF9C9B A0053855A9FF9C23 A0063855AEFF9C4E A0073855B3FF9C54
+  """
+
 // Thirty-two slots, of which the last hour's are warm.
 pub fn warm_ending() -> List<List<u8>> {
   cold_ring(20, 20) + List.filled_by(12, i => full_reading(20 + i, temperature: -20))

@@ -1,11 +1,12 @@
 import test_tabs { css, open_tab, role, wait }
 import ./hex
-import ./page_helpers { open_short_night, paste_dump, short_night }
+import ./page_helpers { decided, open_short_night, paste_dump, short_night, warm_dump }
 import ./record { Record }
 
 with test_tabs
 
 const short_night_headline = "Above −18.0 °C for 12 min"
+const warm_decision = "Over the allowance of 30 min: above −18.0 °C for at least 35 min in a row."
 
 test "a pasted dump replaces the example, and the figures are its own" {
   set_time_limit(120s)
@@ -61,6 +62,15 @@ test "a dump can be pasted straight onto the page, but stray text replaces nothi
   expect tab.value("Hex dump") == "2027"
   tab.click("Cancel")
   expect tab.texts(css("#headline")) == [short_night_headline]
+}
+
+test "a dump can be pasted just after an example is chosen, but a text field keeps its own paste" {
+  tab = open_tab("/")
+  tab.type("Example", "A quiet night")
+  tab.paste("Example", warm_dump)
+  expect tab.is_visible("Pasted dump") and decided(tab) == warm_decision
+  tab.paste("Stock came in", "2027-01-07 20:10")
+  expect tab.value("Stock came in") == "2027-01-07 20:10" and tab.count(css("dialog")) == 0
 }
 
 test "a file is read as text or as raw bytes" {
