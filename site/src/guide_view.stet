@@ -2,12 +2,21 @@
 import icons { Icon }
 import widgets/dialog
 import ./meaning
+import ./paste_view
 import ./record { Record }
 
 const specimen = Record { counter: 930, clock: 3_692_040, event: :full(-210) }
 
 pub view Guide(on.close) {
-  <dialog.Dialog class="guide" aria-labelledby="guide-title" on.close={on.close()}>
+  <dialog.Dialog
+    class="guide"
+    aria-labelledby="guide-title"
+    on.close={on.close()}
+    on.paste={
+      on.close()
+      paste_view.take_paste(event)
+    }
+  >
     <header>
       <h2 id="guide-title">"How the dump is read"</h2>
       <button class="icon ghost" aria-label="Close" on.click={on.close()}>

@@ -18,12 +18,21 @@ var refusal: Refusal? = none
 
 pub fn open_dialog() { @is_open = true }
 
-// A spreadsheet copies a picture of its cells along with their text, and the drop zone would take
-// the picture. So it only gets to hear a paste of some other file.
+// A paste doesn't leave a dialog, so each one has to call this itself.
 pub fn take_paste(event: TextEvent) {
-  if event.files.any(file => not Files.content_type(file).starts_with("image/")) { return }
+  // A spreadsheet copies a picture of its cells along with their text, and the drop zone would take
+  // the picture.
   event.stop_propagation()
-  if not event.in_text_field and not event.text.is_blank() { offer_text("Pasted dump", event.text) }
+  if event.files.first_where(it => not Files.content_type(it).starts_with("image/")) is some(file) {
+    take_file(file)
+  } else if not is_for_text_field(event) and not event.text.is_blank() {
+    offer_text("Pasted dump", event.text)
+  }
+}
+
+// `in_text_field` is also true of a select, which does nothing with a paste.
+fn is_for_text_field(event: TextEvent) -> Bool {
+  event.in_text_field and browser.event_of(event.handle)?.target?.as<HTMLSelectElement>() is none
 }
 
 pub action take_file(file: File) {
@@ -84,7 +93,12 @@ pub view PasteDialog() {
   }
 
   if @is_open {
-    <dialog.Dialog class="paste" aria-labelledby="paste-title" on.close={@is_open = false}>
+    <dialog.Dialog
+      class="paste"
+      aria-labelledby="paste-title"
+      on.close={@is_open = false}
+      on.paste={take_paste(event)}
+    >
       <form on.submit={read_draft()}>
         <h2 id="paste-title">"Paste a dump"</h2>
         <p class="muted">
