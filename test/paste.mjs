@@ -6,9 +6,13 @@ import { withTab } from "./lib/chromium.mjs"
 const warmDump = `A000385590FF9C75 A001385595FF9C9C A00238559AFF9CA0 A00338559FFF9C49
 A0043855A4FF9C9B A0053855A9FF9C23 A0063855AEFF9C4E A0073855B3FF9C54`
 
+const headed = `Freezer 2\n${warmDump}`
+const notHex = "Line 1: “Freezer” isn’t hex, which has only 0 to 9 and A to F."
+
 const over = "Over the allowance of 30 min: above −18.0 °C for at least"
 const example = { source: "Example: The door left ajar", decision: `${over} 1 h 20 min in a row.` }
 const opened = { source: "Pasted dump", decision: `${over} 35 min in a row.`, dialogs: 0 }
+const waiting = (draft, reason) => ({ ...example, dialogs: 1, draft, reason })
 
 // The page as it loads, and then the button for each of its dialogs.
 const screens = [null, "How it’s read", "Paste a dump"]
@@ -20,6 +24,9 @@ function shown() {
     source: text(".source"),
     decision: text("#decision"),
     dialogs: document.querySelectorAll("dialog").length,
+    draft: document.querySelector("#hex")?.value,
+    reason: text("dialog [role=alert]"),
+    marked: text("dialog .is-marked"),
     focusedValue: document.activeElement.value,
   }
 }
@@ -67,15 +74,17 @@ await withTab(async tab => {
     process.exitCode = 1
   }
 
-  async function open(screen) {
-    await tab.load()
-    await tab.run(label => {
-      for (const button of document.querySelectorAll("button")) {
-        if (button.textContent === label) button.click()
-      }
-    }, screen)
+  async function click(label) {
+    await tab.run(text => {
+      [...document.querySelectorAll("button")].find(it => it.textContent === text).click()
+    }, label)
 
     await tab.settle()
+  }
+
+  async function open(screen) {
+    await tab.load()
+    if (screen) await click(screen)
   }
 
   async function inEachPlace(check) {
@@ -100,6 +109,17 @@ await withTab(async tab => {
     await tab.run(pasteFile, warmDump)
     await expectShown(`A file ${where}`, { ...opened, source: "night.txt" })
   })
+
+  await tab.load()
+  await tab.paste(headed)
+  await expectShown("A dump with a heading", { ...waiting(headed, notHex), marked: "Freezer" })
+  await tab.run(() => {
+    document.querySelector("#hex").setSelectionRange(0, "Freezer 2\n".length)
+    document.execCommand("delete")
+  })
+
+  await click("Read the dump")
+  await expectShown("That dump without its heading", opened)
 
   for (const screen of screens.slice(0, 2)) {
     await open(screen)
