@@ -14,6 +14,21 @@ const example = { source: "Example: The door left ajar", decision: `${over} 1 h 
 const opened = { source: "Pasted dump", decision: `${over} 35 min in a row.`, dialogs: 0 }
 const waiting = (draft, reason) => ({ ...example, dialogs: 1, draft, reason })
 
+// One paste for each reason that text can be refused.
+const refusals = [
+  [headed, notHex],
+  ["A00", "Line 1: “A00” has an odd number of digits, and a byte takes two."],
+  ["0000: FF\n0002: FF", "Line 2: the address should be 0001. Bytes are missing or repeated above it."],
+  ["0000: FF\n*", "Line 2: a * has to be followed by a line with an address."],
+  ["0000: FF\n*\n4001:", "Line 3: A logger holds at most 16,384 bytes, and this has more."],
+  ["# Freezer 2", "There are no bytes to read yet."],
+  ["2027", "There’s no intact record in this. Choose “Read the dump” to open it anyway."],
+  [
+    "A000385590FF9C75 A800385595FF9C5F",
+    "These records’ counters are too far apart to put in order. Are two dumps mixed together?",
+  ],
+]
+
 // The page as it loads, and then the button for each of its dialogs.
 const screens = [null, "How it’s read", "Paste a dump"]
 
@@ -109,6 +124,21 @@ await withTab(async tab => {
     await tab.run(pasteFile, warmDump)
     await expectShown(`A file ${where}`, { ...opened, source: "night.txt" })
   })
+
+  await inEachPlace(async (where, place) => {
+    if (place.isTextField) return
+    await tab.paste(headed)
+    await expectShown(`A refused paste ${where}`, waiting(headed, notHex))
+  })
+
+  for (const [text, reason] of refusals) {
+    await tab.load()
+    for (const turn of ["A first", "A second"]) {
+      await tab.paste(text)
+      await expectShown(`${turn} paste of ${JSON.stringify(text)}`, waiting(text, reason))
+      await click("Cancel")
+    }
+  }
 
   await tab.load()
   await tab.paste(headed)
