@@ -17,8 +17,8 @@ It's written in Stet, whose pages are experimental. It has only been tried in Ch
 - **Paste a dump** anywhere on the page, or drop a file on it. A text field keeps text that's pasted
   into it, and a paste closes "How it's read". The page reads plain hex, the output of `xxd`,
   `hexdump -C` or `od -Ax -tx1`, and raw bytes. A text file can be in UTF-8, UTF-16 or Latin-1.
-  Anything with no intact record in it waits in the dialog, so that a stray paste or file doesn't
-  replace the open dump.
+  Text that's refused waits in the dialog, with the reason. So does anything with no intact record
+  in it, so that a stray paste or file doesn't replace the open dump.
 - **Try an example.** There are four, and **Copy hex** gives you one to edit and paste back.
   **Back to your dump** returns to the last one that you opened.
 - **Set the limit,** which starts at −18 °C, and the **allowed minutes in a row,** a whole number
@@ -218,9 +218,9 @@ These are only tested:
 - That "What if it were damaged?" leaves the records in order, and never adds to the known time.
   Both are also checked each time that it's used.
 - That "Copy hex" gives the dump as it was opened.
-- That a paste works wherever the focus is, and that a picture that's pasted along with the text is
-  ignored. test/paste.mjs presses a real Ctrl+V in Chromium. It can't put a file on the clipboard,
-  so for a file it only sends the event.
+- That a paste works wherever the focus is, that one that's refused waits in the dialog once, and
+  that a picture that's pasted along with the text is ignored. test/paste.mjs presses a real Ctrl+V
+  in Chromium. It can't put a file on the clipboard, so for a file it only sends the event.
 
 ## Where the brief was silent
 

@@ -25,9 +25,14 @@ pub fn take_paste(event: TextEvent) {
   event.stop_propagation()
   if event.files.first_where(it => not Files.content_type(it).starts_with("image/")) is some(file) {
     take_file(file)
-  } else if not is_for_text_field(event) and not event.text.is_blank() {
+  } else if is_for_text_field(event) or event.text.is_blank() {
+    return
+  } else {
     offer_text("Pasted dump", event.text)
   }
+
+  // The browser would paste it too, into the dialog's field if a refusal has given that the focus.
+  event.prevent_default()
 }
 
 // `in_text_field` is also true of a select, which does nothing with a paste.
