@@ -1,3 +1,5 @@
+import ./helpers { two_spells }
+
 test "bare hex is read however it's spaced" {
   for text in ["f3a20b", "F3 A2\r\n0B\n", "0xF3, 0xa2,\t0X0B", "# Freezer 2\n\nF3\u{A0}A20B"] {
     expect parse(text) == [0xF3, 0xA2, 0x0B]
@@ -32,6 +34,23 @@ test "a byte of xxd's can be corrected without correcting its text" {
 
 test "a wide space between bytes doesn't begin a text column" {
   expect parse("0000: 01 02 03 04 05 06 07 08  09 0A") == [1, 2, 3, 4, 5, 6, 7, 8, 9, 10]
+}
+
+test "records at the end of a line aren't taken for a text column" {
+  (text, word) = each(
+    (
+      "00000000 a0 00 38 55 90 ff 38 00 a0 01 38 55 95 ff 38 e9 |..8U..8...8U..8.| 00000010 a0 02 38 55 9a ff 9c a0 a0 03 38 55 9f ff 9c 49 |..8U......8U...I|",
+      "|..8U..8...8U..8.|",
+    ),
+    ("0000: A000385590FF3800  A001385595FF38E9  AO0238559AFF9CA0", "AO0238559AFF9CA0"),
+  )
+
+  _ = parse(text) catch problem {
+    expect problem.line == 1 and text[problem.start..problem.end] == word
+    return
+  }
+
+  panic("it wasn't refused")
 }
 
 test "hexdump's star repeats the line above it" {
@@ -160,4 +179,20 @@ test "a lost line is noticed at the next address" (drawn: List<Byte>, place: u8)
   // With no row above it, a closing address is just a few bytes of plain hex.
   if lines.size == 1 and lines[0].size <= 8 { return }
   expect parse(lines.join("\n")) fails Problem { mistake: :wrong_address(_), .. }
+}
+
+test "a bare carriage return ends a line, with or without a closing address" {
+  bytes = two_spells().flat_map(slot => slot)
+  lines = printed(:hexdump, bytes).lines().map(line => Text(line))
+  expect parse(lines[..lines.size - each(1, 0)].join("\r")) == bytes
+}
+
+test "the evening still reads with a byte changed by hand, and its text left alone" {
+  var bytes = two_spells().flat_map(slot => slot)
+  text = printed(each(Layout.xxd, :hexdump), bytes)
+    .replace("000000f0: a0", "000000f0: b0")
+    .replace("000000f0  a0", "000000f0  b0")
+
+  bytes[0xF0] = 0xB0
+  expect parse(text) == bytes
 }

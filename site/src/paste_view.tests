@@ -32,6 +32,13 @@ test "a mistake is pointed out, and can be corrected" {
   expect tab.texts(css("#headline")) == [short_night_headline]
 }
 
+test "a mistake is marked on its own line, however the lines end" {
+  tab = open_tab("/")
+  tab.paste("Paste a dump", ["F3 A2", "", "00 O1 02"].join(each("\r", "\r\n", "\n")))
+  expect tab.texts(role(:alert)) == ["Line 3: “O1” isn’t hex, which has only 0 to 9 and A to F."]
+  expect tab.value("Hex dump") == "F3 A2\n\n00 O1 02" and tab.texts(css(".is-marked")) == ["O1"]
+}
+
 test "an empty dump, and one that has no order, are refused" {
   tab = open_tab("/")
   paste_dump(tab, " ")
