@@ -1,4 +1,5 @@
 import ./helpers { two_spells }
+import ./record { Record }
 
 test "bare hex is read however it's spaced" {
   for text in ["f3a20b", "F3 A2\r\n0B\n", "0xF3, 0xa2,\t0X0B", "# Freezer 2\n\nF3\u{A0}A20B"] {
@@ -111,7 +112,7 @@ test "no text causes a panic" (text: Text) {
 const awkward = ", |#*:0Ax.".bytes
 
 type Byte = any_byte(u8) | awkward(u8) | blank_row
-type Layout = xxd | xxd_by_bytes | xxd_plain | hexdump | od | editor
+type Layout = xxd | xxd_by_bytes | xxd_plain | hexdump | od | editor | by_records
 
 fn bytes_from(drawn: [Byte]) -> List<u8> {
   drawn.flat_map(byte => match byte {
@@ -122,8 +123,15 @@ fn bytes_from(drawn: [Byte]) -> List<u8> {
 }
 
 // What `xxd`, `xxd -g 1`, `xxd -p`, `hexdump -C` and `od -Ax -tx1` print, and a hex editor shows.
+// By hand, someone might write three records to a line.
 fn printed(layout: Layout, bytes: [u8]) -> Text {
-  rows = bytes.chunks(if layout == :xxd_plain { 30 } else { 16 }).list()
+  width = match layout {
+    :xxd_plain => 30
+    :by_records => 24
+    else => 16
+  }
+
+  rows = bytes.chunks(width).list()
   var lines = List<Text>()
   for i, row in rows {
     address = (i * 16).hex(8)
@@ -139,6 +147,7 @@ fn printed(layout: Layout, bytes: [u8]) -> Text {
       }
       :od => "{(i * 16).hex(6)} {grouped(row, 1)}"
       :editor => "{(i * 16).hex(4)}  {grouped(row, 1).pad_end(47)}  {shown}"
+      :by_records => "{(i * 24).hex(4)}: {grouped(row, 8).replace(" ", "  ")}"
     }
 
     if line != "*" or lines.last() != "*" { lines.push(line) }
@@ -163,6 +172,7 @@ test "what each tool prints reads back, whatever its text column holds" (
 
   // Mail changes line endings, and keeps a run of spaces by making some of them no-break.
   expect parse(text.replace("\n", "\r\n").replace("  ", " \u{A0}")) == bytes
+  expect parse(text.replace("\n", "\r")) == bytes
 }
 
 test "a lost line is noticed at the next address" (drawn: List<Byte>, place: u8) {
@@ -179,6 +189,73 @@ test "a lost line is noticed at the next address" (drawn: List<Byte>, place: u8)
   // With no row above it, a closing address is just a few bytes of plain hex.
   if lines.size == 1 and lines[0].size <= 8 { return }
   expect parse(lines.join("\n")) fails Problem { mistake: :wrong_address(_), .. }
+}
+
+// The bytes of the first few records.
+fn memory_of(records: [Record]) -> List<u8> {
+  records[..min(records.size, 7)].flat_map(found => record.encode(found))
+}
+
+test "whichever line breaks are lost, a dump is refused or keeps every byte" (
+  layout: Layout,
+  records: List<Record>,
+) {
+  bytes = memory_of(records)
+  lines = printed(layout, bytes).lines().map(line => Text(line))
+  glue = each("", " ", "  ")
+
+  // Each bit says whether a line keeps its break. A closing address may be lost too.
+  for breaks in 0..1 << lines.size {
+    var text = ""
+    for i, line in lines {
+      has_break = (breaks >> i) & 1 == 1
+      if i == lines.size - 1 and layout is :hexdump | :od and not has_break { continue }
+      text.add(line + if has_break { "\n" } else { glue })
+    }
+
+    // An address with no colon can turn into more bytes, but none may go missing.
+    read = parse(text) catch _ { continue }
+    var found = 0
+    for byte in read {
+      if bytes.get(found) == byte { found += 1 }
+    }
+
+    expect found == bytes.size
+  }
+}
+
+test "wherever a digit is mistyped, its line is refused or no byte changes" (
+  layout: Layout,
+  records: List<Record>,
+) {
+  bytes = memory_of(records)
+  text = printed(layout, bytes)
+  typo = each("O", ".", "|")
+  for at, digit in text.bytes {
+    if digit.to_digit(16) is none { continue }
+    read = parse("{text[..at]}{typo}{text[at + 1..]}") catch problem {
+      expect problem.line == text.bytes[..at].count(byte => byte == '\n') + 1
+      continue
+    }
+
+    expect read == bytes
+  }
+}
+
+test "any one byte of a full row can be changed by hand, with its text left alone" (
+  first: Record,
+  second: Record,
+  value: u8,
+) {
+  layout = each(Layout.xxd, :xxd_by_bytes, :hexdump, :editor)
+  bytes = memory_of([first, second])
+  before = printed(layout, bytes)
+  column_start = (before.bytes.find('\n') else panic("no line")) - 17
+  for place in 0..bytes.size {
+    var changed = copy bytes
+    changed[place] = value
+    expect parse(printed(layout, changed)[..column_start] + before[column_start..]) == changed
+  }
 }
 
 test "a bare carriage return ends a line, with or without a closing address" {
