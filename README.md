@@ -19,6 +19,11 @@ It's written in Stet, whose pages are experimental. It has only been tried in Ch
   `hexdump -C` or `od -Ax -tx1`, and raw bytes. A text file can be in UTF-8, UTF-16 or Latin-1.
   Text that's refused waits in the dialog, with the reason. So does anything with no intact record
   in it, so that a stray paste or file doesn't replace the open dump.
+- **A mistake in the text** gets it refused, and is marked. Text beside the bytes is skipped only if
+  it's plainly their text column. That has no more than a character for each byte, and more than
+  half of the bytes match it, so a few can be changed by hand. They all have to match in a short
+  row of `xxd`. A line that begins with `#` is a comment, and is skipped whatever it holds. A line
+  ends with a line feed, a carriage return or both.
 - **Try an example.** There are four, and **Copy hex** gives you one to edit and paste back.
   **Back to your dump** returns to the last one that you opened.
 - **Set the limit,** which starts at −18 °C, and the **allowed minutes in a row,** a whole number
@@ -196,7 +201,8 @@ checked as the page runs, and a check that fails stops that step or blanks that 
 These are only tested:
 
 - Reading the pasted text, with generated output of `xxd`, `hexdump -C` and `od`, and telling a text
-  file from raw bytes. All that's proved is that text gives no more bytes than a logger holds.
+  file from raw bytes. That output also gets lost line breaks and typos, which must never drop a
+  byte. All that's proved is that text gives no more bytes than a logger holds.
 - How a temperature, a date, a period or a length of time is written. The claims of the verdict,
   the decision and the note share `degrees`, `duration`, `moment` and `period` with the code, so
   tests check those.

@@ -30,10 +30,13 @@ pub fn parse(text: Str) -> List<u8> fails Problem {
   claim if succeeds { result.size <= largest_dump }
 
   var reader = Reader {}
-  for index, line in text.lines() { reader.read_line(line, index + 1) }
+  for index, line in with_line_feeds(text).lines() { reader.read_line(line, index + 1) }
   if reader.open_repeat is some(problem) { fail problem }
   reader.bytes
 }
+
+// A line can also end with a carriage return, or with both.
+pub fn with_line_feeds(text: Str) -> Text { text.replace("\r\n", "\n").replace("\r", "\n") }
 
 type Reader {
   bytes: List<u8> = [],
@@ -86,7 +89,7 @@ fn split_words(line: Str, number: Size) -> List<Word> {
   var words = List<Word>(), start: Size = 0, at: Size = 0
   for char in line.chars {
     next = at + "{char}".size
-    if char is ' ' | '\t' | '\r' | ',' | '\u{A0}' {
+    if char is ' ' | '\t' | ',' | '\u{A0}' {
       if start < at {
         words.push(Word { text: line[start..at], line: number, start })
       }
@@ -119,19 +122,56 @@ fn Reader.address_in(self, words: [Word]) -> Int? {
   if (first.size == 8 or is_short) and is_address { first.parse_digits(16) } else { none }
 }
 
-// Whether the rest of a line only shows its bytes again as text. That can look like more hex.
+// Whether the rest of a line is plainly just its bytes again, as text. That can look like more hex.
 fn is_text_column(line: Str, before: Word, word: Word, row: [u8]) -> Bool {
-  if word.text.starts_with("|") and line.trim().ends_with("|") { return true }
+  // hexdump's column is between bars.
+  if word.text.starts_with("|")
+      and with_plain_spaces(line[word.start + 1..]).trim().strip_suffix("|") is some(inside)
+      and (shows(inside, row) or mostly_shows(inside, row)) {
+    return true
+  }
 
   // xxd's column comes after two spaces. It may begin with commas, which aren't part of any word.
-  gap = line[before.start + before.text.size..word.start].replace("\u{A0}", " ")
+  gap = with_plain_spaces(line[before.start + before.text.size..word.start])
   (_, some(lead)) = gap.cut_text("  ") else return false
-  column = lead + line[word.start..].replace("\u{A0}", " ")
+  column = lead + with_plain_spaces(line[word.start..])
   rest = column.trim()
-  as_text = row.map(byte => if byte is 0x20..=0x7E { byte } else { '.' })
   has_other_text = rest.bytes.any(byte => byte != ' ' and byte.to_digit(16) is none)
-  rest.bytes == as_text.trim()
-    or (row.size == bytes_per_line and rest.size <= bytes_per_line and has_other_text)
+  shows(rest, row) or (row.size == bytes_per_line and has_other_text and mostly_shows(rest, row))
+}
+
+fn with_plain_spaces(text: Str) -> Text { text.replace("\u{A0}", " ") }
+
+fn is_printable(byte: u8) -> Bool { byte is 0x20..=0x7E }
+
+// Spaces may have been trimmed, or run together.
+fn shows(column: Str, row: [u8]) -> Bool {
+  as_text = row.map(byte => if is_printable(byte) { byte } else { '.' })
+  column.bytes.words().list() == as_text.words().list()
+}
+
+// Someone may have changed a few bytes, and left their text alone. It then still has no more than a
+// character for each byte, and is right for most of them.
+fn mostly_shows(column: Str, row: [u8]) -> Bool {
+  if row.size > bytes_per_line { return false }
+  chars = column.chars.list()
+
+  // It may have begun with spaces that were trimmed.
+  for start in 0..=row.size - chars.size {
+    var right = 0
+    for i, char in chars {
+      if stands_for(char, row[start + i]) { right += 1 }
+    }
+
+    if right * 2 > row.size { return true }
+  }
+
+  false
+}
+
+// Tools differ in what they put for a byte that can't be printed.
+fn stands_for(char: Char, byte: u8) -> Bool {
+  if is_printable(byte) { char == Char(byte) } else { char is '.' | '?' or char > '~' }
 }
 
 fn bytes_of(word: Word) -> List<u8> {

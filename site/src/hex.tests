@@ -54,6 +54,18 @@ test "records at the end of a line aren't taken for a text column" {
   panic("it wasn't refused")
 }
 
+test "text that isn't plainly a column is refused, though it's where one would be" {
+  row = "0000: A000385590FF3800 A001385595FF38E9"
+  for text in ["|A00238559AFF9CA0|", "A0 02 38 55 9O", "warm!", "...", "|..8U..8...8U..8..|"] {
+    expect parse("{row}  {text}") fails Problem { line: 1, .. }
+  }
+}
+
+test "hexdump's column can have other marks for dots, or spaces that have run together" {
+  expect parse("00000000  a0 00 38 55 90 ff 38 00  |?.8U·ÿ8.|").size == 8
+  expect parse("00000000 41 20 20 20 42 43 |A BC|") == "A   BC".bytes
+}
+
 test "hexdump's star repeats the line above it" {
   text = """
     00000000  01 02 03 04 05 06 07 08  09 0a 0b 0c 0d 0e 0f 10  |................|
@@ -234,7 +246,9 @@ test "wherever a digit is mistyped, its line is refused or no byte changes" (
   for at, digit in text.bytes {
     if digit.to_digit(16) is none { continue }
     read = parse("{text[..at]}{typo}{text[at + 1..]}") catch problem {
-      expect problem.line == text.bytes[..at].count(byte => byte == '\n') + 1
+      // If a star has lost the address that follows it, the star is marked.
+      line = text.bytes[..at].count(byte => byte == '\n') + 1
+      expect problem.line == if problem.mistake == :open_repeat { line - 1 } else { line }
       continue
     }
 

@@ -59,6 +59,8 @@ pub fn Refusal.message(self) -> Text {
 
 fn describe(mistake: hex.Mistake) -> Text {
   match mistake {
+    :not_hex(word) if word.starts_with("|") =>
+      "{quote(word)} isn’t hex. If it begins a text column, a byte or a line break may be missing."
     :not_hex(word) => "{quote(word)} isn’t hex, which has only 0 to 9 and A to F."
     :odd_digits(word) => "{quote(word)} has an odd number of digits, and a byte takes two."
     :wrong_address(expected) =>

@@ -52,7 +52,8 @@ pub action take_file(file: File) {
 }
 
 fn offer_text(name: Str, text: Str) {
-  @draft = text
+  // The field has to agree with a mistake about which line it's in.
+  @draft = hex.with_line_feeds(text)
   offer(name, intake.from_text(text) catch problem { return refuse(problem) })
 }
 

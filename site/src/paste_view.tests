@@ -32,6 +32,15 @@ test "a mistake is pointed out, and can be corrected" {
   expect tab.texts(css("#headline")) == [short_night_headline]
 }
 
+test "a dump that has lost a line break is refused, and the open one stays" {
+  tab = open_short_night()
+  tab.paste("Paste a dump", "00000000 a0 00 38 55 |..8U| 00000004 90 ff 38 00 |..8.|")
+  expect tab.texts(role(:alert)) == [
+    "Line 1: “|..8U|” isn’t hex. If it begins a text column, a byte or a line break may be missing.",
+  ]
+  expect tab.texts(css("#headline, .is-marked")) == [short_night_headline, "|..8U|"]
+}
+
 test "a mistake is marked on its own line, however the lines end" {
   tab = open_tab("/")
   tab.paste("Paste a dump", ["F3 A2", "", "00 O1 02"].join(each("\r", "\r\n", "\n")))
