@@ -63,6 +63,13 @@ pub fn continued(slots: [List<u8>], clock: ClockTime, sketch: Str) -> List<List<
   })
 }
 
+// Adds records whose clock stands still at this time.
+pub fn stopped(slots: [List<u8>], clock: ClockTime, sketch: Str) -> List<List<u8>> {
+  var all = slots.list()
+  for step in 0..sketch.size { all = continued(all, clock, sketch[step..step + 1]) }
+  all
+}
+
 // Its spells run from 20:05 to 21:05 and from 21:35 to 21:55, and its newest record is from 22:55.
 pub fn two_spells() -> List<List<u8>> { evening("..WWWWWWWWWWW.......WWW.............") }
 

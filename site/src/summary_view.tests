@@ -1,5 +1,5 @@
 import test_tabs { BrowserTab, css, open_blank_tab, open_tab }
-import ./helpers { cold_ring, evening, two_spells, with_wrong_check }
+import ./helpers { at, cold_ring, evening, record_at, stopped, two_spells, with_wrong_check }
 import ./hex
 import ./page_helpers {
   allow, answer, decided, open_rough_night, open_short_night, open_slots, paste_dump, report_lines,
@@ -115,6 +115,41 @@ test "opening another dump keeps the allowance" {
 test "one cold record is too few to judge, and isn't colored as within" {
   tab = open_slots(evening("."))
   expect tab.texts(css("#decision:not(.within)")) == ["There are too few records to judge."]
+}
+
+test "warm readings by a clock that has stopped are possibly over" {
+  tab = open_slots(stopped(evening("."), at(20, 5), ".WWWWWWWWWW."))
+  expect decided(tab) == "Possibly over the allowance of 30 min, in 1 spell."
+  expect tab.texts(css(".figures dd")) == ["0 min", "Can’t be timed", "5 min", "−10.0 °C"]
+  expect tab.texts(css("tbody td"))[..4]
+    == ["Unknown: clock stopped", "7 Jan 2027, 20:05 to 20:05", "Can’t be timed", "0010"]
+  expect report_lines(tab).last()
+    == "1. Possibly over. 7 Jan 2027, 20:05 to 20:05. At least 0 min, with no upper bound. Up to −10.0 °C. See address 0010."
+}
+
+test "cold readings by a clock that has stopped don't get the all-clear" {
+  tab = open_slots(stopped(evening("."), at(20, 5), ".".repeat(12)))
+  expect tab.texts(css("#headline, #caveat, #decision")) == [
+    "No reading above −18.0 °C, but the log is incomplete",
+    "The temperature is unknown for 11 gaps of unknown length. The room may have been warm then.",
+    "Possibly over the allowance of 30 min, in 11 spells.",
+  ]
+}
+
+test "door events can share a minute with the readings on both sides" {
+  tab = open_slots(
+    evening("..") + [
+      record_at(2, 5, :door(0, true)),
+      record_at(3, 5, :door(0, false)),
+      record_at(4, 5, :full(-200)),
+      record_at(5, 10, :full(-200)),
+    ]
+  )
+
+  expect tab.texts(css("#headline, #decision")) == [
+    "At or below −18.0 °C for all 10 min",
+    "Within the allowance of 30 min, from 7 Jan 2027, 20:00 to 20:10.",
+  ]
 }
 
 test "on a phone, the decision is on the first screen, and the allowance is beside the limit" {
