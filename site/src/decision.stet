@@ -1,6 +1,7 @@
 // Judges the spells against the minutes in a row for which the room may be above the limit.
 import ./readings { Point }
 import ./record { ClockTime }
+import ./spans
 import ./spells { Spell, is_bounded, is_known_cold, is_warm_run, minutes_in }
 import ./stock { is_since_stock }
 import ./words { degrees, duration }
@@ -129,6 +130,23 @@ pub proof fn within_leaves_no_room(
     every spell in all {
       if moment < spell.to { judge(spell, allowance) == :within }
     }
+  }
+}
+
+// Nor is it "Within" if the clock stood still while the stock may have been there. That takes in
+// stock that came in at the very minute which the clock was showing.
+pub proof fn stopped_clock_is_never_within(
+  points: [Point],
+  limit: Int,
+  allowance: Allowance,
+  came_in: ClockTime?,
+  from: Int,
+  to: Int,
+) {
+  require spells.first_judged(points) <= from and spans.is_standstill(points, from, to)
+  require is_since_stock(points, from, came_in) or points[from].clock() == came_in
+  claim if decide(points, limit, allowance, came_in) returns decided {
+    decided.judgment is some(:over | :possibly_over)
   }
 }
 

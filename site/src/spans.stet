@@ -107,6 +107,18 @@ pub spec fn is_explained(span: Span, points: [Point]) -> Bool {
   }
 }
 
+// Whether the clock stood still between these two readings, with no other intact record between
+// them. The logger never writes two in one minute, so any amount of time may have passed.
+pub spec fn is_standstill(points: [Point], from: Int, to: Int) -> Bool {
+  0 <= from < to < points.size
+    and (every i in from + 1..to { points[i].slot is not :intact(_) })
+    and points[from].slot is :intact(a)
+    and points[to].slot is :intact(b)
+    and a.event is :full(_) | :change(_)
+    and b.event is :full(_) | :change(_)
+    and a.clock == b.clock
+}
+
 // Whether the spans run from the first point to the last, with no hole and no overlap.
 pub spec fn covers(spans: [Span], point_count: Int) -> Bool {
   if spans.is_empty() { return point_count <= 1 }
@@ -120,6 +132,11 @@ pub fn divide(points: [Point], limit: Int) -> List<Span> {
   claim covers(result, points.size)
   claim every span in result { is_judged_fairly(span, points, limit) }
   claim every span in result { is_timed_fairly(span, points) and is_explained(span, points) }
+
+  // Time in which the clock stood still is never counted as cold, or as no time.
+  claim every span in result {
+    if is_standstill(points, span.from, span.to) { span.state is :unknown(_) and span.gaps == 1 }
+  }
 
   var spans = List<Span>(), from: Size = 0
   for to in 1..points.size {
