@@ -59,6 +59,12 @@ any of them.
 | | | `B`, a restart: `00`, and `01` if the clock was lost or `00` if it was kept |
 | 2 | Check | CRC-8 of the other seven bytes, with polynomial 0x07 and starting from 0 |
 
+The logger never writes two readings in one minute. So if two records in a row have the same clock,
+and each is a full reading or a small change, the clock has stopped, and the time between them is a
+gap of unknown length. That holds with damaged or missing records between them too. Their
+temperatures stay known. The cause is given as "clock stopped", and marked on the chart, unless the
+time is unknown anyway. A door event or a restart may share its minute with another record.
+
 ## Spells and the allowance
 
 Unless it's told when the stock came in, the page judges the whole log against the allowance, with
@@ -108,6 +114,7 @@ time that could have been too warm. So a spell still counts, whatever its end ti
 - **The clock was lost,** or may have been, before the spell ended, and no record from its end up to
   the stock's time shows that the clock got back to where it was. So the last spell of "The door
   left ajar", which ends on 1 Jan 2020, always counts.
+- **The clock stopped at the stock's very minute,** before the spell ended.
 - **It ends on a damaged record,** and so has no end time.
 
 A spell that's still warm at the newest record ends there. It's left out if the stock came in then
@@ -142,14 +149,19 @@ all-clear or "Within". "Where the brief was silent" has those cases.
   given just when there's a full reading and then an unbroken run of changes, and it's their sum. So
   a missing record or a restart also breaks the run. (readings.stet, log.stet)
 - **Unknown time is never counted as cold.** Time is cold just when it lies between two consecutive
-  records, at most five minutes apart, whose temperatures are both known and at or below the limit.
-  It's warm if it lies between two such records but either is above. Everything else is unknown, and
-  has a cause that the records show. (spans.stet, report.stet)
-- **Lengths come from the clock, where it can be believed.** Where it goes back, is lost, or moves
-  further than the records explain, there's a gap of unknown length. There's also one for damage at
-  either end of the log, and where the clock is so near zero that a damaged or missing record could
-  have been the restart that lost it. The stretches cover the log with no hole or overlap, and their
-  minutes and gaps add up to the totals. (spans.stet, report.stet)
+  records, at most five minutes apart by a clock that hasn't stopped, whose temperatures are both
+  known and at or below the limit. It's warm if it lies between two such records but either is
+  above. Everything else is unknown, and has a cause that the records show. (spans.stet,
+  report.stet)
+- **Lengths come from the clock, where it can be believed.** Where it goes back, is lost, stops, or
+  moves further than the records explain, there's a gap of unknown length. There's also one for
+  damage at either end of the log, and where the clock is so near zero that a damaged or missing
+  record could have been the restart that lost it. The stretches cover the log with no hole or
+  overlap, and their minutes and gaps add up to the totals. (spans.stet, report.stet)
+- **A stopped clock is never counted as cold, or as no time.** The time between two readings with
+  the same clock, and no other intact record between them, is unknown and is a gap. If it's judged,
+  the decision is "Over" or "Possibly over". With a time for the stock, that's proved for a stop at
+  that very minute, or after the records first pass it. (spans.stet, decision.stet)
 - **The all-clear, "At or below", is given just when** the log lasts a minute or more, and all of it
   is cold. It's then for the log's whole length. The headline begins with "Above" just when a
   reading is above the limit, and gives the warm total if there is one. Any damage or unknown
@@ -176,9 +188,9 @@ all-clear or "Within". "Where the brief was silent" has those cases.
   count or period. Each of those spells has a row, in order and numbered from 1, with its judgment,
   both lengths and a link to a point in it. (decision.stet, spell_listing.stet)
 - **Only spells that ended by the time the stock came in are left out.** That's proved if the clock
-  never goes back and can't have been lost: a spell is then left out just when its end time is at or
-  before the stock's. For any clock, it's proved that a spell counts if any record up to its end
-  shows a later time than the stock's. (stock.stet)
+  never goes back, can't have been lost, and doesn't stop at the stock's minute: a spell is then
+  left out just when its end time is at or before the stock's. For any clock, it's proved that a
+  spell counts if any record up to its end shows a later time than the stock's. (stock.stet)
 - **The stock's time changes no spell that counts,** and the note says how many were left out. With
   no time, none is. If the time is before the first judged record, the decision is as it is with no
   time, and the note gives that record's time. (stock.stet, decision.stet)
@@ -232,8 +244,8 @@ These are only tested:
 
 - A reading that equals the limit is cold. The minutes in which the limit is crossed all count as
   warm, so a warm stretch can be up to five minutes too long at each end.
-- Where the clock goes back, is lost, or moves further than the records explain, the time is an
-  unknown gap with no length. A power cut is timed if the clock was kept.
+- Where the clock goes back, is lost, stops, or moves further than the records explain, the time is
+  an unknown gap with no length. A power cut is timed if the clock was kept.
 - Changes that add up to beyond ±60 °C are believed.
 - Times are shown as the logger's clock had them, even after it has gone back to 2020.
 - Damage between the newest and the oldest record could be either, and is shown as the newest.
@@ -246,6 +258,10 @@ the page may not notice if the memory is blank from some slot to its end, or the
 between two slots, since memories come in different sizes. An all-clear is only for the time from
 the oldest record that's left to the newest, so check the time of the last readable record, which is
 under the verdict.
+
+A stopped clock only shows where two readings in a row have the same minute. So it's missed if a
+door event or a restart comes between each two, or if it stops and goes on again between readings.
+A clock that runs slow is believed.
 
 The decision has those limits too. Time between two cold readings up to five minutes apart is known
 cold, even if the allowance is shorter than that. And damage can hide a restart that lost the clock,

@@ -81,6 +81,7 @@ test "the guide takes a record apart, explains spells and the stock, and closes 
   tab = open_tab("/")
   tab.click("How it’s read")
   expect tab.texts(css(".specimen code"))[..4] == ["A", "3A2", "385608", "FF2E"]
+  expect tab.has_text(css("dialog"), "A stopped clock is a gap of unknown length.")
   expect tab.has_text(css("dialog"), "A spell runs from one cold reading to the next, unless")
   expect tab.has_text(css("dialog"), "“Stock came in” leaves out earlier spells.")
   tab.press("escape")

@@ -148,6 +148,18 @@ pub proof fn stopped_clock_is_never_within(
   claim if decide(points, limit, allowance, came_in) returns decided {
     decided.judgment is some(:over | :possibly_over)
   }
+
+  prove not is_known_cold(points, from, limit)
+
+  if spells.find(points, limit) returns all
+      and all.first_where(it => it.from <= from < it.to) is some(spell) {
+    prove judge(spell, allowance) != :within
+    if came_in is some(clock) and points[from].clock() == clock {
+      stock.stop_at_stock_counts(points, spell, clock, from, to)
+    }
+
+    prove if stock.counted_spells(points, limit, came_in) returns counted { counted.has(spell) }
+  }
 }
 
 // The other harm would be good stock that's thrown away over time that nobody measured.

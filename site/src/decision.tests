@@ -1,5 +1,5 @@
 import ./examples { Example }
-import ./helpers { at, continued, evening, full_reading, points_in, record_at, two_spells }
+import ./helpers { at, continued, evening, full_reading, points_in, record_at, stopped, two_spells }
 
 fn said(
   slots: [List<u8>],
@@ -56,7 +56,7 @@ test "the period that's named leaves out the opening changes" {
 test "less than a minute is too little to judge, unless there's a spell in doubt" {
   too_few = Decision { judgment: none, sentence: "There are too few records to judge." }
   same_minute: List<List<u8>> = [
-    full_reading(0), record_at(1, 0, :full(-100)), record_at(2, 0, :full(-200)),
+    full_reading(0), record_at(1, 0, :door(100, true)), record_at(2, 0, :full(-200)),
   ]
   for slots in [evening(""), evening("."), evening("cc."), same_minute] {
     expect decide(points_in(slots), -180, 30, none) == too_few
@@ -115,6 +115,14 @@ test "a clock that goes back can't hide a spell from the stock that was there" {
     == "Over the allowance of 30 min: above −18.0 °C for at least 45 min in a row."
   expect said(slots, came_in: at(22, 0))
     == "Within the allowance of 30 min, from 7 Jan 2027, 22:00 to 22:55."
+}
+
+test "stock that came in while the clock stood still may have been there for all of it" {
+  slots = continued(stopped(evening("."), at(20, 5), ".WWW."), at(20, 10), "...")
+  expect said(slots, came_in: each(at(20, 4), at(20, 5)))
+    == "Possibly over the allowance of 30 min, in 1 spell."
+  expect said(slots, came_in: at(20, 6))
+    == "Within the allowance of 30 min, from 7 Jan 2027, 20:06 to 20:20."
 }
 
 test "the door left ajar keeps the spell in which its clock was lost" {

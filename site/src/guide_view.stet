@@ -63,6 +63,12 @@ view Rules() {
       "It rolls over from 4095 to 0. The clock is only used to measure time, and not where it jumps."
     </li>
     <li>
+      <b>"A stopped clock is a gap of unknown length. "</b>
+      "The logger never writes two readings in one minute. So if two in a row have the same clock, "
+      "any time may have passed, though their temperatures stay known. A door event or a restart "
+      "may share its minute with another record."
+    </li>
+    <li>
       <b>"Damage isn’t guessed at. "</b>
       "After a damaged or missing record, or a restart, there’s no temperature until the next full reading."
     </li>
@@ -114,7 +120,8 @@ view Stock() {
       <b>"A spell that could be later still counts, "</b>
       "whatever its end time says. If the clock went back and could have shown the stock’s time "
       "twice, the first is used. If it was lost, no spell from then on is left out unless it was "
-      "set again before the stock came in. Nor is one that ends on a damaged record."
+      "set again before the stock came in. Nor is one that ends on a damaged record, or one "
+      "during or after a stop of the clock at the stock’s very minute."
     </li>
     <li>
       <b>"The rest is still about the whole log: "</b>

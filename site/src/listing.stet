@@ -177,6 +177,7 @@ table describe(cause: Cause) -> Str {
   :lost(:missing_records) => "missing records"
   :lost(:restart)         => "logger restarted"
   :clock_jump             => "clock jumped"
+  :clock_stopped          => "clock stopped"
 }
 
 fn culprit(inside: [Point], cause: Cause) -> Point {
@@ -184,7 +185,7 @@ fn culprit(inside: [Point], cause: Cause) -> Point {
     :lost(:no_start) => inside[0]
     :lost(:damage) => inside.first_where(point => point.slot is :damaged(_)) else inside[0]
     :lost(:restart) => inside.first_where(is_restart) else inside[0]
-    :lost(:missing_records) | :clock_jump => inside[1]
+    :lost(:missing_records) | :clock_jump | :clock_stopped => inside[1]
   }
 }
 

@@ -345,7 +345,13 @@ test "a cold night that fits in the memory gets the all-clear, for all of its le
   counter: Counter,
   waits: List<Wait>,
 ) {
-  steps = waits[..min(waits.size, 38)].map(wait => Step.sample(wait, 0)) + [Step.door(1, 20, true)]
+  // Only a door event can come in the same minute as the reading before it.
+  steps = waits[..min(waits.size, 38)].map(wait => if wait == 0 {
+    Step.door(0, 0, true)
+  } else {
+    Step.sample(wait, 0)
+  }) + [Step.door(1, 20, true)]
+
   (memory, facts) = run(40, counter, steps)
   log = read(memory) else panic("no order")
   summary = report.build(log.points, -180)

@@ -2,11 +2,12 @@
 import ./readings { Point, is_next }
 import ./spans { Span }
 
-pub table Kind | label: Str {
-  door         | "Door open"
-  damage       | "Damaged"
-  restart      | "Restart"
-  clock_jump   | "Clock jump"
+pub table Kind  | label: Str {
+  door          | "Door open"
+  damage        | "Damaged"
+  restart       | "Restart"
+  clock_jump    | "Clock jump"
+  clock_stopped | "Clock stopped"
 }
 
 // A mark runs between two points, which are the same one for an event that takes no time.
@@ -25,9 +26,13 @@ pub fn find(points: [Point], parts: [Span]) -> List<Mark> {
   }
 
   for span in parts {
-    if span.state == :unknown(:clock_jump) {
-      found.push(Mark { kind: :clock_jump, from: span.from, to: span.to })
+    kind: Kind = match span.state {
+      :unknown(:clock_jump) => :clock_jump
+      :unknown(:clock_stopped) => :clock_stopped
+      else => continue
     }
+
+    found.push(Mark { kind, from: span.from, to: span.to })
   }
 
   found

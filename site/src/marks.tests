@@ -23,3 +23,4 @@ test "the door isn't shown as open through damage or a restart" {
 }
 
 expect marked([later, intact(3, 2, :change(0))]) == [(:clock_jump, 0, 1)]
+expect marked([later, intact(3, 5, :change(0))]) == [(:clock_stopped, 0, 1)]

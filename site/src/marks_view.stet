@@ -49,5 +49,6 @@ view Symbol(kind: Kind) {
     :damage => <span class="damage"><Icon name={icons.x}/></span>
     :restart => <Icon name={icons.power}/>
     :clock_jump => <Icon name={icons.clock}/>
+    :clock_stopped => <Icon name={icons.circle_pause}/>
   }
 }

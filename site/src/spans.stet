@@ -3,7 +3,7 @@ import ./order { steps_between }
 import ./readings { Loss, Point, is_next }
 import ./record { Record, longest_wait }
 
-pub type Cause = lost(Loss) | clock_jump
+pub type Cause = lost(Loss) | clock_jump | clock_stopped
 pub type State = cold | warm | unknown(Cause)
 
 // The time between two points. `minutes` has only the part of it that can be measured, and `gaps`
@@ -19,10 +19,21 @@ pub fn minutes_between(before: Record, after: Record) -> Int? {
   // However plausible a lost clock looks, it measures nothing.
   claim if after.event == :restart(true) { result is none }
 
+  if is_stopped(before, after) { return none }
   minutes = after.clock - before.clock
   steps = steps_between(before.counter, after.counter)
   is_plausible = (after.event == :restart(false) and steps == 1) or minutes <= steps * longest_wait
   if is_plausible and minutes >= 0 and not may_lose_clock(before, after) { minutes } else { none }
+}
+
+// The logger never writes two readings in one minute, though a door event or a restart can share
+// one with any record.
+pub fn is_stopped(before: Record, after: Record) -> Bool {
+  claim result == are_readings_at_one_time(before, after)
+
+  before.clock == after.clock
+    and before.event is :full(_) | :change(_)
+    and after.event is :full(_) | :change(_)
 }
 
 // One of the records that can't be read may be a restart that sent the clock back to zero.
@@ -31,15 +42,24 @@ pub fn may_lose_clock(before: Record, after: Record) -> Bool {
   after.event == :restart(true) or (unread > 0 and after.clock <= unread * longest_wait)
 }
 
-// Time is measured unless the clock goes back, may have been lost, or moves further than the
-// records explain. Only a power cut explains any length of time.
+// Time is measured unless the clock goes back, may have been lost, stands still between two
+// readings, or moves further than the records explain. Only a power cut explains any length of
+// time.
 pub spec fn can_be_timed(before: Record, after: Record) -> Bool {
   minutes = after.clock - before.clock
   steps = after.counter - before.counter + if after.counter < before.counter { 4096 } else { 0 }
   is_power_cut = after.event == :restart(false) and steps == 1
   unread = steps - 1
   may_be_lost = after.event == :restart(true) or (unread > 0 and after.clock <= 5 * unread)
-  minutes >= 0 and not may_be_lost and (is_power_cut or minutes <= 5 * steps)
+  minutes >= 0
+    and not may_be_lost
+    and not are_readings_at_one_time(before, after)
+    and (is_power_cut or minutes <= 5 * steps)
+}
+
+pub spec fn are_readings_at_one_time(a: Record, b: Record) -> Bool {
+  a.clock == b.clock
+    and every event in [a.event, b.event] { event is not :door(_, _) | :restart(_) }
 }
 
 // Whether two neighboring points vouch for all of the time between them.
@@ -51,6 +71,7 @@ pub spec fn is_watched(before: Point, after: Point) -> Bool {
     and after.slot is :intact(b)
     and b.event is not :restart(_)
     and 0 <= b.clock - a.clock <= 5
+    and not are_readings_at_one_time(a, b)
 }
 
 pub spec fn is_above(point: Point, limit: Int) -> Bool {
@@ -102,7 +123,9 @@ pub spec fn is_explained(span: Span, points: [Point]) -> Bool {
       :unknown(cause) if not is_next(first.slot, last.slot) => cause == :lost(:missing_records)
       :unknown(cause) if last.slot.record()?.event is some(:restart(_)) => cause == :lost(:restart)
       :unknown(:lost(loss)) => first.reading == :lost(loss) or last.reading == :lost(loss)
-      :unknown(:clock_jump) => first.reading is :known(_, _) and last.reading is :known(_, _)
+      :unknown(cause) => first.reading is :known(_, _)
+        and last.reading is :known(_, _)
+        and (cause == :clock_stopped) == is_standstill(points, span.from, span.to)
     }
   }
 }
@@ -114,9 +137,7 @@ pub spec fn is_standstill(points: [Point], from: Int, to: Int) -> Bool {
     and (every i in from + 1..to { points[i].slot is not :intact(_) })
     and points[from].slot is :intact(a)
     and points[to].slot is :intact(b)
-    and a.event is :full(_) | :change(_)
-    and b.event is :full(_) | :change(_)
-    and a.clock == b.clock
+    and are_readings_at_one_time(a, b)
 }
 
 // Whether the spans run from the first point to the last, with no hole and no overlap.
@@ -173,6 +194,7 @@ fn judge(points: [Point], from: Size, to: Size, limit: Int) -> Span {
   } else {
     match (first.reading, last.reading) {
       (:lost(loss), _) | (_, :lost(loss)) => :unknown(:lost(loss))
+      _ if is_stopped(before, after) => :unknown(:clock_stopped)
       _ if minutes is none => :unknown(:clock_jump)
       (:known(a, _), :known(b, _)) => if max(a, b) > limit { :warm } else { :cold }
     }

@@ -1,9 +1,10 @@
 import ./helpers { broken, intact, points_of }
-import ./record { Slot }
+import ./record { Event, Slot }
 
 const damage = State.unknown(:lost(:damage))
 const restart = State.unknown(:lost(:restart))
 const clock_jump = State.unknown(:clock_jump)
+const clock_stopped = State.unknown(:clock_stopped)
 
 // Each span's state, minutes and gaps, for a limit of −18 °C.
 fn judged(slots: [Slot]) -> List<(State, Int, Int)> {
@@ -67,7 +68,33 @@ test "a clock that jumps either way adds no time and takes none away" {
   before = intact(1, 100, :full(-250))
   expect judged([before, intact(2, 99, :change(0))]) == [(clock_jump, 0, 1)]
   expect judged([before, intact(2, 106, :change(0))]) == [(clock_jump, 0, 1)]
-  expect judged([before, intact(2, 100, :change(0))]) == [(:cold, 0, 0)]
+}
+
+test "a clock that stands still is a gap between two readings, but not beside any other record" {
+  (before, is_first_a_reading) =
+    each((Event.full(-250), true), (Event.change(0), true), (Event.door(0, true), false))
+  (after, is_second_a_reading) =
+    each((Event.full(-250), true), (Event.change(0), true), (Event.door(0, false), false))
+  slots = [intact(0, 95, :full(-250)), intact(1, 100, before), intact(2, 100, after)]
+  expect points_of(slots).all(point => point.temperature() == -250)
+  expect judged(slots)[1]
+    == if is_first_a_reading and is_second_a_reading {
+      (clock_stopped, 0, 1)
+    } else {
+      (:cold, 0, 0)
+    }
+
+  expect judged([intact(1, 100, before), intact(2, 100, :restart(false)), intact(3, 100, after)])
+    == [(restart, 0, 0), (restart, 0, 0)]
+}
+
+test "a stopped clock is still a gap where the time is unknown for another reason" {
+  before = intact(1, 100, :full(-250))
+  expect judged([before, broken, intact(3, 100, :full(-250))]) == [(damage, 0, 1)]
+  expect judged([before, intact(3, 100, :full(-250))])
+    == [(:unknown(:lost(:missing_records)), 0, 1)]
+  expect judged([intact(1, 100, :change(0)), intact(2, 100, :change(0))])
+    == [(:unknown(:lost(:no_start)), 0, 1)]
 }
 
 expect judged([]) == [] and judged([intact(1, 0, :full(0))]) == []

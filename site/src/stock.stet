@@ -3,7 +3,7 @@ import time
 import ./order { steps_between }
 import ./readings { Point }
 import ./record { ClockTime, Record, longest_wait }
-import ./spans { can_be_timed }
+import ./spans { are_readings_at_one_time }
 import ./spells { Spell }
 import ./words
 
@@ -87,11 +87,15 @@ fn count_earlier(points: [Point], came_in: ClockTime) -> Size {
 
     :intact(found) = point.slot else continue
     if found.clock > came_in { break }
-    if previous is some(before) and spans.minutes_between(before, found) is none {
-      // The clock may have run on unseen, until the next record was due.
+    if previous is some(before) {
+      // A clock that stood still at the stock's time showed it for any length of time.
+      if spans.is_stopped(before, found) and found.clock == came_in { break }
+
+      // Before it went back, the clock may have run on unseen, until the next record was due.
+      may_have_lost = spans.may_lose_clock(before, found)
       due = before.clock + steps_between(before.counter, found.counter) * longest_wait
-      if due > came_in { break }
-      if spans.may_lose_clock(before, found) { lost_at = max(lost_at, before.clock) }
+      if (found.clock < before.clock or may_have_lost) and due > came_in { break }
+      if may_have_lost { lost_at = max(lost_at, before.clock) }
     }
 
     // A lost clock makes every record look early, until it's set again.
@@ -114,13 +118,20 @@ spec fn is_earlier(points: [Point], index: Int, came_in: ClockTime) -> Bool {
     and is_caught_up(points, index + 1, found.clock)
 }
 
-// Whether the clock can't have passed the stock's time in the oldest `count` points.
+// Whether the clock can't have passed the stock's time in the oldest `count` points, and didn't
+// stand still at it.
 spec fn stays_before(points: [Point], count: Int, came_in: ClockTime) -> Bool {
   count <= points.size and every i in 0..count {
     if points[i].slot is :intact(b) {
       b.clock <= came_in
-        and if record_before(points, i) is some(a) and not can_be_timed(a, b) {
-          a.clock + 5 * steps_between(a.counter, b.counter) <= came_in
+        and if record_before(points, i) is some(a) {
+          unseen = if b.clock < a.clock or may_be_lost(a, b) {
+            5 * steps_between(a.counter, b.counter)
+          } else {
+            0
+          }
+
+          a.clock + unseen <= came_in and not stands_still_at(a, b, came_in)
         }
     }
   }
@@ -133,6 +144,10 @@ spec fn is_caught_up(points: [Point], count: Int, clock: ClockTime) -> Bool {
       a.clock <= clock
     }
   }
+}
+
+spec fn stands_still_at(before: Record, after: Record, clock: ClockTime) -> Bool {
+  are_readings_at_one_time(before, after) and after.clock == clock
 }
 
 spec fn may_be_lost(before: Record, after: Record) -> Bool {
@@ -161,14 +176,42 @@ pub spec fn is_since_stock(points: [Point], moment: Int, came_in: ClockTime?) ->
   }
 }
 
-// This is the owner's rule, which holds as it stands until the clock goes back or may be lost.
+// Stock that came in at the minute at which the clock stood still may have been there throughout.
+pub proof fn stop_at_stock_counts(
+  points: [Point],
+  spell: Spell,
+  came_in: ClockTime,
+  from: Int,
+  to: Int,
+) {
+  require spans.is_standstill(points, from, to)
+    and points[from].clock() == came_in
+    and from < spell.to
+  claim not is_left_out(spell, points, came_in)
+
+  damage_is_skipped(points, from, to)
+}
+
+proof fn damage_is_skipped(points: [Point], from: Int, to: Int) {
+  require 0 <= from < to <= points.size and points[from].slot is :intact(_)
+  require every i in from + 1..to { points[i].slot is not :intact(_) }
+  claim record_before(points, to) == points[from].slot.record()
+
+  if from + 1 < to { damage_is_skipped(points, from, to - 1) }
+}
+
+// This is the owner's rule, which holds as it stands unless the clock goes back, may be lost, or
+// stands still at the stock's very minute.
 pub proof fn end_time_decides(points: [Point], spell: Spell, came_in: ClockTime) {
   require spell.to < points.size
     and (spell.to == points.size - 1 or points[spell.to].slot is :intact(_))
   require every later in 0..points.size {
     every earlier in 0..later {
       if points[earlier].slot is :intact(a) and points[later].slot is :intact(b) {
-        a.clock <= b.clock and if record_before(points, later) == a { not may_be_lost(a, b) }
+        a.clock <= b.clock
+          and if record_before(points, later) == a {
+            not may_be_lost(a, b) and not stands_still_at(a, b, came_in)
+          }
       }
     }
   }

@@ -82,7 +82,19 @@ fn times_to_try(points: [Point]) -> List<ClockTime> {
     .filter_map(clock => ClockTime.of(clock))
 }
 
-// This is the rule in the owner's words.
+// Whether two of these records in a row are readings from that very minute.
+fn has_stop_at(points: [Point], clock: ClockTime) -> Bool {
+  are_at_clock = points
+    .filter_map(point => point.slot.record())
+    .map(found => found.clock == clock and found.event is :full(_) | :change(_))
+  for i in 1..are_at_clock.size {
+    if are_at_clock[i - 1] and are_at_clock[i] { return true }
+  }
+
+  false
+}
+
+// This is the rule in the owner's words, but for a clock that stood still at the stock's time.
 fn expect_end_times_to_decide(steps: [Step]) {
   points = points_of(slots_after(steps.filter(step => match step {
     :trouble(:move_clock(minutes)) => minutes >= 0
@@ -91,8 +103,10 @@ fn expect_end_times_to_decide(steps: [Step]) {
 
   found = spells.find(points, -180)
   for came_in in times_to_try(points) {
-    expect counted_spells(points, -180, came_in)
-      == found.filter(spell => not (points[spell.to].clock() is some(end) and end <= came_in))
+    expect counted_spells(points, -180, came_in) == found.filter(
+      spell => has_stop_at(points[..=spell.to], came_in)
+        or not (points[spell.to].clock() is some(end) and end <= came_in)
+    )
   }
 }
 

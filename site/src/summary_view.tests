@@ -121,6 +121,7 @@ test "warm readings by a clock that has stopped are possibly over" {
   tab = open_slots(stopped(evening("."), at(20, 5), ".WWWWWWWWWW."))
   expect decided(tab) == "Possibly over the allowance of 30 min, in 1 spell."
   expect tab.texts(css(".figures dd")) == ["0 min", "Can’t be timed", "5 min", "−10.0 °C"]
+  expect tab.count(css(".events .event")) == 11 and tab.is_visible("Clock stopped")
   expect tab.texts(css("tbody td"))[..4]
     == ["Unknown: clock stopped", "7 Jan 2027, 20:05 to 20:05", "Can’t be timed", "0010"]
   expect report_lines(tab).last()

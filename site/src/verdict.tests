@@ -16,7 +16,9 @@ test "a log that's all known and cold gets the all-clear" {
 }
 
 test "any unknown stretch withholds the all-clear, however short" {
-  expect said([intact(1, 60, :full(-200)), intact(2, 65, :change(0)), intact(4, 65, :full(-200))])
+  expect said([
+    intact(1, 60, :full(-200)), intact(2, 65, :door(0, true)), intact(4, 65, :full(-200)),
+  ])
     == (
       "No reading above −18.0 °C, but the log is incomplete",
       "The temperature is unknown for less than a minute. The room may have been warm then.",
@@ -50,9 +52,12 @@ test "gaps that can't be timed are counted, with no minutes put to them" {
 }
 
 test "cold readings that are all in one minute aren't an all-clear" {
+  incomplete = "No reading above −18.0 °C, but the log is incomplete"
+  expect said([intact(1, 7, :full(-200)), intact(2, 7, :door(0, true))])
+    == (incomplete, "There are too few records to measure any time.")
   expect said([intact(1, 7, :full(-200)), intact(2, 7, :change(0))])
     == (
-      "No reading above −18.0 °C, but the log is incomplete",
-      "There are too few records to measure any time.",
+      incomplete,
+      "The temperature is unknown for 1 gap of unknown length. The room may have been warm then.",
     )
 }
