@@ -1,3 +1,4 @@
+import time
 import ./examples { Example }
 import ./helpers { at, continued, evening, full_reading, points_in, record_at, stopped, two_spells }
 
@@ -123,6 +124,42 @@ test "stock that came in while the clock stood still may have been there for all
     == "Possibly over the allowance of 30 min, in 1 spell."
   expect said(slots, came_in: at(20, 6))
     == "Within the allowance of 30 min, from 7 Jan 2027, 20:06 to 20:20."
+}
+
+// The decision, and the end of the note.
+fn answer(slots: [List<u8>], came_in: ClockTime) -> (Text, Text) {
+  (_, count) = stock.note(points_in(slots), -180, came_in).cut_text("left out: ")
+  (said(slots, came_in: came_in), count else panic("the note has no count"))
+}
+
+fn on_25_october(hour: Int, minute: Int) -> ClockTime {
+  words.clock_at(time.Date { year: 2026, month: 10, day: 25 }, hour, minute)
+}
+
+const over_for_40 = "Over the allowance of 30 min: above −18.0 °C for at least 40 min in a row."
+
+test "a spell counts if the clock went back in a power cut before it, which may be damaged" {
+  cut = continued(continued([], on_25_october(1, 30), "..."), on_25_october(1, 5), each("R", "x"))
+  slots = continued(cut, on_25_october(1, 5), "WWWWWWWWW....")
+  expect answer(slots, on_25_october(1, 50)) == (over_for_40, "0.")
+}
+
+test "a clock that goes back with no restart or damage still lets a spell be left out" {
+  expect answer([Example.clocks_go_back.bytes()], on_25_october(3, 0))
+    == ("Possibly over the allowance of 30 min, in 1 spell.", "1.")
+}
+
+test "a spell after a lost clock counts, whatever came before the restart" {
+  lost = continued(continued([], 30, each("", ".")), 0, "L")
+  expect answer(continued(lost, 0, "WWWWWWWWW."), at(21, 5)) == (over_for_40, "0.")
+}
+
+test "a spell after a lost clock is left out once that's set, no later than the stock's time" {
+  lost = continued(continued([], 0, "L"), 0, "WWWWWWWWW.")
+  slots = continued(lost, at(20, 0), ".".repeat(24))
+  expect answer(slots, at(21, 5))
+    == ("Within the allowance of 30 min, from 7 Jan 2027, 21:05 to 21:55.", "2.")
+  expect answer(slots, at(19, 59)) == (over_for_40, "0.")
 }
 
 test "the door left ajar keeps the spell in which its clock was lost" {
