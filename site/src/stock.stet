@@ -1,9 +1,9 @@
 // Leaves out the spells that ended before the stock came in.
 import time
 import ./order { steps_between }
-import ./readings { Point }
+import ./readings { Point, is_next }
 import ./record { ClockTime, Record, longest_wait }
-import ./spans { are_readings_at_one_time }
+import ./spans { are_readings_at_one_time, can_be_timed }
 import ./spells { Spell }
 import ./words
 
@@ -33,6 +33,20 @@ pub fn counted_spells(points: [Point], limit: Int, came_in: ClockTime?) -> List<
     every spell in all {
       every moment in 0..spell.to {
         if is_since_stock(points, moment, came_in) { result.has(spell) }
+      }
+    }
+  }
+
+  // Once the clock is in doubt, no later spell is left out until it's set forward, to no later than
+  // the stock's time.
+  claim if spells.find(points, limit) returns all and came_in is some(clock) {
+    every spell in all {
+      every doubt in 0..=spell.to {
+        if casts_doubt(points, doubt) and not result.has(spell) {
+          any set in doubt + 1..points.size {
+            is_set_forward(points, set) and points[set].clock() is some(shown) and shown <= clock
+          }
+        }
       }
     }
   }
@@ -144,6 +158,25 @@ spec fn is_caught_up(points: [Point], count: Int, clock: ClockTime) -> Bool {
       a.clock <= clock
     }
   }
+}
+
+// Whether this is a restart that lost the clock, or shows that the clock has gone back across a
+// restart or a damaged or missing record.
+spec fn casts_doubt(points: [Point], index: Int) -> Bool {
+  0 <= index < points.size and points[index].slot is :intact(b) and {
+    has_gone_back = record_before(points, index) is some(a) and b.clock < a.clock
+    has_hole = index > 0 and not is_next(points[index - 1].slot, points[index].slot)
+    b.event == :restart(true) or (has_gone_back and (b.event is :restart(_) or has_hole))
+  }
+}
+
+// Whether the clock has jumped ahead to this point, and made a gap of unknown length.
+spec fn is_set_forward(points: [Point], index: Int) -> Bool {
+  0 <= index < points.size
+    and points[index].slot is :intact(b)
+    and record_before(points, index) is some(a)
+    and b.clock > a.clock + 5 * steps_between(a.counter, b.counter)
+    and not can_be_timed(a, b)
 }
 
 spec fn stands_still_at(before: Record, after: Record, clock: ClockTime) -> Bool {

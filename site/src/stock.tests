@@ -1,4 +1,5 @@
-import ./helpers { at, continued, evening, points_in, points_of, two_spells }
+import ./helpers { at, broken, continued, evening, intact, points_in, points_of, two_spells }
+import ./record { Slot }
 import ./step_helpers { Step, every_short_log, slots_after }
 
 test "a time is read from the first minute of 2020 to the last of 2050" {
@@ -132,6 +133,21 @@ test "whatever the clock does, a spell that ends after the stock really came in 
       expect counted.has(spell) or is_same_minute
     }
   }
+}
+
+test "stock can come in at any time in a power cut over which the clock goes back" (
+  steps: List<Step>,
+  minutes_off: u8,
+) {
+  // The power fails at the last of these records, and nobody sets the clock forward after it.
+  before = slots_after(steps.filter(step => step is not :trouble(_)) + [Step.reading(5, 0)])
+  last = before[before.size - 1].record() else panic("it's a reading")
+  counters = [1, 2, 3].map(step => (last.counter + step) % 4096)
+  restart = each(intact(counters[0], 900, :restart(false)), broken, Slot.erased)
+  after = [intact(counters[1], 900, :full(-100)), intact(counters[2], 905, :full(-200))]
+
+  points = points_of(before + [restart] + after)
+  expect counted_spells(points, -180, last.clock + minutes_off).last()?.to == points.size - 1
 }
 
 test "the note counts the spells that are left out" {
