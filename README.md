@@ -111,6 +111,10 @@ time that could have been too warm. So a spell still counts, whatever its end ti
 - **The clock went back, and may have shown the stock's time before it did.** The stock is taken to
   have come in at the first chance. Before it went back, the clock may have run on unseen for five
   minutes for each step of the counter.
+- **The clock is in doubt.** After any restart that lost the clock, or once the clock has gone back
+  across a restart or a damaged or missing record, no later spell is left out until the clock is set
+  forward, to no later than the stock's time. "Set forward" means a jump ahead that makes a gap of
+  unknown length. The spells before that jump can then be left out too.
 - **The clock was lost,** or may have been, before the spell ended, and no record from its end up to
   the stock's time shows that the clock got back to where it was. So the last spell of "The door
   left ajar", which ends on 1 Jan 2020, always counts.
@@ -191,19 +195,28 @@ all-clear or "Within". "Where the brief was silent" has those cases.
   never goes back, can't have been lost, and doesn't stop at the stock's minute: a spell is then
   left out just when its end time is at or before the stock's. For any clock, it's proved that a
   spell counts if any record up to its end shows a later time than the stock's. (stock.stet)
+- **No spell is left out while the clock is in doubt.** If one is left out that ends at or after a
+  restart that lost the clock, or a place where it went back across a restart or a damaged or
+  missing record, then the clock was later set forward, to no later than the stock's time.
+  (stock.stet)
 - **The stock's time changes no spell that counts,** and the note says how many were left out. With
   no time, none is. If the time is before the first judged record, the decision is as it is with no
   time, and the note gives that record's time. (stock.stet, decision.stet)
 
 **If the clock went back or was lost, don't rely on "Stock came in" alone.** Read the table "Warm or
 unknown" too. The stock may have come in sooner than the page assumes, and no proof covers the time
-in between. REVIEWS.md has three dumps on which the page falls short of "When the stock came in":
+in between. These limits remain:
 
-- The clock went back during a power cut. The page allows only five minutes for the cut, so it can
-  leave out a spell that's over, and say "Within".
-- The clock went back in the opening stretch that isn't judged. "Within" can then name time from
-  that stretch, and the note doesn't say so.
-- The restart that lost the clock is the oldest record. The spells after it are then left out.
+- Once the clock is set forward, the spells before that are left out, though the stock may have come
+  in during the power cut. Any jump ahead that makes a gap will do, even to a wrong time, or over a
+  long power cut whose restart is damaged.
+- If the clock went back or was lost before the oldest intact record, nothing shows it, and spells
+  are left out by their end times. Nor does it show if the clock went back in a power cut, and the
+  restart's time is still no earlier than the record before it.
+- If the clock went back or stopped in the opening stretch that isn't judged, "Within" can name time
+  from that stretch, and the note doesn't say so. REVIEWS.md has such a dump, as bug 2.
+- A clock that has stopped falls behind. If the stock's time is taken from another clock, a spell
+  during the stop can be left out.
 
 The first six rules are claims on the type `Log`, or on the functions that make one, so they hold
 for whichever dump the page has open. The proofs begin once the text has become bytes, and end where
@@ -270,8 +283,8 @@ a cut about as long as the clock had run since the start of 2020, so in practice
 have been lost before. The spell then gets an upper bound that's too short.
 
 The stock's time has to be by the logger's clock, and the page only knows of the times that the dump
-shows. If the clock went back before the oldest record, or just after a power cut that damage has
-hidden, it may have shown that time earlier than the page can tell.
+shows. The clock may have shown that time earlier than the page can tell, in the cases that are
+listed under "The rules".
 
 The rule about stale records has limits. A stuck slot that it misses is read like any other, so it
 can get the dump refused, or have its old reading shown as the newest. It misses one that's beside a

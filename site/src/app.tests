@@ -84,6 +84,7 @@ test "the guide takes a record apart, explains spells and the stock, and closes 
   expect tab.has_text(css("dialog"), "A stopped clock is a gap of unknown length.")
   expect tab.has_text(css("dialog"), "A spell runs from one cold reading to the next, unless")
   expect tab.has_text(css("dialog"), "“Stock came in” leaves out earlier spells.")
+  expect tab.has_text(css("dialog"), "no later spell is left out until the clock is set forward")
   tab.press("escape")
   expect tab.count(css("dialog")) == 0
 }

@@ -119,9 +119,15 @@ view Stock() {
     <li>
       <b>"A spell that could be later still counts, "</b>
       "whatever its end time says. If the clock went back and could have shown the stock’s time "
-      "twice, the first is used. If it was lost, no spell from then on is left out unless it was "
-      "set again before the stock came in. Nor is one that ends on a damaged record, or one "
-      "during or after a stop of the clock at the stock’s very minute."
+      "twice, the first is used. If it stopped at the stock’s very minute, every spell from then on "
+      "counts. So does one that ends on a damaged record."
+    </li>
+    <li>
+      <b>"A power cut can put the clock in doubt. "</b>
+      "After any restart that lost the clock, or once the clock has gone back across a restart or a "
+      "damaged or missing record, no later spell is left out until the clock is set forward, to no "
+      "later than the stock’s time. “Set forward” means a jump ahead that makes a gap of unknown "
+      "length. A clock that was lost, or may have been, also has to get back to where it was."
     </li>
     <li>
       <b>"The rest is still about the whole log: "</b>

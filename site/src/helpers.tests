@@ -46,8 +46,8 @@ pub fn with_wrong_check(slot: [u8]) -> List<u8> { slot[..7] + [slot[7] ^ 1] }
 // −10.0 °C. `c` is a small change of 0, and `x` has a wrong check byte.
 pub fn evening(sketch: Str) -> List<List<u8>> { continued([], at(20, 0), sketch) }
 
-// Adds more of them, with the clock set to a new time. `L` is a restart that lost the clock, and `R`
-// is one that kept it.
+// Adds more of them, with the clock set to a new time. `L` is a restart that lost the clock, and
+// `R` is one that kept it.
 pub fn continued(slots: [List<u8>], clock: ClockTime, sketch: Str) -> List<List<u8>> {
   slots + List.filled_by(sketch.size, step => {
     event: Event = match sketch[step] {

@@ -93,11 +93,12 @@ fn count_earlier(points: [Point], came_in: ClockTime) -> Size {
   claim result == 0 or is_earlier(points, result - 1, came_in)
   claim every i in result..points.size { not is_earlier(points, i, came_in) }
 
-  var count: Size = 0, previous: Record? = none, lost_at: ClockTime = 0
+  var count: Size = 0, previous: Record? = none, lost_at: ClockTime = 0, is_in_doubt = false
   for index, point in points {
     invariant previous == record_before(points, index)
     invariant stays_before(points, index, came_in)
     invariant every clock: ClockTime { is_caught_up(points, index, clock) == (clock >= lost_at) }
+    invariant is_in_doubt == not is_settled(points, index)
 
     :intact(found) = point.slot else continue
     if found.clock > came_in { break }
@@ -107,13 +108,22 @@ fn count_earlier(points: [Point], came_in: ClockTime) -> Size {
 
       // Before it went back, the clock may have run on unseen, until the next record was due.
       may_have_lost = spans.may_lose_clock(before, found)
+      has_gone_back = found.clock < before.clock
       due = before.clock + steps_between(before.counter, found.counter) * longest_wait
-      if (found.clock < before.clock or may_have_lost) and due > came_in { break }
+      if (has_gone_back or may_have_lost) and due > came_in { break }
       if may_have_lost { lost_at = max(lost_at, before.clock) }
+
+      // In a power cut it may have run on for any time, and a lost record can hide one.
+      may_follow_cut = found.event is :restart(_) or not is_next(points[index - 1].slot, point.slot)
+      if has_gone_back and may_follow_cut { is_in_doubt = true }
+
+      // Only setting the clock forward settles that.
+      if found.clock > due and spans.minutes_between(before, found) is none { is_in_doubt = false }
     }
 
     // A lost clock makes every record look early, until it's set again.
-    if found.clock >= lost_at { count = index + 1 }
+    if found.event == :restart(true) { is_in_doubt = true }
+    if found.clock >= lost_at and not is_in_doubt { count = index + 1 }
     previous = found
   }
 
@@ -130,6 +140,7 @@ spec fn is_earlier(points: [Point], index: Int, came_in: ClockTime) -> Bool {
     and points[index].slot is :intact(found)
     and stays_before(points, index + 1, came_in)
     and is_caught_up(points, index + 1, found.clock)
+    and is_settled(points, index + 1)
 }
 
 // Whether the clock can't have passed the stock's time in the oldest `count` points, and didn't
@@ -156,6 +167,15 @@ spec fn is_caught_up(points: [Point], count: Int, clock: ClockTime) -> Bool {
   count <= points.size and every i in 0..count {
     if record_before(points, i) is some(a) and points[i].slot is :intact(b) and may_be_lost(a, b) {
       a.clock <= clock
+    }
+  }
+}
+
+// Whether the clock has been set forward since each doubt in the oldest `count` points.
+spec fn is_settled(points: [Point], count: Int) -> Bool {
+  every doubt in 0..count {
+    if casts_doubt(points, doubt) {
+      any set in doubt + 1..count { is_set_forward(points, set) }
     }
   }
 }
@@ -238,6 +258,7 @@ proof fn damage_is_skipped(points: [Point], from: Int, to: Int) {
 pub proof fn end_time_decides(points: [Point], spell: Spell, came_in: ClockTime) {
   require spell.to < points.size
     and (spell.to == points.size - 1 or points[spell.to].slot is :intact(_))
+  require every point in points { point.slot.record()?.event != some(:restart(true)) }
   require every later in 0..points.size {
     every earlier in 0..later {
       if points[earlier].slot is :intact(a) and points[later].slot is :intact(b) {

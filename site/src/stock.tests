@@ -1,4 +1,6 @@
-import ./helpers { at, broken, continued, evening, intact, points_in, points_of, two_spells }
+import ./helpers {
+  at, broken, continued, evening, intact, points_in, points_of, stopped, two_spells,
+}
 import ./record { Slot }
 import ./step_helpers { Step, every_short_log, slots_after }
 
@@ -59,7 +61,11 @@ test "if the clock showed the stock's time twice, the first one counts" {
 
 test "damage can hide the first time that the clock showed the stock's time" {
   slots = continued(evening("......xxxxxx"), at(20, 0), "..WWW...........")
-  expect ends(slots, at(20, 59)) == [12, 17] and ends(slots, at(21, 0)) == []
+  expect ends(slots, at(20, 59)) == [12, 17] and ends(slots, at(21, 0)) == [12, 17]
+
+  // Though it's then set forward, it could first have run on to 21:00.
+  set_forward = continued(slots[..18], at(20, 50), ".")
+  expect ends(set_forward, at(20, 59)) == [12, 17, 18] and ends(set_forward, at(21, 0)) == []
 }
 
 test "spells by a lost clock count until it has been set again, before the stock came in" {
@@ -68,6 +74,35 @@ test "spells by a lost clock count until it has been set again, before the stock
 
   set_again = continued(lost, at(22, 0), "....")
   expect ends(set_again, at(21, 59)) == [5, 9, 11] and ends(set_again, at(22, 0)) == []
+}
+
+test "after the clock goes back in a cut, spells count until a jump ahead that makes a gap" {
+  // The spells end at the first reading after the cut, and at the one after the warm reading.
+  doubted = continued(evening("...."), at(19, 0), each("R.W.", "x.W."))
+  expect ends(doubted, at(23, 0)) == [5, 7]
+
+  // Neither catching up nor a power cut that's timed sets the clock forward.
+  expect ends(continued(doubted, at(19, 20), ".".repeat(24)), at(23, 0)) == [5, 7]
+  expect ends(continued(doubted, at(22, 0), "R."), at(23, 0)) == [5, 7, 9]
+
+  set_forward = continued(doubted, at(22, 0), ".W.")
+  expect ends(set_forward, at(21, 59)) == [5, 7, 8, 10]
+  expect ends(set_forward, at(22, 0)) == [10] and ends(set_forward, at(22, 10)) == []
+
+  // A second cut brings the doubt back, but only for the spells from then on.
+  expect ends(continued(set_forward, at(21, 0), "R."), at(23, 0)) == [12]
+}
+
+test "a gap isn't a setting forward unless the clock jumps ahead" {
+  // The clock is so near zero that the damage may have lost it again, and then it stops.
+  slots = stopped(continued(continued([], 0, "L"), 0, "x."), 5, ".")
+  expect ends(slots, at(23, 0)) == [2, 3]
+}
+
+test "a lost clock that's set forward still has to get back to where it was" {
+  slots = continued(continued(evening("...."), 0, "L."), at(19, 0), "..")
+  expect ends(slots, at(23, 0)) == [5, 6]
+  expect ends(continued(slots, at(19, 10), ".".repeat(14)), at(23, 0)) == []
 }
 
 test "a spell counts if the stock could have come in among the opening changes" {
