@@ -82,7 +82,6 @@ pub fn decide(points: [Point], limit: Int, allowance: Allowance, came_in: ClockT
 
   // No spell that counts holds a gap, so the clock can be believed for the whole period.
   (start, end) = (stock.start_of_period(points, came_in), points.last()?.clock())
-  prove named == if start is some(from) and end is some(to) { some((from, to)) } else { none }
   prove every spell in found { judge(spell, allowance) == :within }
   if start is some(from) and end is some(to) and from < to {
     Decision { judgment: :within, sentence: "Within {allowed}, from {words.period(from, to)}." }

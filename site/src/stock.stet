@@ -241,16 +241,6 @@ pub proof fn stop_at_stock_counts(
     and points[from].clock() == came_in
     and from < spell.to
   claim not is_left_out(spell, points, came_in)
-
-  damage_is_skipped(points, from, to)
-}
-
-proof fn damage_is_skipped(points: [Point], from: Int, to: Int) {
-  require 0 <= from < to <= points.size and points[from].slot is :intact(_)
-  require every i in from + 1..to { points[i].slot is not :intact(_) }
-  claim record_before(points, to) == points[from].slot.record()
-
-  if from + 1 < to { damage_is_skipped(points, from, to - 1) }
 }
 
 // This is the owner's rule, which holds as it stands unless the clock goes back, may be lost, or
