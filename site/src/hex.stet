@@ -146,6 +146,7 @@ fn is_printable(byte: u8) -> Bool { byte is 0x20..=0x7E }
 
 // Spaces may have been trimmed, or run together.
 fn shows(column: Str, row: [u8]) -> Bool {
+  if column.size > row.size { return false }
   as_text = row.map(byte => if is_printable(byte) { byte } else { '.' })
   column.bytes.words().list() == as_text.words().list()
 }

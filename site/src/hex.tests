@@ -56,7 +56,14 @@ test "records at the end of a line aren't taken for a text column" {
 
 test "text that isn't plainly a column is refused, though it's where one would be" {
   row = "0000: A000385590FF3800 A001385595FF38E9"
-  for text in ["|A00238559AFF9CA0|", "A0 02 38 55 9O", "warm!", "...", "|..8U..8...8U..8..|"] {
+  for text in [
+    "|A00238559AFF9CA0|",
+    "A0 02 38 55 9O",
+    "warm!",
+    "...",
+    "|..8U..8...8U..8..|",
+    "|..8U..8...8U..8. |",
+  ] {
     expect parse("{row}  {text}") fails Problem { line: 1, .. }
   }
 }
