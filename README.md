@@ -272,6 +272,10 @@ between two slots, since memories come in different sizes. An all-clear is only 
 the oldest record that's left to the newest, so check the time of the last readable record, which is
 under the verdict.
 
+An address with no colon is only known for one at the start of a line, with single bytes after it.
+Anywhere else, as in `od`'s output without its line breaks, it's read as more bytes, and the dump
+opens with damage.
+
 A stopped clock only shows where two readings in a row have the same minute. So it's missed if a
 door event or a restart comes between each two, or if it stops and goes on again between readings.
 A clock that runs slow is believed.
