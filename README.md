@@ -61,9 +61,9 @@ any of them.
 
 The logger never writes two readings in one minute. So if two records in a row have the same clock,
 and each is a full reading or a small change, the clock has stopped, and the time between them is a
-gap of unknown length. That holds with damaged or missing records between them too. Their
-temperatures stay known. The cause is given as "clock stopped", and marked on the chart, unless the
-time is unknown anyway. A door event or a restart may share its minute with another record.
+gap of unknown length. Their temperatures stay known. The cause is given as "clock stopped", and
+marked on the chart, unless the time is unknown anyway. It's still a gap if damaged or missing
+records lie between the two. A door event or a restart may share its minute with another record.
 
 ## Spells and the allowance
 

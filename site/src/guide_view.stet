@@ -65,9 +65,9 @@ view Rules() {
     <li>
       <b>"A stopped clock is a gap of unknown length. "</b>
       "The logger never writes two readings in one minute. So if two in a row have the same clock, "
-      "each a full reading or a small change, any time may have passed. That holds with damaged or "
-      "missing records between them too. Their temperatures stay known, and the cause is given as "
-      "“clock stopped”. A door event or a restart may share its minute with another record."
+      "each a full reading or a small change, any time may have passed. Their temperatures stay "
+      "known, and the cause is given as “clock stopped”. It’s still a gap if damaged or missing "
+      "records lie between the two. A door event or a restart may share its minute with another record."
     </li>
     <li>
       <b>"Damage isn’t guessed at. "</b>
