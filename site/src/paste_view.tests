@@ -41,6 +41,39 @@ test "a dump that has lost a line break is refused, and the open one stays" {
   expect tab.texts(css("#headline, .is-marked")) == [short_night_headline, "|..8U|"]
 }
 
+test "more than half of a row has to match its text column" {
+  row = "00000000  a0 00 38 55 90 ff 38 00  a0 01 38 55 95 ff 38 e9"
+  tab = open_tab("/")
+  tab.paste("Paste a dump", "{row}  |ZZZZZZZ...8U..8.|")
+  expect tab.texts(css("#headline, dialog")) == ["At or below −18.0 °C for all 5 min"]
+  tab.paste("Paste a dump", "{row}  |ZZZZZZZZ..8U..8.|")
+  expect tab.has_text(role(:alert), "Line 1: ")
+  expect tab.texts(css(".is-marked")) == ["|ZZZZZZZZ..8U..8.|"]
+}
+
+test "a short row of xxd has to match its text column exactly" {
+  text = """
+    00000000: a000 3855 90ff 3800 a001 3855 95ff 38e9  ..8U..8...8U..8.
+    00000010: a002 3855 9aff 38d5                      ..8U..8.
+    """
+
+  tab = open_tab("/")
+  tab.paste("Paste a dump", text)
+  expect tab.texts(css("#headline, dialog")) == ["At or below −18.0 °C for all 10 min"]
+  tab.paste("Paste a dump", text.replace("a002 3855", "a002 3955"))
+  expect tab.texts(role(:alert))
+    == ["Line 2: “..8U..8.” isn’t hex, which has only 0 to 9 and A to F."]
+}
+
+test "a long mistake is marked whole, but only 24 of its letters are quoted" {
+  (count, ending) = each((24, ""), (25, "…"))
+  tab = open_tab("/")
+  tab.paste("Paste a dump", "Z".repeat(count))
+  expect tab.texts(css(".is-marked")) == ["Z".repeat(count)]
+  expect tab.texts(role(:alert))
+    == ["Line 1: “{"Z".repeat(24)}{ending}” isn’t hex, which has only 0 to 9 and A to F."]
+}
+
 test "a mistake is marked on its own line, however the lines end" {
   tab = open_tab("/")
   tab.paste("Paste a dump", ["F3 A2", "", "00 O1 02"].join(each("\r", "\r\n", "\n")))

@@ -70,6 +70,16 @@ test "a dump in which every record is damaged has no last readable record" {
     == [caveat, "Possibly over the allowance of 30 min, in 1 spell.", "", "Above the limit: 0 min"]
 }
 
+test "changes that add up to more than a full reading can hold are believed" {
+  tab = open_tab("/")
+  tab.paste("Paste a dump", "A0003855900253EB C0013855956400D3")
+  expect tab.texts(css(".line .degrees")) == ["59.5", "69.5"]
+    and tab.count(css(".line.damaged")) == 0
+  expect tab.texts(css("#headline")) == ["Above −18.0 °C for 5 min"]
+  expect tab.texts(css(".figures dd"))[3] == "69.5 °C"
+  expect decided(tab) == "Possibly over the allowance of 30 min, in 1 spell."
+}
+
 test "the decision follows the allowance, and the headline doesn't" {
   tab = open_tab("/")
   expect tab.value("Allowed minutes in a row") == "30"
