@@ -1,9 +1,9 @@
 import test_tabs { css, open_blank_tab, open_tab, wait }
-import ./helpers { evening }
+import ./dump_helpers { evening }
 import ./hex
 import ./logger { Logger }
 import ./page_helpers {
-  allow, answer, decided, open_short_night, open_slots, paste_dump, report_lines, short_night,
+  allow, answer, decided, open_short_night, open_dump, paste_dump, report_lines, short_night,
 }
 
 with test_tabs
@@ -135,7 +135,7 @@ test "the largest dump is read" {
 
 test "the largest dump is judged when every other reading is warm" {
   set_time_limit(120s)
-  tab = open_slots(evening(".W".repeat(1024)))
+  tab = open_dump(evening(".W".repeat(1024)))
   expect decided(tab) == "Possibly over the allowance of 30 min, in 1 spell."
   tab.click("Spells")
   allow(tab, "9")

@@ -1,6 +1,6 @@
 import test_tabs { BoundingBox, BrowserTab, css }
-import ./helpers { evening, record_at }
-import ./page_helpers { allow, open_short_night, open_slots }
+import ./dump_helpers { at, evening }
+import ./page_helpers { allow, open_short_night, open_dump }
 
 with test_tabs
 
@@ -51,7 +51,7 @@ test "each spell that's over or possibly over is marked from end to end, as the 
 }
 
 test "a spell with no length is still marked, at the very end of the chart" {
-  tab = open_slots(evening("...") + [record_at(3, 10, :full(-100))])
+  tab = open_dump(evening("...").then(at(20, 10), "W"))
   (plot, mark) = (tab.bounding_box(css(".plot")), tab.bounding_box(css(".spells .spell")))
   expect mark.width >= 4.0 and (mark.x + mark.width).round() == (plot.x + plot.width).round()
 }

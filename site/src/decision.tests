@@ -1,31 +1,30 @@
-import time
 import ./examples { Example }
-import ./helpers { at, continued, evening, full_reading, points_in, record_at, stopped, two_spells }
+import ./dump_helpers { TestDump, at, dump_of, evening, on_25_october, starting_at, two_spells }
 
 fn said(
-  slots: [List<u8>],
+  dump: TestDump,
   allowance: Allowance = 30,
   limit: Int = -180,
   came_in: ClockTime? = none,
 ) -> Text {
-  decide(points_in(slots), limit, allowance, came_in).sentence
+  decide(dump.points(), limit, allowance, came_in).sentence
 }
 
 test "the door left ajar is over, unless its whole warm run is allowed" {
-  expect said([Example.door_ajar.bytes()])
+  expect said(dump_of(Example.door_ajar.bytes()))
     == "Over the allowance of 30 min: above −18.0 °C for at least 1 h 20 min in a row."
-  expect said([Example.door_ajar.bytes()], allowance: 80)
+  expect said(dump_of(Example.door_ajar.bytes()), allowance: 80)
     == "Possibly over the allowance of 1 h 20 min, in 2 spells."
 }
 
 test "a length has to exceed the allowance, and not just meet it" {
-  slots = evening("..WWWWW.....")
-  expect said(slots) == "Within the allowance of 30 min, from 7 Jan 2027, 20:00 to 20:55."
-  expect said(slots, allowance: 29) == "Possibly over the allowance of 29 min, in 1 spell."
-  expect said(slots, allowance: 20) == "Possibly over the allowance of 20 min, in 1 spell."
-  expect said(slots, allowance: 19)
+  dump = evening("..WWWWW.....")
+  expect said(dump) == "Within the allowance of 30 min, from 7 Jan 2027, 20:00 to 20:55."
+  expect said(dump, allowance: 29) == "Possibly over the allowance of 29 min, in 1 spell."
+  expect said(dump, allowance: 20) == "Possibly over the allowance of 20 min, in 1 spell."
+  expect said(dump, allowance: 19)
     == "Over the allowance of 19 min: above −18.0 °C for at least 20 min in a row."
-  expect said(slots, allowance: 19, limit: -100)
+  expect said(dump, allowance: 19, limit: -100)
     == "Within the allowance of 19 min, from 7 Jan 2027, 20:00 to 20:55."
 }
 
@@ -56,14 +55,12 @@ test "the period that's named leaves out the opening changes" {
 
 test "less than a minute is too little to judge, unless there's a spell in doubt" {
   too_few = Decision { judgment: none, sentence: "There are too few records to judge." }
-  same_minute: List<List<u8>> = [
-    full_reading(0), record_at(1, 0, :door(100, true)), record_at(2, 0, :full(-200)),
-  ]
-  for slots in [evening(""), evening("."), evening("cc."), same_minute] {
-    expect decide(points_in(slots), -180, 30, none) == too_few
+  same_minute = evening(".").then_record(at(20, 0), :door(100, true)).then(at(20, 0), ".")
+  for dump in [evening(""), evening("."), evening("cc."), same_minute] {
+    expect decide(dump.points(), -180, 30, none) == too_few
   }
 
-  expect said([full_reading(0), record_at(1, 1, :full(-200))])
+  expect said(evening(".").then(at(20, 1), "."))
     == "Within the allowance of 30 min, from 7 Jan 2027, 20:00 to 20:01."
   for lone in ["W", "x", "c"] {
     expect said(evening(lone)) == "Possibly over the allowance of 30 min, in 1 spell."
@@ -93,12 +90,12 @@ test "the period runs from the stock's time, and has to last a minute" {
 }
 
 test "unknown time before the stock came in is left out too" {
-  slots = evening("..xxxxxxxx..............")
-  expect said(slots, came_in: at(20, 49)) == "Possibly over the allowance of 30 min, in 1 spell."
-  expect said(slots, came_in: at(20, 50))
+  dump = evening("..xxxxxxxx..............")
+  expect said(dump, came_in: at(20, 49)) == "Possibly over the allowance of 30 min, in 1 spell."
+  expect said(dump, came_in: at(20, 50))
     == "Within the allowance of 30 min, from 7 Jan 2027, 20:50 to 21:55."
 
-  damaged_start = evening("x....") + [List.filled(8, u8(0xFF))]
+  damaged_start = evening("x....").then_blank(1)
   expect said(damaged_start, came_in: at(20, 5))
     == "Within the allowance of 30 min, from 7 Jan 2027, 20:05 to 20:20."
 }
@@ -111,58 +108,54 @@ test "the period never takes in the opening changes, however early the stock cam
 test "a clock that goes back can't hide a spell from the stock that was there" {
   // The stock comes in at 21:30. The clock then goes back to 20:00, and the room is warm until
   // 21:00.
-  slots = continued(evening(".".repeat(24)), at(20, 0), "..WWWWWWWWWW" + ".".repeat(24))
-  expect said(slots, came_in: at(21, 30))
+  dump = evening(".".repeat(24)).then(at(20, 0), "..WWWWWWWWWW" + ".".repeat(24))
+  expect said(dump, came_in: at(21, 30))
     == "Over the allowance of 30 min: above −18.0 °C for at least 45 min in a row."
-  expect said(slots, came_in: at(22, 0))
+  expect said(dump, came_in: at(22, 0))
     == "Within the allowance of 30 min, from 7 Jan 2027, 22:00 to 22:55."
 }
 
 test "stock that came in while the clock stood still may have been there for all of it" {
-  slots = continued(stopped(evening("."), at(20, 5), ".WWW."), at(20, 10), "...")
-  expect said(slots, came_in: each(at(20, 4), at(20, 5)))
+  dump = evening(".").then_stopped(at(20, 5), ".WWW.").then(at(20, 10), "...")
+  expect said(dump, came_in: each(at(20, 4), at(20, 5)))
     == "Possibly over the allowance of 30 min, in 1 spell."
-  expect said(slots, came_in: at(20, 6))
+  expect said(dump, came_in: at(20, 6))
     == "Within the allowance of 30 min, from 7 Jan 2027, 20:06 to 20:20."
 }
 
 // The decision, and the end of the note.
-fn answer(slots: [List<u8>], came_in: ClockTime) -> (Text, Text) {
-  (_, count) = stock.note(points_in(slots), -180, came_in).cut_text("left out: ")
-  (said(slots, came_in: came_in), count else panic("the note has no count"))
-}
-
-fn on_25_october(hour: Int, minute: Int) -> ClockTime {
-  words.clock_at(time.Date { year: 2026, month: 10, day: 25 }, hour, minute)
+fn said_and_left_out(dump: TestDump, came_in: ClockTime) -> (Text, Text) {
+  (_, count) = stock.note(dump.points(), -180, came_in).cut_text("left out: ")
+  (said(dump, came_in: came_in), count else panic("the note has no count"))
 }
 
 const over_for_40 = "Over the allowance of 30 min: above −18.0 °C for at least 40 min in a row."
 
 test "a spell counts if the clock went back in a power cut before it, which may be damaged" {
-  cut = continued(continued([], on_25_october(1, 30), "..."), on_25_october(1, 5), each("R", "x"))
-  slots = continued(cut, on_25_october(1, 5), "WWWWWWWWW....")
-  expect answer(slots, on_25_october(1, 50)) == (over_for_40, "0.")
+  cut = starting_at(on_25_october(1, 30), "...").then(on_25_october(1, 5), each("R", "x"))
+  dump = cut.then(on_25_october(1, 5), "WWWWWWWWW....")
+  expect said_and_left_out(dump, on_25_october(1, 50)) == (over_for_40, "0.")
 }
 
 test "a clock that goes back with no restart or damage still lets a spell be left out" {
-  expect answer([Example.clocks_go_back.bytes()], on_25_october(3, 0))
+  expect said_and_left_out(dump_of(Example.clocks_go_back.bytes()), on_25_october(3, 0))
     == ("Possibly over the allowance of 30 min, in 1 spell.", "1.")
 }
 
 test "a spell after a lost clock counts, whatever came before the restart" {
-  lost = continued(continued([], 30, each("", ".")), 0, "L")
-  expect answer(continued(lost, 0, "WWWWWWWWW."), at(21, 5)) == (over_for_40, "0.")
+  lost = starting_at(30, each("", ".")).then(0, "L")
+  expect said_and_left_out(lost.then(0, "WWWWWWWWW."), at(21, 5)) == (over_for_40, "0.")
 }
 
 test "a spell after a lost clock is left out once that's set, no later than the stock's time" {
-  lost = continued(continued([], 0, "L"), 0, "WWWWWWWWW.")
-  slots = continued(lost, at(20, 0), ".".repeat(24))
-  expect answer(slots, at(21, 5))
+  lost = starting_at(0, "L").then(0, "WWWWWWWWW.")
+  dump = lost.then(at(20, 0), ".".repeat(24))
+  expect said_and_left_out(dump, at(21, 5))
     == ("Within the allowance of 30 min, from 7 Jan 2027, 21:05 to 21:55.", "2.")
-  expect answer(slots, at(19, 59)) == (over_for_40, "0.")
+  expect said_and_left_out(dump, at(19, 59)) == (over_for_40, "0.")
 }
 
 test "the door left ajar keeps the spell in which its clock was lost" {
-  expect said([Example.door_ajar.bytes()], came_in: each(at(23, 20), at(9, 0) + 24 * 60))
+  expect said(dump_of(Example.door_ajar.bytes()), came_in: each(at(23, 20), at(9, 0) + 24 * 60))
     == "Possibly over the allowance of 30 min, in 1 spell."
 }

@@ -1,22 +1,20 @@
-import ./log { Log }
+import ./dump_helpers { log_of }
 import ./report { Totals }
 import ./spans { State }
 
-fn log_of(example: Example) -> Log { log.read(example.bytes()) else panic("no order") }
-
 fn states(example: Example) -> List<State> {
-  report.build(log_of(example).points, -180).stretches.map(stretch => stretch.state)
+  report.build(log_of(example.bytes()).points, -180).stretches.map(stretch => stretch.state)
 }
 
 test "the first example has an overwrite, a rollover, damage and a lost clock" {
-  found = log_of(:door_ajar)
+  found = log_of(Example.door_ajar.bytes())
   expect found.points[0].position != 0 and found.rollover() is not none
   expect found.damaged_count() == 3
   expect found.records().any(it => it.event == :restart(true))
 }
 
 test "the quiet night is twelve cold hours" {
-  expect report.build(log_of(:quiet_night).points, -180).totals
+  expect report.build(log_of(Example.quiet_night.bytes()).points, -180).totals
     == Totals { warm: 0, cold: 720, unknown: 0, gaps: 0 }
 }
 
@@ -25,6 +23,6 @@ test "the clocks go back while the room is warm" {
 }
 
 test "the failing chip has no warm reading, but much that's unknown" {
-  totals = report.build(log_of(:failing_chip).points, -180).totals
+  totals = report.build(log_of(Example.failing_chip.bytes()).points, -180).totals
   expect totals.warm == 0 and totals.unknown > 240
 }

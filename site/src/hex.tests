@@ -1,4 +1,4 @@
-import ./helpers { two_spells }
+import ./dump_helpers { two_spells }
 import ./record { Record }
 
 test "bare hex is read however it's spaced" {
@@ -280,13 +280,13 @@ test "any one byte of a full row can be changed by hand, with its text left alon
 }
 
 test "a bare carriage return ends a line, with or without a closing address" {
-  bytes = two_spells().flat_map(slot => slot)
+  bytes = two_spells().bytes()
   lines = printed(:hexdump, bytes).lines().map(line => Text(line))
   expect parse(lines[..lines.size - each(1, 0)].join("\r")) == bytes
 }
 
 test "the evening still reads with a byte changed by hand, and its text left alone" {
-  var bytes = two_spells().flat_map(slot => slot)
+  var bytes = two_spells().bytes()
   text = printed(each(Layout.xxd, :hexdump), bytes)
     .replace("000000f0: a0", "000000f0: b0")
     .replace("000000f0  a0", "000000f0  b0")

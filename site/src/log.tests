@@ -1,7 +1,9 @@
 import ./decision
 import ./experiment
 import ./handover
-import ./helpers { cold_ring, full_reading, with_wrong_check }
+import ./dump_helpers {
+  TestDump, cold_records, cold_ring, dump_of, full_reading, log_of, with_wrong_check,
+}
 import ./logger { Logger }
 import ./record { Counter }
 import ./report
@@ -86,7 +88,7 @@ fn run(slot_count: SlotCount, counter: Counter, steps: [Step]) -> (List<u8>, Lis
 }
 
 fn harmed(memory: [u8], facts: [Fact], harms: [Harm]) -> List<u8> {
-  var slots = memory.chunks(8).map(slot => slot.list()), size = memory.size
+  var slots = dump_of(memory).slots, size = memory.size
   count = slots.size
   for harm in harms {
     match harm {
@@ -111,12 +113,12 @@ fn harmed(memory: [u8], facts: [Fact], harms: [Harm]) -> List<u8> {
     hit.add(place % count)
   }
 
-  slots.flat_map(slot => slot)[..size]
+  TestDump { slots }.bytes()[..size]
 }
 
 // The records that the rule about stale slots sets aside, found by counting steps one at a time.
 fn stale_records(memory: [u8]) -> List<List<u8>> {
-  slots = memory.chunks(8).map(slot => slot.list())
+  slots = dump_of(memory).slots
   claimed = slots.map(slot => record.decode(slot).record()?.counter)
   counters = claimed.map(own => if claimed.count(other => other == own) == 1 { own } else { none })
   ring = [counters[counters.size - 1]] + counters + [counters[0]]
@@ -147,7 +149,7 @@ test "an undamaged memory is read in the order it was written" (
   steps: List<Step>,
 ) {
   (memory, facts) = run(slot_count, counter, steps)
-  log = read(memory) else panic("no order")
+  log = log_of(memory)
   kept = min(facts.size, slot_count)
   expect log.points.map(point => Int(point.position))
     == List.filled_by(kept, age => (facts.size - kept + age) % slot_count)
@@ -157,7 +159,7 @@ test "a sound memory of any size has no damage, wherever it wraps or rolls over"
   slot_count: AnySlotCount,
   record_count: u16,
 ) {
-  log = read(cold_ring(slot_count, record_count).flat_map(slot => slot)) else panic("no order")
+  log = cold_ring(slot_count, record_count).log()
   expect log.damaged_count() == 0 and log.points.size == min(slot_count, record_count)
 }
 
@@ -169,7 +171,7 @@ test "a damaged memory gives every record that survives once, in the order it wa
 ) {
   (written, facts) = run(slot_count, counter, steps)
   memory = harmed(written, facts, harms)
-  log = read(memory) else panic("no order")
+  log = log_of(memory)
   stale = stale_records(memory)
   survivors = facts
     .map(fact => fact.bytes)
@@ -198,7 +200,7 @@ test "a damaged memory never gives a wrong temperature or length, or calls warm 
   // Much damage leaves little that's known, so this also tries each smaller amount.
   for harm_count in 0..=min(harms.size, 12) {
     taken = if harm_count == 12 { harms[..] } else { harms[..harm_count] }
-    log = read(harmed(written, facts, taken)) else panic("no order")
+    log = log_of(harmed(written, facts, taken))
     number = numbers(log, facts)
     for index, point in log.points {
       if point.temperature() is some(temperature) {
@@ -244,7 +246,7 @@ test "with a flat battery, every length that's given is the time that really pas
   })
 
   (written, facts) = run(slot_count, counter, steps)
-  log = read(harmed(written, facts, harms)) else panic("no order")
+  log = log_of(harmed(written, facts, harms))
   number = numbers(log, facts)
   for span in report.build(log.points, -180).spans {
     if span.gaps > 0 { continue }
@@ -281,7 +283,7 @@ test "over and within are true of the room, however its memory is damaged" (
   steps = drawn.map(step => if step is :move_clock(_) { Step.sample(5, 0) } else { step })
   (written, facts) = run(slot_count, counter, steps)
   for harm_count in [0, 1, 2, harms.size] {
-    log = read(harmed(written, facts, harms[..min(harm_count, harms.size)])) else panic("no order")
+    log = log_of(harmed(written, facts, harms[..min(harm_count, harms.size)]))
     judged = log.points[spells.first_judged(log.points)..]
       .filter(point => point.slot is :intact(_))
       .filter_map(point => facts.find_where(fact => fact.bytes == log.bytes_at(point.position)))
@@ -309,7 +311,7 @@ test "within is true of the room since the stock came in, though the clock may b
   steps = drawn.map(step => if step is :move_clock(_) { Step.sample(5, 0) } else { step })
   (written, facts) = run(slot_count, counter, steps)
   for harm_count in [0, 1, harms.size] {
-    log = read(harmed(written, facts, harms[..min(harm_count, harms.size)])) else panic("no order")
+    log = log_of(harmed(written, facts, harms[..min(harm_count, harms.size)]))
     number = numbers(log, facts)
     last_intact = log.points.find_last_where(point => point.slot is :intact(_)) else continue
     newest = number[last_intact] else panic("damaged")
@@ -332,7 +334,7 @@ test "however a memory is cut or damaged, its report gives the time of the last 
   harms: List<Harm>,
 ) {
   (written, facts) = run(slot_count, counter, steps)
-  log = read(harmed(written, facts, harms)) else panic("no order")
+  log = log_of(harmed(written, facts, harms))
   last_written =
     facts.map(fact => record.decode(fact.bytes)).last_where(slot => log.slots.has(slot))
   said = handover.text("", log, report.build(log.points, -180), 30, none, false)
@@ -353,7 +355,7 @@ test "a cold night that fits in the memory gets the all-clear, for all of its le
   }) + [Step.door(1, 20, true)]
 
   (memory, facts) = run(40, counter, steps)
-  log = read(memory) else panic("no order")
+  log = log_of(memory)
   summary = report.build(log.points, -180)
   expect verdict.finding(log.points, summary) == :cold
   expect summary.totals.cold == facts[facts.size - 1].minute
@@ -384,15 +386,14 @@ test "damaging one more record leaves an order, and never adds to the time that'
   harms: List<Harm>,
 ) {
   (written, facts) = run(slot_count, counter, steps)
-  log = read(harmed(written, facts, harms[..min(harms.size, 3)])) else panic("no order")
+  log = log_of(harmed(written, facts, harms[..min(harms.size, 3)]))
   expect_no_gain_from_damage(log, limit)
 }
 
 test "added damage gains no known time in a small memory with any two records out of place" {
   for one in 0..16 {
     for other in 0..16 {
-      memory = [0, one, 2, other, 4].flat_map(number => full_reading(number))
-      expect_no_gain_from_damage(read(memory) else panic("no order"), -180)
+      expect_no_gain_from_damage(cold_records([0, one, 2, other, 4]).log(), -180)
     }
   }
 }
@@ -411,11 +412,11 @@ test "a slot that's stuck amid a memory of any size costs just what a wrong byte
   // A counter that has come round to within a lap of the right one gives nothing away.
   if not (slot_count <= behind % 4096 <= 4096 - slot_count) { return }
 
-  var slots = cold_ring(slot_count, newest + 1)
-  slots[stuck_number % slot_count] = full_reading(stuck_number, temperature: -20)
-  stuck = read(slots.flat_map(slot => slot)) else panic("no order")
-  slots[stuck_number % slot_count] = with_wrong_check(full_reading(stuck_number + behind))
-  damaged = read(slots.flat_map(slot => slot)) else panic("no order")
+  var ring = cold_ring(slot_count, newest + 1)
+  ring.slots[stuck_number % slot_count] = full_reading(stuck_number, temperature: -20)
+  stuck = ring.log()
+  ring.slots[stuck_number % slot_count] = with_wrong_check(full_reading(stuck_number + behind))
+  damaged = ring.log()
   expect stuck.points.map(point => (point.position, point.reading))
     == damaged.points.map(point => (point.position, point.reading))
   expect report.build(stuck.points, -180) == report.build(damaged.points, -180)
@@ -427,7 +428,7 @@ test "damage to the last record doesn't hide a blanked slot before it" {
   (written, facts) =
     run(8, 0, [cut, sample, sample, cut, sample, cut, cut, cut, :door(1, 0, false)])
   memory = harmed(written, facts, [:swapped(1, 6), :blanked(6), :wrong_byte(7, 5, 0x10)])
-  log = read(memory) else panic("no order")
+  log = log_of(memory)
   expect log.slots[6] == :damaged(:blanked) and report.build(log.points, -140).totals.cold == 0
 }
 
@@ -435,7 +436,7 @@ test "a wrong byte in unused memory doesn't make lost records of the slots befor
   offset: Offset,
 ) {
   (written, facts) = run(8, 0, [])
-  log = read(harmed(written, facts, [:wrong_byte(6, offset, 0x20)])) else panic("no order")
+  log = log_of(harmed(written, facts, [:wrong_byte(6, offset, 0x20)]))
   expect log.damaged_count() == 1
 }
 
@@ -446,7 +447,7 @@ test "the largest memory is read, with a rollover in it" {
     logger.sample(-200)
   }
 
-  log = read(logger.memory) else panic("no order")
+  log = log_of(logger.memory)
   expect log.points.size == 2048 and log.points[0].position == 3600 - 2048
   expect log.rollover()?.position == 3096 - 2048
 
@@ -459,7 +460,7 @@ test "a dump that stops partway through a record ends with damage" {
   var logger = Logger(2, 0, 0)
   logger.sample(-200)
   logger.sample(-201)
-  log = read(logger.memory[..13]) else panic("no order")
+  log = log_of(logger.memory[..13])
   expect log.slots[1] == :damaged(:cut_short) and log.bytes_at(1).size == 5
 }
 
@@ -469,7 +470,7 @@ test "a dump that's pasted twice has no record that can be placed" {
 }
 
 test "the largest memory is read when all of it is damaged" {
-  log = read(List.filled(2048 * 8, u8(0))) else panic("no order")
+  log = log_of(List.filled(2048 * 8, u8(0)))
   expect log.points.size == 2048 and log.damaged_count() == 2048
   expect report.build(log.points, -180).totals
     == report.Totals { warm: 0, cold: 0, unknown: 0, gaps: 1 }
@@ -488,6 +489,6 @@ test "blanking the warm end of a log doesn't earn it the all-clear" {
   var memory = copy logger.memory
   start = warm_sample % slot_count * 8
   memory[start..start + 8].fill(0xFF)
-  log = read(memory) else panic("no order")
+  log = log_of(memory)
   expect verdict.finding(log.points, report.build(log.points, -180)) == :uncertain
 }

@@ -1,10 +1,7 @@
+import ./helpers { broken, intact }
 import ./record { ClockTime, Record }
 
-const broken = Slot.damaged(:failed_check)
-
-fn numbered(counter: Counter, clock: ClockTime = 0) -> Slot {
-  :intact(Record { counter, clock, event: :change(0) })
-}
+fn numbered(counter: Counter, clock: ClockTime = 0) -> Slot { intact(counter, clock, :change(0)) }
 
 fn positions(slots: [Slot]) -> List<Int>? {
   (try oldest_first(slots)).map(entry => Int(entry.position))

@@ -1,6 +1,5 @@
 import test_tabs { BrowserTab, css, open_tab }
-import ./helpers { cold_ring, full_reading }
-import ./hex
+import ./dump_helpers { TestDump, cold_ring, full_reading }
 
 // This dump was worked out apart from the page's own encoder. From oldest to newest, it holds:
 //
@@ -69,8 +68,10 @@ pub const warm_dump = """
   """
 
 // Thirty-two slots, of which the last hour's are warm.
-pub fn warm_ending() -> List<List<u8>> {
-  cold_ring(20, 20) + List.filled_by(12, i => full_reading(20 + i, temperature: -20))
+pub fn warm_ending() -> TestDump {
+  var dump = cold_ring(32, 32)
+  for number in 20..32 { dump.slots[number] = full_reading(number, temperature: -20) }
+  dump
 }
 
 pub fn paste_dump(tab: BrowserTab, text: Str) {
@@ -79,23 +80,18 @@ pub fn paste_dump(tab: BrowserTab, text: Str) {
   tab.click("Read the dump")
 }
 
-pub fn open_short_night() -> BrowserTab {
+// Loads the page, and pastes straight onto it.
+pub fn open_text(text: Str) -> BrowserTab {
   tab = open_tab("/")
-  tab.paste("Paste a dump", short_night)
+  tab.paste("Paste a dump", text)
   tab
 }
 
-pub fn open_rough_night() -> BrowserTab {
-  tab = open_tab("/")
-  tab.paste("Paste a dump", rough_night)
-  tab
-}
+pub fn open_short_night() -> BrowserTab { open_text(short_night) }
 
-pub fn open_slots(slots: [List<u8>]) -> BrowserTab {
-  tab = open_tab("/")
-  tab.paste("Paste a dump", hex.format(slots.flat_map(slot => slot)))
-  tab
-}
+pub fn open_rough_night() -> BrowserTab { open_text(rough_night) }
+
+pub fn open_dump(dump: TestDump) -> BrowserTab { open_text(dump.hex()) }
 
 pub fn report_lines(tab: BrowserTab) -> List<Text> {
   tab.click("Copy report")

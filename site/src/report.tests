@@ -1,6 +1,6 @@
 import ./helpers { broken, intact, points_of }
 
-fn evening() -> List<Point> {
+fn mixed_points() -> List<Point> {
   points_of([
     intact(1, 0, :full(-200)),
     intact(2, 5, :change(5)),
@@ -15,7 +15,7 @@ fn evening() -> List<Point> {
 }
 
 test "neighboring spans in one state make one stretch" {
-  expect build(evening(), -180).stretches == [
+  expect build(mixed_points(), -180).stretches == [
     Span { from: 0, to: 2, state: :cold, minutes: 9, gaps: 0 },
     Span { from: 2, to: 4, state: :warm, minutes: 8, gaps: 0 },
     Span { from: 4, to: 7, state: :unknown(:lost(:damage)), minutes: 10, gaps: 1 },
@@ -24,14 +24,14 @@ test "neighboring spans in one state make one stretch" {
 }
 
 test "the limit moves time between warm and cold, and never touches unknown time" {
-  expect build(evening(), -180).totals == Totals { warm: 8, cold: 11, unknown: 10, gaps: 1 }
-  expect build(evening(), 600).totals == Totals { warm: 0, cold: 19, unknown: 10, gaps: 1 }
-  expect build(evening(), -600).totals == Totals { warm: 19, cold: 0, unknown: 10, gaps: 1 }
+  expect build(mixed_points(), -180).totals == Totals { warm: 8, cold: 11, unknown: 10, gaps: 1 }
+  expect build(mixed_points(), 600).totals == Totals { warm: 0, cold: 19, unknown: 10, gaps: 1 }
+  expect build(mixed_points(), -600).totals == Totals { warm: 19, cold: 0, unknown: 10, gaps: 1 }
 }
 
 test "the warmest point is the warmest that's known" {
-  expect warmest(evening())?.position == 4
-  expect warmest(evening()[5..7]) is none
+  expect warmest(mixed_points())?.position == 4
+  expect warmest(mixed_points()[5..7]) is none
 }
 
 expect build([], -180).totals == Totals { warm: 0, cold: 0, unknown: 0, gaps: 0 }

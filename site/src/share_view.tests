@@ -1,6 +1,6 @@
 import test_tabs { css, wait }
 import ./page_helpers {
-  allow, open_rough_night, open_short_night, open_slots, report_lines, short_night, warm_ending,
+  allow, open_rough_night, open_short_night, open_dump, report_lines, short_night, warm_ending,
 }
 
 with test_tabs
@@ -88,7 +88,7 @@ test "the hex is copied as it's listed" {
 }
 
 test "added damage is left out of the copied hex, and the notice says so" {
-  tab = open_slots(warm_ending())
+  tab = open_dump(warm_ending())
   tab.click("Copy hex")
   first_copy = tab.copied()
   expect tab.is_visible("The hex is copied.") and not tab.is_visible(left_out)

@@ -1,17 +1,15 @@
-import time
 import ./examples { Example }
 import ./handover
-import ./helpers { at, evening, full_reading, record_at, two_spells }
-import ./log
+import ./dump_helpers { TestDump, at, dump_of, evening, full_reading, two_spells }
 
 // The lines that follow the heading of the report's list of spells.
 fn listed(
-  slots: [List<u8>],
+  built: TestDump,
   allowance: Allowance = 30,
   limit: Int = -180,
   came_in: ClockTime? = none,
 ) -> List<Text> {
-  dump = log.read(slots.flat_map(slot => slot)) else panic("no order")
+  dump = built.log()
   said = handover.text("", dump, report.build(dump.points, limit), allowance, came_in, false)
   list = said.cut_text("\n\nSpells, from oldest to newest:\n").1 else return []
   expect not list.is_blank()
@@ -19,7 +17,7 @@ fn listed(
 }
 
 test "the door left ajar has four spells, and its long incident is one of them" {
-  expect listed([Example.door_ajar.bytes()]) == [
+  expect listed(dump_of(Example.door_ajar.bytes())) == [
     "1. Within. 7 Jan 2027, 11:50 to 12:05. At least 5 min, at most 15 min. Up to −17.2 °C. See address 0378.",
     "2. Possibly over. 7 Jan 2027, 14:00 to 15:00. At least 0 min, at most 1 h. No warm reading. See address 0448.",
     "3. Over. 7 Jan 2027, 21:10 to 23:20. At least 1 h 20 min, at most 2 h 10 min. Up to −8.2 °C. See address 0788.",
@@ -65,27 +63,18 @@ test "the opening changes are a spell only if they're damaged" {
   ]
 }
 
-fn with_power_cut(minutes: Int, is_clock_lost: Bool) -> List<List<u8>> {
-  evening("..") + [
-    record_at(2, minutes, :restart(is_clock_lost)),
-    record_at(3, minutes, :full(-200)),
-    record_at(4, minutes + 5, :full(-200)),
-  ]
-}
-
 test "a power cut has an upper bound only if the clock was kept" {
-  expect listed(with_power_cut(30, false)) == [
+  expect listed(evening("..").then(at(20, 30), "R").then(at(20, 30), "..")) == [
     "1. Within. 7 Jan 2027, 20:05 to 20:30. At least 0 min, at most 25 min. No warm reading. See address 0010.",
   ]
 
-  clock_start = -words.clock_at(time.Date { year: 2027, month: 1, day: 7 }, 20, 0)
-  expect listed(with_power_cut(clock_start, true), allowance: 1440) == [
+  expect listed(evening("..").then(0, "L").then(0, ".."), allowance: 1440) == [
     "1. Possibly over. 7 Jan 2027, 20:05 to 1 Jan 2020, 00:00. At least 0 min, with no upper bound. No warm reading. See address 0010.",
   ]
 }
 
 test "a spell in which every record is a cold reading links to its last" {
-  expect listed([full_reading(0), full_reading(3, temperature: -210)]) == [
+  expect listed(TestDump { slots: [full_reading(0), full_reading(3, temperature: -210)] }) == [
     "1. Within. 7 Jan 2027, 20:00 to 20:15. At least 0 min, at most 15 min. No warm reading. See address 0008.",
   ]
 }

@@ -1,21 +1,21 @@
 // What the page makes of a slot that has stuck, and kept its record from an earlier lap.
 import test_tabs { css }
-import ./helpers { cold_ring, full_reading }
-import ./page_helpers { open_slots, report_lines, selected }
+import ./dump_helpers { TestDump, cold_records, cold_ring, full_reading }
+import ./page_helpers { open_dump, report_lines, selected }
 import ./record { Record }
 
 with test_tabs
 
 // Slot 100 is a lap behind, which in this memory is half of the counter's range.
-fn largest_stuck_ring() -> List<List<u8>> {
-  var slots = cold_ring(2048, 3000)
-  slots[100] = full_reading(100)
-  slots
+fn largest_stuck_ring() -> TestDump {
+  var dump = cold_ring(2048, 3000)
+  dump.slots[100] = full_reading(100)
+  dump
 }
 
 test "one stuck slot doesn't get the largest memory refused" {
   set_time_limit(120s)
-  tab = open_slots(largest_stuck_ring())
+  tab = open_dump(largest_stuck_ring())
   expect tab.texts(css("dialog .alert")) == []
   expect tab.texts(css(".figures dd")) == ["0 min", "10 min", "170 h 25 min", "−20.0 °C"]
   expect report_lines(tab).has("Records: 2048, with 1 damaged")
@@ -27,35 +27,35 @@ test "one stuck slot doesn't get the largest memory refused" {
 }
 
 test "a reading that's stuck from two weeks ago doesn't make the headline" {
-  var slots = cold_ring(32, 4000)
-  slots[5] = full_reading(5, temperature: -20)
-  tab = open_slots(slots)
+  var dump = cold_ring(32, 4000)
+  dump.slots[5] = full_reading(5, temperature: -20)
+  tab = open_dump(dump)
   expect tab.texts(css("#headline")) == ["No reading above −18.0 °C, but the log is incomplete"]
   expect tab.texts(css(".figures dd")) == ["0 min", "10 min", "2 h 25 min", "−20.0 °C"]
   expect tab.has_text(css("#ending"), "is from 21 Jan 2027, 17:15,")
 }
 
 test "a stale record is found where the counter rolls over" {
-  var slots = List<List<u8>>()
+  var dump = TestDump {}
   for number, counter in [4094, 4095, 100, 1, 2] {
     found = record.decode(full_reading(number)).record() else panic("not a record")
-    slots.push(record.encode(Record { ..found, counter }))
+    dump.slots.push(record.encode(Record { ..found, counter }))
   }
 
-  tab = open_slots(slots)
+  tab = open_dump(dump)
   expect tab.texts(css(".line.damaged .address")) == ["0010"]
   expect tab.texts(css(".figures dd")) == ["0 min", "10 min", "10 min", "−20.0 °C"]
 }
 
 test "records that have only changed places aren't stale" {
-  tab = open_slots([0, 4, 2, 3, 1, 5].map(number => full_reading(number)))
+  tab = open_dump(cold_records([0, 4, 2, 3, 1, 5]))
   expect tab.count(css(".line.damaged")) == 0
   expect tab.texts(css("#headline")) == ["At or below −18.0 °C for all 25 min"]
 }
 
 test "damage that would leave the counters with no order isn't added, and the page says why" {
   set_time_limit(120s)
-  tab = open_slots(largest_stuck_ring())
+  tab = open_dump(largest_stuck_ring())
   tab.click("Show the bytes at 0320")
   tab.click("Older record")
   tab.click("What if it were damaged?")
@@ -69,7 +69,7 @@ test "damage that would leave the counters with no order isn't added, and the pa
 
 test "damage that would make unknown time count as cold isn't added, and the page says why" {
   // Only record 0 shows that 100 is stale, and 100 would vouch for the time up to 101.
-  tab = open_slots([0, 100, 2, 101].map(number => full_reading(number)))
+  tab = open_dump(cold_records([0, 100, 2, 101]))
   tab.click(css("#slot-0"))
   tab.click("What if it were damaged?")
   expect tab.texts(css(".figures dd")) == ["0 min", "8 h 25 min", "0 min", "−20.0 °C"]
@@ -80,7 +80,7 @@ test "damage that would make unknown time count as cold isn't added, and the pag
 }
 
 test "other damage beside a stuck slot is added, and the slot is then read like any other" {
-  tab = open_slots([0, 100, 2, 3].map(number => full_reading(number)))
+  tab = open_dump(cold_records([0, 100, 2, 3]))
   expect tab.texts(css(".line.damaged .address")) == ["0008"]
   tab.click(css("#slot-0"))
   tab.click("What if it were damaged?")

@@ -1,6 +1,5 @@
-import ./helpers {
-  at, broken, continued, evening, intact, points_in, points_of, stopped, two_spells,
-}
+import ./dump_helpers { TestDump, at, evening, starting_at, two_spells }
+import ./helpers { broken, intact, points_of }
 import ./record { Slot }
 import ./step_helpers { Step, every_short_log, slots_after }
 
@@ -32,8 +31,8 @@ test "no half-typed time is taken for a whole one" {
 }
 
 // The record at which each spell that counts ends.
-fn ends(slots: [List<u8>], came_in: ClockTime?) -> List<Size> {
-  counted_spells(points_in(slots), -180, came_in).map(spell => spell.to)
+fn ends(dump: TestDump, came_in: ClockTime?) -> List<Size> {
+  counted_spells(dump.points(), -180, came_in).map(spell => spell.to)
 }
 
 test "a spell is left out from the minute at which it ends" {
@@ -50,64 +49,64 @@ test "a spell that reaches the newest record is left out only if that record has
 
 test "if the clock showed the stock's time twice, the first one counts" {
   // The clock reaches 20:55, and goes back to 20:00. The spells end at 20:10, 20:00 and 20:25.
-  slots = continued(evening(".W.........."), at(20, 0), "..WWW...........")
-  expect ends(slots, at(20, 9)) == [2, 12, 17]
-  expect ends(slots, at(20, 30)) == [12, 17]
+  dump = evening(".W..........").then(at(20, 0), "..WWW...........")
+  expect ends(dump, at(20, 9)) == [2, 12, 17]
+  expect ends(dump, at(20, 30)) == [12, 17]
 
   // It could have gone back at any time up to 21:00, when the next record was due.
-  expect ends(slots, at(20, 59)) == [12, 17]
-  expect ends(slots, at(21, 0)) == []
+  expect ends(dump, at(20, 59)) == [12, 17]
+  expect ends(dump, at(21, 0)) == []
 }
 
 test "damage can hide the first time that the clock showed the stock's time" {
-  slots = continued(evening("......xxxxxx"), at(20, 0), "..WWW...........")
-  expect ends(slots, at(20, 59)) == [12, 17] and ends(slots, at(21, 0)) == [12, 17]
+  dump = evening("......xxxxxx").then(at(20, 0), "..WWW...........")
+  expect ends(dump, at(20, 59)) == [12, 17] and ends(dump, at(21, 0)) == [12, 17]
 
   // Though it's then set forward, it could first have run on to 21:00.
-  set_forward = continued(slots[..18], at(20, 50), ".")
+  set_forward = TestDump { slots: dump.slots[..18] }.then(at(20, 50), ".")
   expect ends(set_forward, at(20, 59)) == [12, 17, 18] and ends(set_forward, at(21, 0)) == []
 }
 
 test "spells by a lost clock count until it has been set again, before the stock came in" {
-  lost = continued(evening(".W.."), 0, each("L..WW..", "x..WW.."))
+  lost = evening(".W..").then(0, each("L..WW..", "x..WW.."))
   expect ends(lost, at(20, 10)) == [5, 9] and ends(lost, at(23, 0)) == [5, 9]
 
-  set_again = continued(lost, at(22, 0), "....")
+  set_again = lost.then(at(22, 0), "....")
   expect ends(set_again, at(21, 59)) == [5, 9, 11] and ends(set_again, at(22, 0)) == []
 }
 
 test "after the clock goes back in a cut, spells count until a jump ahead that makes a gap" {
   // The spells end at the first reading after the cut, and at the one after the warm reading.
-  doubted = continued(evening("...."), at(19, 0), each("R.W.", "x.W."))
+  doubted = evening("....").then(at(19, 0), each("R.W.", "x.W."))
   expect ends(doubted, at(23, 0)) == [5, 7]
 
   // Neither catching up nor a power cut that's timed sets the clock forward.
-  expect ends(continued(doubted, at(19, 20), ".".repeat(24)), at(23, 0)) == [5, 7]
-  expect ends(continued(doubted, at(22, 0), "R."), at(23, 0)) == [5, 7, 9]
+  expect ends(doubted.then(at(19, 20), ".".repeat(24)), at(23, 0)) == [5, 7]
+  expect ends(doubted.then(at(22, 0), "R."), at(23, 0)) == [5, 7, 9]
 
-  set_forward = continued(doubted, at(22, 0), ".W.")
+  set_forward = doubted.then(at(22, 0), ".W.")
   expect ends(set_forward, at(21, 59)) == [5, 7, 8, 10]
   expect ends(set_forward, at(22, 0)) == [10] and ends(set_forward, at(22, 10)) == []
 
   // A second cut brings the doubt back, but only for the spells from then on.
-  expect ends(continued(set_forward, at(21, 0), "R."), at(23, 0)) == [12]
+  expect ends(set_forward.then(at(21, 0), "R."), at(23, 0)) == [12]
 }
 
 test "a gap isn't a setting forward unless the clock jumps ahead" {
   // The clock is so near zero that the damage may have lost it again, and then it stops.
-  slots = stopped(continued(continued([], 0, "L"), 0, "x."), 5, ".")
-  expect ends(slots, at(23, 0)) == [2, 3]
+  dump = starting_at(0, "L").then(0, "x.").then_stopped(5, ".")
+  expect ends(dump, at(23, 0)) == [2, 3]
 }
 
 test "a lost clock that's set forward still has to get back to where it was" {
-  slots = continued(continued(evening("...."), 0, "L."), at(19, 0), "..")
-  expect ends(slots, at(23, 0)) == [5, 6]
-  expect ends(continued(slots, at(19, 10), ".".repeat(14)), at(23, 0)) == []
+  dump = evening("....").then(0, "L.").then(at(19, 0), "..")
+  expect ends(dump, at(23, 0)) == [5, 6]
+  expect ends(dump.then(at(19, 10), ".".repeat(14)), at(23, 0)) == []
 }
 
 test "a spell counts if the stock could have come in among the opening changes" {
-  slots = continued(evening("cccccccc"), at(20, 0), ".W..........")
-  expect ends(slots, at(20, 20)) == [10] and ends(slots, at(20, 40)) == []
+  dump = evening("cccccccc").then(at(20, 0), ".W..........")
+  expect ends(dump, at(20, 20)) == [10] and ends(dump, at(20, 40)) == []
 }
 
 // The times at which an answer could change.
@@ -194,17 +193,16 @@ test "the note counts the spells that are left out" {
     (at(22, 55), "22:55", 2),
   )
 
-  expect note(points_in(two_spells()), -180, came_in)
+  expect note(two_spells().points(), -180, came_in)
     == "Stock came in 7 Jan 2027, {time_of_day}. Earlier spells left out: {count}."
 }
 
 test "the note says where judging starts, if that's known to be after the stock came in" {
-  expect note(points_in(evening("cccccccc....")), -180, at(20, 39))
+  expect note(evening("cccccccc....").points(), -180, at(20, 39))
     == "Stock came in 7 Jan 2027, 20:39. Nothing before 7 Jan 2027, 20:40 is judged."
 
-  blank = List.filled(8, u8(0xFF))
-  for slots in [evening("x....") + [blank], [blank]] {
-    expect note(points_in(slots), -180, at(19, 0))
+  for dump in [evening("x....").then_blank(1), TestDump {}.then_blank(1)] {
+    expect note(dump.points(), -180, at(19, 0))
       == "Stock came in 7 Jan 2027, 19:00. Earlier spells left out: 0."
   }
 }

@@ -1,9 +1,8 @@
 import test_tabs { BrowserTab, css, open_blank_tab, open_tab }
-import ./helpers { at, cold_ring, evening, record_at, stopped, two_spells, with_wrong_check }
-import ./hex
+import ./dump_helpers { TestDump, at, evening, two_spells }
 import ./page_helpers {
-  allow, answer, decided, open_rough_night, open_short_night, open_slots, paste_dump, report_lines,
-  set_stock, warm_ending,
+  allow, answer, decided, open_rough_night, open_short_night, open_dump, open_text, paste_dump,
+  report_lines, set_stock, warm_ending,
 }
 
 with test_tabs
@@ -55,14 +54,14 @@ test "the summary and the report say when the log stops, in case the dump was cu
 
   caveat = "Every minute from the oldest record to the newest is accounted for."
   ending = "The last readable record is from 7 Jan 2027, {time}, by the logger’s clock. Anything later is unknown, and may have been cut off the dump."
-  tab = open_slots(warm_ending()[..slot_count])
+  tab = open_dump(TestDump { slots: warm_ending().slots[..slot_count] })
   expect tab.texts(css("#headline, #headline ~ p")) == [headline, caveat, ending]
   expect report_lines(tab)[3..8] == ["{headline}.", caveat, ending, decided(tab), ""]
 }
 
 test "a dump in which every record is damaged has no last readable record" {
   tab = open_tab("/")
-  paste_dump(tab, hex.format(cold_ring(3, 3).flat_map(slot => with_wrong_check(slot))))
+  paste_dump(tab, evening("xxx").hex())
   caveat =
     "Every record is damaged. Check that the dump begins at its first byte, and was pasted once."
   expect tab.texts(css("#headline ~ p")) == [caveat]
@@ -71,8 +70,7 @@ test "a dump in which every record is damaged has no last readable record" {
 }
 
 test "changes that add up to more than a full reading can hold are believed" {
-  tab = open_tab("/")
-  tab.paste("Paste a dump", "A0003855900253EB C0013855956400D3")
+  tab = open_text("A0003855900253EB C0013855956400D3")
   expect tab.texts(css(".line .degrees")) == ["59.5", "69.5"]
     and tab.count(css(".line.damaged")) == 0
   expect tab.texts(css("#headline")) == ["Above −18.0 °C for 5 min"]
@@ -93,7 +91,7 @@ test "the decision follows the allowance, and the headline doesn't" {
 }
 
 test "an allowance that can't be used gets a hint, and leaves the last one in force" {
-  tab = open_slots(evening("..WWWWW....."))
+  tab = open_dump(evening("..WWWWW....."))
   field = "Allowed minutes in a row"
   for typed in ["0", "1441", "2.5", ""] {
     allow(tab, "19")
@@ -117,18 +115,18 @@ test "opening another dump keeps the allowance" {
   set_time_limit(120s)
   tab = open_tab("/")
   allow(tab, "29")
-  paste_dump(tab, hex.format(evening("..WWWWW.....").flat_map(slot => slot)))
+  paste_dump(tab, evening("..WWWWW.....").hex())
   expect tab.value("Allowed minutes in a row") == "29"
   expect decided(tab) == "Possibly over the allowance of 29 min, in 1 spell."
 }
 
 test "one cold record is too few to judge, and isn't colored as within" {
-  tab = open_slots(evening("."))
+  tab = open_dump(evening("."))
   expect tab.texts(css("#decision:not(.within)")) == ["There are too few records to judge."]
 }
 
 test "warm readings by a clock that has stopped are possibly over" {
-  tab = open_slots(stopped(evening("."), at(20, 5), ".WWWWWWWWWW."))
+  tab = open_dump(evening(".").then_stopped(at(20, 5), ".WWWWWWWWWW."))
   expect decided(tab) == "Possibly over the allowance of 30 min, in 1 spell."
   expect tab.texts(css(".figures dd")) == ["0 min", "Can’t be timed", "5 min", "−10.0 °C"]
   expect tab.count(css(".events .event")) == 11 and tab.is_visible("Clock stopped")
@@ -139,7 +137,7 @@ test "warm readings by a clock that has stopped are possibly over" {
 }
 
 test "cold readings by a clock that has stopped don't get the all-clear" {
-  tab = open_slots(stopped(evening("."), at(20, 5), ".".repeat(12)))
+  tab = open_dump(evening(".").then_stopped(at(20, 5), ".".repeat(12)))
   expect tab.texts(css("#headline, #caveat, #decision")) == [
     "No reading above −18.0 °C, but the log is incomplete",
     "The temperature is unknown for 11 gaps of unknown length. The room may have been warm then.",
@@ -148,13 +146,11 @@ test "cold readings by a clock that has stopped don't get the all-clear" {
 }
 
 test "door events can share a minute with the readings on both sides" {
-  tab = open_slots(
-    evening("..") + [
-      record_at(2, 5, :door(0, true)),
-      record_at(3, 5, :door(0, false)),
-      record_at(4, 5, :full(-200)),
-      record_at(5, 10, :full(-200)),
-    ]
+  tab = open_dump(
+    evening("..")
+      .then_record(at(20, 5), :door(0, true))
+      .then_record(at(20, 5), :door(0, false))
+      .then(at(20, 5), "..")
   )
 
   expect tab.texts(css("#headline, #decision")) == [
@@ -180,14 +176,14 @@ const since_21_05: List<Text> = [
 ]
 
 fn open_at_21_05() -> BrowserTab {
-  tab = open_slots(two_spells())
+  tab = open_dump(two_spells())
   tab.type("Stock came in", "2027-01-07 21:05")
   tab
 }
 
 test "the stock's time changes the decision, the brackets and the spells, and nothing else" {
   set_time_limit(120s)
-  tab = open_slots(two_spells())
+  tab = open_dump(two_spells())
   unaffected = css("#headline, #caveat, #ending, .figures dd, tbody td")
   (shown, reported) = (tab.texts(unaffected), report_lines(tab))
   expect tab.value("Stock came in") == "" and answer(tab) == [over]
@@ -223,7 +219,7 @@ test "the spells since the stock came in follow the allowance and the limit" {
 }
 
 test "stock that came in after the newest record gets no judgment" {
-  tab = open_slots(two_spells())
+  tab = open_dump(two_spells())
   set_stock(tab, "2027-01-08 09:00")
   expect answer(tab) == [
     "There are too few records to judge.",
@@ -232,7 +228,7 @@ test "stock that came in after the newest record gets no judgment" {
 }
 
 test "unknown time that's left out of the decision is still in the total" {
-  tab = open_slots(evening("..xxxxxxxx.............."))
+  tab = open_dump(evening("..xxxxxxxx.............."))
   set_stock(tab, "2027-01-07 20:49")
   expect decided(tab) == "Possibly over the allowance of 30 min, in 1 spell."
   expect tab.texts(css(".figures dd"))[1] == "45 min"

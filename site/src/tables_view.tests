@@ -1,8 +1,8 @@
 import test_tabs { BrowserTab, css, open_tab }
-import ./helpers { cold_ring, evening, full_reading, with_wrong_check }
+import ./dump_helpers { evening, full_reading }
 import ./hex
 import ./logger { Logger }
-import ./page_helpers { allow, decided, open_short_night, open_slots, report_lines, selected }
+import ./page_helpers { allow, decided, open_short_night, open_dump, report_lines, selected }
 
 with test_tabs
 
@@ -26,11 +26,10 @@ test "each warm or unknown stretch is listed, with its cause and its bytes" {
 }
 
 test "a warm reading between two damaged records has a row in the table and the report" {
-  var slots = cold_ring(7, 7)
-  slots[3] = full_reading(3, temperature: -20)
-  for position in [2, 4] { slots[position] = with_wrong_check(slots[position]) }
+  var dump = evening("..x.x..")
+  dump.slots[3] = full_reading(3, temperature: -20)
 
-  tab = open_slots(slots)
+  tab = open_dump(dump)
   expect tab.texts(css(".figures dd")) == ["0 min", "20 min", "10 min", "−2.0 °C"]
   expect rows(tab, 4) == [
     "Unknown: damaged record | 7 Jan 2027, 20:05 to 20:25 | 20 min | 0010",
@@ -48,12 +47,12 @@ test "a warm reading between two damaged records has a row in the table and the 
 }
 
 test "a lone warm reading is listed first if it's the oldest, and only while it's above the limit" {
-  var slots = cold_ring(6, 6).map(slot => with_wrong_check(slot))
+  var dump = evening("xxxxxx")
   for (number, temperature) in [(0, -20), (2, -30), (4, -180)] {
-    slots[number] = full_reading(number, temperature: temperature)
+    dump.slots[number] = full_reading(number, temperature: temperature)
   }
 
-  tab = open_slots(slots)
+  tab = open_dump(dump)
   expect rows(tab, 4) == [
     "Warm: one reading of −2.0 °C | 7 Jan 2027, 20:00 | Can’t be timed | 0000",
     "Unknown: damaged record | 7 Jan 2027, 20:00 to ? | 20 min or more | 0008",
@@ -110,7 +109,7 @@ test "each spell is listed with its judgment, both lengths, its warmest reading 
 }
 
 test "a cold reading parts two spells, though the headline adds them up" {
-  tab = open_slots(evening(".WWW=WWW."))
+  tab = open_dump(evening(".WWW=WWW."))
   tab.click("Spells")
   expect tab.texts(css("#headline, tbody .address"))
     == ["Above −18.0 °C for 40 min", "0008", "0028"]
@@ -119,7 +118,7 @@ test "a cold reading parts two spells, though the headline adds them up" {
 }
 
 test "the opening changes are no spell, but they're still unknown time" {
-  tab = open_slots(evening("cccccccc...."))
+  tab = open_dump(evening("cccccccc...."))
   tab.click("Spells")
   expect tab.is_visible("There are no spells.")
   expect decided(tab) == "Within the allowance of 30 min, from 7 Jan 2027, 20:40 to 20:55."
@@ -128,7 +127,7 @@ test "the opening changes are no spell, but they're still unknown time" {
 }
 
 test "added damage puts a spell in doubt, until the dump is restored" {
-  tab = open_slots(evening("..WWWWWWWWWWW..."))
+  tab = open_dump(evening("..WWWWWWWWWWW..."))
   tab.click("Spells")
   first_answer = (
     "Over the allowance of 30 min: above −18.0 °C for at least 50 min in a row.",
@@ -146,7 +145,7 @@ test "added damage puts a spell in doubt, until the dump is restored" {
 }
 
 test "every spell of a long list can be reached" {
-  tab = open_slots(evening(".W".repeat(30)))
+  tab = open_dump(evening(".W".repeat(30)))
   tab.click("Spells")
   var seen = tab.texts(css("tbody .address"))
   tab.click("Next page")
@@ -155,7 +154,7 @@ test "every spell of a long list can be reached" {
 }
 
 test "the spells that count are shown, though the list was on a later page" {
-  tab = open_slots(evening(".W".repeat(30)))
+  tab = open_dump(evening(".W".repeat(30)))
   tab.click("Spells")
   tab.click("Next page")
   tab.type("Stock came in", "2027-01-08 00:40")
