@@ -156,12 +156,12 @@ all-clear or "Within". "Where the brief was silent" has those cases.
   records, at most five minutes apart by a clock that hasn't stopped, whose temperatures are both
   known and at or below the limit. It's warm if it lies between two such records but either is
   above. Everything else is unknown, and has a cause that the records show. (spans.stet,
-  report.stet)
+  timeline.stet)
 - **Lengths come from the clock, where it can be believed.** Where it goes back, is lost, stops, or
   moves further than the records explain, there's a gap of unknown length. There's also one for
   damage at either end of the log, and where the clock is so near zero that a damaged or missing
   record could have been the restart that lost it. The stretches cover the log with no hole or
-  overlap, and their minutes and gaps add up to the totals. (spans.stet, report.stet)
+  overlap, and their minutes and gaps add up to the totals. (spans.stet, timeline.stet)
 - **A stopped clock is never counted as cold, or as no time.** The time between two readings with
   the same clock, and no other intact record between them, is unknown and is a gap. If it's judged,
   the decision is "Over" or "Possibly over". With a time for the stock, that's proved for a stop at
@@ -299,7 +299,7 @@ behind. That time is then unknown, even if the reading was warm.
 
 ## The code
 
-It's all in site/src. The bytes go through hex, record, order, readings, spans, report and verdict,
+It's all in site/src. The bytes go through hex, record, order, readings, spans, timeline and verdict,
 and from spans through spells, stock and decision. Those have no vars or views, and their longer
 lemmas are in site/src/proofs. session.stet has the page's state, and the files that end in `_view`
 draw it.

@@ -20,7 +20,7 @@ task follow_window {
 pub view Chart() {
   var range = zoom.whole
 
-  live places = axes.places(session.dump.points.size, session.summary.spans)
+  live places = axes.places(session.dump.points.size, session.timeline.spans)
   live xs = @places.map(place => zoom.percent(place, @range))
   live scale = axes.scale(session.dump.points, session.limit)
 
@@ -54,7 +54,7 @@ view Plot(xs: [F64], scale: Scale) {
     for line in scale.lines() {
       <line class="grid" x2="100%" y1="{scale.y(line)}%" y2="{scale.y(line)}%"/>
     }
-    for stretch in session.summary.stretches key stretch.from {
+    for stretch in session.timeline.stretches key stretch.from {
       if stretch.state is :unknown(_) {
         <rect
           class="unknown"
@@ -67,7 +67,7 @@ view Plot(xs: [F64], scale: Scale) {
         <Curve stretch={stretch} xs={xs} scale={scale}/>
       }
     }
-    for span in session.summary.spans key span.from {
+    for span in session.timeline.spans key span.from {
       if axes.is_to_scale(span) { continue }
       <text class="break" x="{(xs[span.from] + xs[span.to]) / 2.0}%" y="100%" dy="-8">"?"</text>
     }
@@ -112,7 +112,7 @@ view Curve(stretch: Span, xs: [F64], scale: Scale) {
 view TimeAxis(xs: [F64]) {
   live ticks = axes.ticks(
     session.dump.points,
-    session.summary.spans,
+    session.timeline.spans,
     xs,
     if @window_width < 700 { 4 } else { 12 },
   )

@@ -1,9 +1,9 @@
 import ./dump_helpers { log_of }
-import ./report { Totals }
+import ./timeline { Totals }
 import ./spans { State }
 
 fn states(example: Example) -> List<State> {
-  report.build(log_of(example.bytes()).points, -180).stretches.map(stretch => stretch.state)
+  timeline.build(log_of(example.bytes()).points, -180).stretches.map(stretch => stretch.state)
 }
 
 test "the first example has an overwrite, a rollover, damage and a lost clock" {
@@ -14,7 +14,7 @@ test "the first example has an overwrite, a rollover, damage and a lost clock" {
 }
 
 test "the quiet night is twelve cold hours" {
-  expect report.build(log_of(Example.quiet_night.bytes()).points, -180).totals
+  expect timeline.build(log_of(Example.quiet_night.bytes()).points, -180).totals
     == Totals { warm: 0, cold: 720, unknown: 0, gaps: 0 }
 }
 
@@ -23,6 +23,6 @@ test "the clocks go back while the room is warm" {
 }
 
 test "the failing chip has no warm reading, but much that's unknown" {
-  totals = report.build(log_of(Example.failing_chip.bytes()).points, -180).totals
+  totals = timeline.build(log_of(Example.failing_chip.bytes()).points, -180).totals
   expect totals.warm == 0 and totals.unknown > 240
 }

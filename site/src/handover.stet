@@ -3,16 +3,17 @@ import ./decision { Allowance }
 import ./listing
 import ./log { Log }
 import ./record { ClockTime }
-import ./report { Report }
+import ./timeline { Timeline }
 import ./spell_listing { SpellRow }
 import ./stock
 import ./verdict
 import ./words { duration }
+import ./readings
 
 pub fn text(
   title: Str,
   dump: Log,
-  summary: Report,
+  timeline: Timeline,
   allowance: Allowance,
   came_in: ClockTime?,
   is_altered: Bool,
@@ -24,20 +25,20 @@ pub fn text(
 
   lines.extend([
     "",
-    "{verdict.headline(dump.points, summary)}.",
-    verdict.caveat(dump.points, summary),
+    "{verdict.headline(dump.points, timeline)}.",
+    verdict.caveat(dump.points, timeline),
   ])
   if verdict.ending(dump) is some(ending) { lines.push(ending) }
-  lines.push(decision.decide(dump.points, summary.limit, allowance, came_in).sentence)
-  if came_in is some(clock) { lines.push(stock.note(dump.points, summary.limit, clock)) }
+  lines.push(decision.decide(dump.points, timeline.limit, allowance, came_in).sentence)
+  if came_in is some(clock) { lines.push(stock.note(dump.points, timeline.limit, clock)) }
 
-  totals = summary.totals
+  totals = timeline.totals
   lines.extend([
     "",
     "Above the limit: {duration(totals.warm)}",
     "Unknown: {words.length(totals.unknown, totals.gaps)}",
     "Known cold: {duration(totals.cold)}",
-    "Warmest reading: {report.warmest(dump.points)?.temperature().map(words.degrees) else "None"}",
+    "Warmest reading: {readings.warmest(dump.points)?.temperature().map(words.degrees) else "None"}",
     "Records: {dump.points.size}, with {dump.damaged_count()} damaged",
   ])
 
@@ -45,7 +46,7 @@ pub fn text(
     lines.push("Period, by the logger’s clock: {listing.period(oldest, newest)}")
   }
 
-  rows = listing.stretch_rows(dump.points, summary)
+  rows = listing.stretch_rows(dump.points, timeline)
   if not rows.is_empty() {
     lines.extend(["", "Warm or unknown, from oldest to newest:"])
   }
@@ -56,7 +57,7 @@ pub fn text(
     )
   }
 
-  spell_rows = spell_listing.rows(dump.points, summary.limit, allowance, came_in)
+  spell_rows = spell_listing.rows(dump.points, timeline.limit, allowance, came_in)
   if not spell_rows.is_empty() { lines.extend(["", "Spells, from oldest to newest:"]) }
   for row in spell_rows { lines.push(spell_line(row)) }
 

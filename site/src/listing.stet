@@ -4,7 +4,7 @@ import ./hex
 import ./meaning
 import ./readings { Point }
 import ./record { slot_size }
-import ./report { Report }
+import ./timeline { Timeline }
 import ./spans { Cause, Span }
 import ./words
 
@@ -24,8 +24,8 @@ pub StretchRow is fields.Fields
 // What a row is about. A reading only has a row of its own if no warm stretch holds it.
 type Subject = stretch(Span) | reading(index: Size)
 
-pub fn stretch_rows(points: [Point], summary: Report) -> List<StretchRow> {
-  spec listed = subjects(points, summary)
+pub fn stretch_rows(points: [Point], timeline: Timeline) -> List<StretchRow> {
+  spec listed = subjects(points, timeline)
   claim result.size == listed.size
   claim every i, row in result {
     row.number == i + 1 and match listed[i] {
@@ -36,10 +36,10 @@ pub fn stretch_rows(points: [Point], summary: Report) -> List<StretchRow> {
 
   // Every reading above the limit is in a warm row: its own, or its stretch's.
   claim every index, point in points {
-    if spans.is_above(point, summary.limit) {
+    if spans.is_above(point, timeline.limit) {
       any row in result {
         row.is_warm
-          and (row.position == point.position or any stretch in summary.stretches {
+          and (row.position == point.position or any stretch in timeline.stretches {
             stretch.from <= index <= stretch.to and stands_for(row, stretch, points)
           })
       }
@@ -47,7 +47,7 @@ pub fn stretch_rows(points: [Point], summary: Report) -> List<StretchRow> {
   }
 
   var rows = List<StretchRow>()
-  for subject in subjects(points, summary) {
+  for subject in subjects(points, timeline) {
     rows.push(match subject {
       :stretch(stretch) => stretch_row(rows.size + 1, stretch, points)
       :reading(index) => reading_row(rows.size + 1, points[index])
@@ -58,25 +58,25 @@ pub fn stretch_rows(points: [Point], summary: Report) -> List<StretchRow> {
 }
 
 // Every stretch that isn't known to be cold, and every lone warm reading, from oldest to newest.
-fn subjects(points: [Point], summary: Report) -> List<Subject> {
+fn subjects(points: [Point], timeline: Timeline) -> List<Subject> {
   claim every subject in result {
     match subject {
-      :stretch(stretch) => summary.stretches.has(stretch) and stretch.state != :cold
-      :reading(index) => index < points.size and is_lone(index, points, summary)
+      :stretch(stretch) => timeline.stretches.has(stretch) and stretch.state != :cold
+      :reading(index) => index < points.size and is_lone(index, points, timeline)
     }
   }
 
-  claim every stretch in summary.stretches {
+  claim every stretch in timeline.stretches {
     stretch.state == :cold or result.has(:stretch(stretch))
   }
 
   claim every index in 0..points.size {
-    if is_lone(index, points, summary) { result.has(:reading(index)) }
+    if is_lone(index, points, timeline) { result.has(:reading(index)) }
   }
 
   claim result.size
-    == summary.stretches.count(stretch => stretch.state != :cold)
-      + range_list(0, points.size).count(index => is_lone(index, points, summary))
+    == timeline.stretches.count(stretch => stretch.state != :cold)
+      + range_list(0, points.size).count(index => is_lone(index, points, timeline))
 
   // A reading comes after a stretch that holds it or leads up to it, and before one that it begins.
   claim every i in 1..result.size {
@@ -88,25 +88,25 @@ fn subjects(points: [Point], summary: Report) -> List<Subject> {
     }
   }
 
-  stretches = summary.stretches.filter(stretch => stretch.state != :cold)
+  stretches = timeline.stretches.filter(stretch => stretch.state != :cold)
   var found = stretches.map(stretch => Subject.stretch(stretch))
   for index in 0..points.size {
-    if is_lone(index, points, summary) { found.push(:reading(index)) }
+    if is_lone(index, points, timeline) { found.push(:reading(index)) }
   }
 
   found.sorted_by(place)
 }
 
-fn is_lone(index: Size, points: [Point], summary: Report) -> Bool {
+fn is_lone(index: Size, points: [Point], timeline: Timeline) -> Bool {
   require index < points.size
   claim result
-    == (spans.is_above(points[index], summary.limit) and every stretch in summary.stretches {
+    == (spans.is_above(points[index], timeline.limit) and every stretch in timeline.stretches {
       if stretch.state == :warm { index < stretch.from or stretch.to < index }
     })
 
   points[index].temperature() is some(temperature)
-    and temperature > summary.limit
-    and not summary.stretches.any(
+    and temperature > timeline.limit
+    and not timeline.stretches.any(
       stretch => stretch.from <= index <= stretch.to and stretch.state == :warm
     )
 }
@@ -124,7 +124,7 @@ fn stretch_row(number: Int, stretch: Span, points: [Point]) -> StretchRow {
     :cold => panic("a cold stretch isn't listed")
     :unknown(cause) => ("Unknown: {describe(cause)}", culprit(inside, cause))
     :warm => {
-      peak = report.warmest(inside) else panic("a warm stretch has readings")
+      peak = readings.warmest(inside) else panic("a warm stretch has readings")
       ("Warm: up to {words.degrees(peak.temperature() else never)}", peak)
     }
   }

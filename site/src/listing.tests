@@ -3,7 +3,7 @@ import ./record { Slot }
 
 fn listed(slots: [Slot]) -> List<Text> {
   points = points_of(slots)
-  stretch_rows(points, report.build(points, -180))
+  stretch_rows(points, timeline.build(points, -180))
     .map(row => "{row.finding} | {row.period} | {row.length} | {row.address}")
 }
 

@@ -6,7 +6,7 @@ import ./dump_helpers {
 }
 import ./logger { Logger }
 import ./record { Counter }
-import ./report
+import ./timeline
 import ./spells
 import ./verdict
 import ./words
@@ -208,8 +208,8 @@ test "a damaged memory never gives a wrong temperature or length, or calls warm 
       }
     }
 
-    summary = report.build(log.points, limit)
-    for span in summary.spans {
+    timeline = timeline.build(log.points, limit)
+    for span in timeline.spans {
       if span.gaps > 0 { continue }
       (from, to) = (number[span.from] else panic("damaged"), number[span.to] else panic("damaged"))
 
@@ -223,7 +223,7 @@ test "a damaged memory never gives a wrong temperature or length, or calls warm 
       expect (span.state == :cold) == (max(facts[from].temperature, facts[to].temperature) <= limit)
     }
 
-    if verdict.finding(log.points, summary) == :cold {
+    if verdict.finding(log.points, timeline) == :cold {
       known = number.filter_map(it => it)
       expect facts[known[0]..=known[known.size - 1]].all(
         fact => fact.temperature <= limit and not fact.is_restart
@@ -248,7 +248,7 @@ test "with a flat battery, every length that's given is the time that really pas
   (written, facts) = run(slot_count, counter, steps)
   log = log_of(harmed(written, facts, harms))
   number = numbers(log, facts)
-  for span in report.build(log.points, -180).spans {
+  for span in timeline.build(log.points, -180).spans {
     if span.gaps > 0 { continue }
     (from, to) = (number[span.from] else panic("damaged"), number[span.to] else panic("damaged"))
     expect span.minutes == facts[to].minute - facts[from].minute
@@ -337,7 +337,7 @@ test "however a memory is cut or damaged, its report gives the time of the last 
   log = log_of(harmed(written, facts, harms))
   last_written =
     facts.map(fact => record.decode(fact.bytes)).last_where(slot => log.slots.has(slot))
-  said = handover.text("", log, report.build(log.points, -180), 30, none, false)
+  said = handover.text("", log, timeline.build(log.points, -180), 30, none, false)
   time =
     said.cut_text("The last readable record is from ").1.map(rest => Text(rest.cut_text(", by").0))
   expect time == last_written?.record().map(found => words.moment(found.clock))
@@ -356,14 +356,14 @@ test "a cold night that fits in the memory gets the all-clear, for all of its le
 
   (memory, facts) = run(40, counter, steps)
   log = log_of(memory)
-  summary = report.build(log.points, -180)
-  expect verdict.finding(log.points, summary) == :cold
-  expect summary.totals.cold == facts[facts.size - 1].minute
+  timeline = timeline.build(log.points, -180)
+  expect verdict.finding(log.points, timeline) == :cold
+  expect timeline.totals.cold == facts[facts.size - 1].minute
 }
 
 // Tries the page's experiment on each record of a memory whose counters are all close together.
 fn expect_no_gain_from_damage(log: Log, limit: Int) {
-  before = report.build(log.points, limit).totals
+  before = timeline.build(log.points, limit).totals
   for point in log.points {
     if point.slot is not :intact(_) { continue }
     damaged = experiment.with_damage(log, point.position) catch refusal {
@@ -372,7 +372,7 @@ fn expect_no_gain_from_damage(log: Log, limit: Int) {
       continue
     }
 
-    after = report.build(damaged.points, limit).totals
+    after = timeline.build(damaged.points, limit).totals
     expect damaged.slots[point.position] == :damaged(:failed_check)
     expect after.cold <= before.cold and after.warm <= before.warm
   }
@@ -419,7 +419,7 @@ test "a slot that's stuck amid a memory of any size costs just what a wrong byte
   damaged = ring.log()
   expect stuck.points.map(point => (point.position, point.reading))
     == damaged.points.map(point => (point.position, point.reading))
-  expect report.build(stuck.points, -180) == report.build(damaged.points, -180)
+  expect timeline.build(stuck.points, -180) == timeline.build(damaged.points, -180)
 }
 
 test "damage to the last record doesn't hide a blanked slot before it" {
@@ -429,7 +429,7 @@ test "damage to the last record doesn't hide a blanked slot before it" {
     run(8, 0, [cut, sample, sample, cut, sample, cut, cut, cut, :door(1, 0, false)])
   memory = harmed(written, facts, [:swapped(1, 6), :blanked(6), :wrong_byte(7, 5, 0x10)])
   log = log_of(memory)
-  expect log.slots[6] == :damaged(:blanked) and report.build(log.points, -140).totals.cold == 0
+  expect log.slots[6] == :damaged(:blanked) and timeline.build(log.points, -140).totals.cold == 0
 }
 
 test "a wrong byte in unused memory doesn't make lost records of the slots before it" (
@@ -452,8 +452,8 @@ test "the largest memory is read, with a rollover in it" {
   expect log.rollover()?.position == 3096 - 2048
 
   // The oldest eight changes have lost their full reading.
-  expect report.build(log.points, -180).totals
-    == report.Totals { warm: 0, cold: 2039 * 5, unknown: 8 * 5, gaps: 0 }
+  expect timeline.build(log.points, -180).totals
+    == timeline.Totals { warm: 0, cold: 2039 * 5, unknown: 8 * 5, gaps: 0 }
 }
 
 test "a dump that stops partway through a record ends with damage" {
@@ -472,8 +472,8 @@ test "a dump that's pasted twice has no record that can be placed" {
 test "the largest memory is read when all of it is damaged" {
   log = log_of(List.filled(2048 * 8, u8(0)))
   expect log.points.size == 2048 and log.damaged_count() == 2048
-  expect report.build(log.points, -180).totals
-    == report.Totals { warm: 0, cold: 0, unknown: 0, gaps: 1 }
+  expect timeline.build(log.points, -180).totals
+    == timeline.Totals { warm: 0, cold: 0, unknown: 0, gaps: 1 }
 }
 
 test "blanking the warm end of a log doesn't earn it the all-clear" {
@@ -490,5 +490,5 @@ test "blanking the warm end of a log doesn't earn it the all-clear" {
   start = warm_sample % slot_count * 8
   memory[start..start + 8].fill(0xFF)
   log = log_of(memory)
-  expect verdict.finding(log.points, report.build(log.points, -180)) == :uncertain
+  expect verdict.finding(log.points, timeline.build(log.points, -180)) == :uncertain
 }

@@ -6,7 +6,7 @@ import ./session
 import ./stock
 
 pub view Events(xs: [F64]) {
-  live found = marks.find(session.dump.points, session.summary.spans)
+  live found = marks.find(session.dump.points, session.timeline.spans)
 
   <div class="events" aria-hidden="true">
     for i, mark in @found key i {

@@ -134,3 +134,18 @@ fn next_reading(previous: Point?, slot: Slot, index: Size) -> Reading {
     :lost(loss) => :lost(loss)
   }
 }
+
+// The point that has the highest known temperature.
+pub fn warmest(points: [Point]) -> Point? {
+  claim every point in points {
+    if point.temperature() is some(temperature) {
+      result?.temperature() is some(highest) and temperature <= highest
+    }
+  }
+
+  claim if result is some(found) { points.has(found) and found.temperature() is not none }
+
+  points
+    .filter(point => point.temperature() is not none)
+    .max_by(point => point.temperature() else 0)
+}

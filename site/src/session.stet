@@ -4,7 +4,8 @@ import ./examples { Example }
 import ./experiment
 import ./log { Log }
 import ./record { ClockTime, SensorValue }
-import ./report
+import ./timeline
+import ./readings
 
 pub type Source = example(Example) | own(name: Text)
 
@@ -37,7 +38,7 @@ pub var selected: Size = first_choice(@dump)
 
 pub live selected_index = @dump.index_of(@selected)
 pub live points_by_position = @dump.points_by_position()
-pub live summary = report.build(@dump.points, @limit)
+pub live timeline = timeline.build(@dump.points, @limit)
 
 pub live title: Text = match @source {
   :example(example) => "Example: {example.title}"
@@ -94,7 +95,7 @@ pub fn undo_damage() {
 }
 
 fn first_choice(opened: Log) -> Size {
-  report.warmest(opened.points)?.position else opened.points.first()?.position else 0
+  readings.warmest(opened.points)?.position else opened.points.first()?.position else 0
 }
 
 fn read_example(example: Example) -> Log {

@@ -35,7 +35,7 @@ pub view CopyHexButton() {
 
 fn report_text() -> Text {
   handover.text(
-    session.title, session.dump, session.summary, session.allowance, session.came_in,
+    session.title, session.dump, session.timeline, session.allowance, session.came_in,
     session.is_altered,
   )
 }

@@ -5,7 +5,7 @@ import ./hex
 import ./listing
 import ./readings { Point }
 import ./record { ClockTime, slot_size }
-import ./report
+import ./timeline
 import ./spells { Spell }
 import ./stock
 import ./words
@@ -66,7 +66,7 @@ fn row_for(
 
 // On a tie, this is the oldest.
 fn warmest_above(points: [Point], limit: Int) -> Point? {
-  peak = try report.warmest(points)
+  peak = try readings.warmest(points)
   if peak.temperature() is some(temperature) and temperature > limit { peak } else { none }
 }
 

@@ -10,7 +10,7 @@ fn listed(
   came_in: ClockTime? = none,
 ) -> List<Text> {
   dump = built.log()
-  said = handover.text("", dump, report.build(dump.points, limit), allowance, came_in, false)
+  said = handover.text("", dump, timeline.build(dump.points, limit), allowance, came_in, false)
   list = said.cut_text("\n\nSpells, from oldest to newest:\n").1 else return []
   expect not list.is_blank()
   list.lines().map(line => Text(line))

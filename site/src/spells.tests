@@ -1,6 +1,6 @@
 import ./helpers { broken, intact, points_of }
 import ./record { Event, Slot }
-import ./report
+import ./timeline
 import ./step_helpers { Step, every_short_log, slots_after }
 
 const cold = Event.full(-200)
@@ -69,11 +69,11 @@ test "the opening changes are left out only if they run straight into a full rea
   expect spells_in(slots_of([steady, steady]) + [intact(3, 1015, cold)]) == [spell(0, 2, 0, none)]
 }
 
-// The rules in the owner's words, worked slowly from the report's stretches.
+// The rules in the owner's words, worked slowly from the timeline's stretches.
 fn slow_spells(points: [Point], limit: Int) -> List<Spell> {
   if points.is_empty() { return [] }
-  summary = report.build(points, limit)
-  start = if summary.stretches.first() is some(opening)
+  timeline = timeline.build(points, limit)
+  start = if timeline.stretches.first() is some(opening)
       and opening.state == :unknown(:lost(:no_start))
       and points[opening.to].slot.record()?.event is some(:full(_)) {
     opening.to
@@ -91,7 +91,7 @@ fn slow_spells(points: [Point], limit: Int) -> List<Spell> {
 
   var found = List<Spell>()
   for (from, to) in ends {
-    parts = summary.spans.filter(span => from <= span.from < to)
+    parts = timeline.spans.filter(span => from <= span.from < to)
     has_cold_ends = colds.has(from) and colds.has(to)
     if has_cold_ends and parts.all(span => span.state == :cold) { continue }
 
@@ -129,7 +129,7 @@ test "each warm or unknown span that's judged is in one spell, and no cold one i
 ) {
   points = points_of(slots_after(steps))
   found = find(points, -180)
-  for span in report.build(points, -180).spans {
+  for span in timeline.build(points, -180).spans {
     is_wanted = span.from >= first_judged(points) and span.state != :cold
     expect found.count(it => it.from < span.to and span.from < it.to) == Int(is_wanted)
     expect found.count(it => it.from <= span.from and span.to <= it.to) == Int(is_wanted)

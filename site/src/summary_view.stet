@@ -3,17 +3,18 @@
 import icons { Icon }
 import ./decision { Judgment }
 import ./record { SensorValue }
-import ./report
+import ./timeline
 import ./session
 import ./share_view { ReportButtons }
 import ./stock
 import ./verdict
 import ./words { degrees, duration }
+import ./readings
 
 pub view Summary() {
   live points = session.dump.points
-  live finding = verdict.finding(@points, session.summary)
-  live headline = unbroken(verdict.headline(@points, session.summary))
+  live finding = verdict.finding(@points, session.timeline)
+  live headline = unbroken(verdict.headline(@points, session.timeline))
 
   <section class="panel summary is-{@finding.name}" aria-label="Summary">
     <header>
@@ -25,7 +26,7 @@ pub view Summary() {
           }
         </p>
         <h2 id="headline">{@headline}</h2>
-        <p id="caveat">{verdict.caveat(@points, session.summary)}</p>
+        <p id="caveat">{verdict.caveat(@points, session.timeline)}</p>
         if verdict.ending(session.dump) is some(ending) { <p id="ending">{ending}</p> }
       </hgroup>
       <div class="settings">
@@ -69,8 +70,8 @@ pub view JudgmentIcon(judgment: Judgment?) {
 }
 
 view Figures() {
-  live totals = session.summary.totals
-  live warmest = report.warmest(session.dump.points)
+  live totals = session.timeline.totals
+  live warmest = readings.warmest(session.dump.points)
 
   <dl class="figures">
     <div>

@@ -38,7 +38,7 @@ pub view Tables() {
 }
 
 view Stretches() {
-  live rows = listing.stretch_rows(session.dump.points, session.summary)
+  live rows = listing.stretch_rows(session.dump.points, session.timeline)
   live columns = [
     column("finding", "Stretch", sortable: false),
     column("period", "By the logger’s clock", sortable: false),
@@ -51,7 +51,7 @@ view Stretches() {
     table={@table}
     label="Warm or unknown stretches"
     empty={
-      if session.summary.stretches.is_empty() {
+      if session.timeline.stretches.is_empty() {
         "There are too few records to make a stretch."
       } else {
         "No stretch is warm or unknown."

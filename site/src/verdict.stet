@@ -1,7 +1,7 @@
-// The report's conclusion, in sentences.
+// What the timeline comes to, in sentences: the headline, and the lines under it.
 import ./log { Log }
 import ./readings { Point }
-import ./report { Report, Totals }
+import ./timeline { Timeline, Totals }
 import ./spans
 import ./words { degrees, duration }
 
@@ -10,74 +10,74 @@ part proofs/verdict
 pub type Finding = warm | uncertain | cold
 
 // The page only gives the all-clear if every moment of the log is known to be within the limit.
-pub fn finding(points: [Point], summary: Report) -> Finding {
-  claim (result == :warm) == any point in points { spans.is_above(point, summary.limit) }
+pub fn finding(points: [Point], timeline: Timeline) -> Finding {
+  claim (result == :warm) == any point in points { spans.is_above(point, timeline.limit) }
   claim (result == :cold)
     == (result != :warm
-      and summary.totals.cold > 0
-      and every stretch in summary.stretches { stretch.state == :cold })
+      and timeline.totals.cold > 0
+      and every stretch in timeline.stretches { stretch.state == :cold })
 
-  if points.any(point => point.temperature() is some(value) and value > summary.limit) {
+  if points.any(point => point.temperature() is some(value) and value > timeline.limit) {
     return :warm
   }
 
-  is_all_cold = summary.stretches.all(stretch => stretch.state == :cold)
-  if is_all_cold and summary.totals.cold > 0 { :cold } else { :uncertain }
+  is_all_cold = timeline.stretches.all(stretch => stretch.state == :cold)
+  if is_all_cold and timeline.totals.cold > 0 { :cold } else { :uncertain }
 }
 
-pub fn headline(points: [Point], summary: Report) -> Text {
-  spec found = finding(points, summary)
+pub fn headline(points: [Point], timeline: Timeline) -> Text {
+  spec found = finding(points, timeline)
   spec has_temperature = any point in points { point.reading is :known(_, _) }
-  claim if found == :warm and summary.totals.warm > 0 {
-    result == "Above {degrees(summary.limit)} for {duration(summary.totals.warm)}"
+  claim if found == :warm and timeline.totals.warm > 0 {
+    result == "Above {degrees(timeline.limit)} for {duration(timeline.totals.warm)}"
   }
 
-  claim if found == :warm and summary.totals.warm <= 0 {
-    result == "Above {degrees(summary.limit)} for a time that can’t be measured"
+  claim if found == :warm and timeline.totals.warm <= 0 {
+    result == "Above {degrees(timeline.limit)} for a time that can’t be measured"
   }
 
   claim if found == :cold {
-    result == "At or below {degrees(summary.limit)} for all {duration(summary.totals.cold)}"
+    result == "At or below {degrees(timeline.limit)} for all {duration(timeline.totals.cold)}"
   }
 
   claim if found == :uncertain and has_temperature {
-    result == "No reading above {degrees(summary.limit)}, but the log is incomplete"
+    result == "No reading above {degrees(timeline.limit)}, but the log is incomplete"
   }
 
   claim if found == :uncertain and not has_temperature {
     result == "No temperature can be recovered"
   }
 
-  limit = degrees(summary.limit)
-  match finding(points, summary) {
-    :warm if summary.totals.warm > 0 => "Above {limit} for {duration(summary.totals.warm)}"
+  limit = degrees(timeline.limit)
+  match finding(points, timeline) {
+    :warm if timeline.totals.warm > 0 => "Above {limit} for {duration(timeline.totals.warm)}"
     :warm => "Above {limit} for a time that can’t be measured"
-    :cold => "At or below {limit} for all {duration(summary.totals.cold)}"
-    :uncertain if report.warmest(points) is none => "No temperature can be recovered"
+    :cold => "At or below {limit} for all {duration(timeline.totals.cold)}"
+    :uncertain if readings.warmest(points) is none => "No temperature can be recovered"
     :uncertain => "No reading above {limit}, but the log is incomplete"
   }
 }
 
-pub fn caveat(points: [Point], summary: Report) -> Text {
+pub fn caveat(points: [Point], timeline: Timeline) -> Text {
   spec is_all_damaged = every point in points { point.slot is :damaged(_) }
-  spec has_unknown = any stretch in summary.stretches { stretch.state is :unknown(_) }
+  spec has_unknown = any stretch in timeline.stretches { stretch.state is :unknown(_) }
   claim (result == "The memory is blank.") == (points.size == 0)
   claim result.starts_with("Every record is damaged.") == (points.size > 0 and is_all_damaged)
   claim if has_unknown and not is_all_damaged {
     result
-      == "The temperature is unknown for {unknown_time(summary.totals)}. The room may have been warm then."
+      == "The temperature is unknown for {unknown_time(timeline.totals)}. The room may have been warm then."
   }
 
   claim result.starts_with("Every minute")
-    == (not is_all_damaged and not has_unknown and summary.totals.cold + summary.totals.warm != 0)
+    == (not is_all_damaged and not has_unknown and timeline.totals.cold + timeline.totals.warm != 0)
 
   if points.is_empty() {
     "The memory is blank."
   } else if points.all(point => point.slot is :damaged(_)) {
     "Every record is damaged. Check that the dump begins at its first byte, and was pasted once."
-  } else if summary.stretches.any(stretch => stretch.state is :unknown(_)) {
-    "The temperature is unknown for {unknown_time(summary.totals)}. The room may have been warm then."
-  } else if summary.totals.cold + summary.totals.warm == 0 {
+  } else if timeline.stretches.any(stretch => stretch.state is :unknown(_)) {
+    "The temperature is unknown for {unknown_time(timeline.totals)}. The room may have been warm then."
+  } else if timeline.totals.cold + timeline.totals.warm == 0 {
     "There are too few records to measure any time."
   } else {
     "Every minute from the oldest record to the newest is accounted for."
@@ -131,13 +131,13 @@ spec fn minutes_in(points: [Point]) -> Int {
 
 // The all-clear is given just when it's earned, and is for the whole length of the log.
 pub proof fn all_clear_is_exact(points: [Point], limit: Int) {
-  claim if report.build(points, limit) returns summary {
-    (finding(points, summary) == :cold)
+  claim if timeline.build(points, limit) returns timeline {
+    (finding(points, timeline) == :cold)
       == (is_complete(points) and every point in points { not spans.is_above(point, limit) })
   }
 
-  claim if report.build(points, limit) returns summary {
-    if finding(points, summary) == :cold { summary.totals.cold == minutes_in(points) }
+  claim if timeline.build(points, limit) returns timeline {
+    if finding(points, timeline) == :cold { timeline.totals.cold == minutes_in(points) }
   }
 }
 
@@ -149,32 +149,32 @@ pub proof fn nobody_is_falsely_reassured(dump: Log, limit: Int, position: Size) 
   spec slot = dump.slots[position]
 
   // A full reading that's above the limit makes the headline, wherever it lies.
-  claim if report.build(dump.points, limit) returns summary
-      and headline(dump.points, summary) returns said {
+  claim if timeline.build(dump.points, limit) returns timeline
+      and headline(dump.points, timeline) returns said {
     if slot is :intact(found) and found.event is :full(temperature) and temperature > limit {
       said.starts_with("Above")
     }
   }
 
   // Damage or a restart anywhere in the memory withholds the all-clear.
-  claim if report.build(dump.points, limit) returns summary
-      and headline(dump.points, summary) returns said {
+  claim if timeline.build(dump.points, limit) returns timeline
+      and headline(dump.points, timeline) returns said {
     if slot is :damaged(_) or slot.record()?.event is some(:restart(_)) {
       not said.starts_with("At or below")
     }
   }
 
   // Damage always brings a warning.
-  claim if report.build(dump.points, limit) returns summary
-      and caveat(dump.points, summary) returns said {
+  claim if timeline.build(dump.points, limit) returns timeline
+      and caveat(dump.points, timeline) returns said {
     if slot is :damaged(_) {
       said.ends_with("The room may have been warm then.")
         or said.starts_with("Every record is damaged.")
     }
   }
 
-  if report.build(dump.points, limit) returns summary and slot is :damaged(_) {
-    damage_is_unknown(dump, summary, position)
+  if timeline.build(dump.points, limit) returns timeline and slot is :damaged(_) {
+    damage_is_unknown(dump, timeline, position)
   }
 }
 
@@ -183,8 +183,8 @@ pub proof fn nobody_is_falsely_reassured(dump: Log, limit: Int, position: Size) 
 pub proof fn all_clear_has_no_hole(dump: Log, limit: Int, hole: Size, written: Size) {
   require hole < written < dump.slots.size
   require dump.slots[hole] is not :intact(_) and dump.slots[written] != :erased
-  claim if report.build(dump.points, limit) returns summary
-      and headline(dump.points, summary) returns said {
+  claim if timeline.build(dump.points, limit) returns timeline
+      and headline(dump.points, timeline) returns said {
     not said.starts_with("At or below")
   }
 

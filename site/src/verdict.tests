@@ -3,8 +3,8 @@ import ./record { Slot }
 
 fn said(slots: [Slot]) -> (Text, Text) {
   points = points_of(slots)
-  summary = report.build(points, -180)
-  (headline(points, summary), caveat(points, summary))
+  timeline = timeline.build(points, -180)
+  (headline(points, timeline), caveat(points, timeline))
 }
 
 test "a log that's all known and cold gets the all-clear" {

@@ -1,5 +1,5 @@
 // What happens to `is_made_of` when build takes one more span.
-part of report
+part of timeline
 
 proof fn earlier_stretch_is_kept(stretch: Span, parts: [Span], span: Span) {
   require is_made_of(stretch, parts) and stretch.to <= span.from

@@ -30,8 +30,8 @@ test "the limit moves time between warm and cold, and never touches unknown time
 }
 
 test "the warmest point is the warmest that's known" {
-  expect warmest(mixed_points())?.position == 4
-  expect warmest(mixed_points()[5..7]) is none
+  expect readings.warmest(mixed_points())?.position == 4
+  expect readings.warmest(mixed_points()[5..7]) is none
 }
 
 expect build([], -180).totals == Totals { warm: 0, cold: 0, unknown: 0, gaps: 0 }

@@ -1,15 +1,15 @@
-// Adds the spans up into what the supervisor needs to know.
+// The log's time, judged against a limit: its spans, the stretches that they make, and the totals.
 import ./readings { Point, is_next }
 import ./spans { Span, covers, is_explained, is_judged_fairly, is_timed_fairly }
 
-part proofs/report
+part proofs/timeline
 
 pub data Totals { warm: Int, cold: Int, unknown: Int, gaps: Int }
 
 // A stretch is a run of neighboring spans that are in the same state.
-pub data Report { limit: Int, spans: List<Span>, stretches: List<Span>, totals: Totals }
+pub data Timeline { limit: Int, spans: List<Span>, stretches: List<Span>, totals: Totals }
 
-pub fn build(points: [Point], limit: Int) -> Report {
+pub fn build(points: [Point], limit: Int) -> Timeline {
   claim result.limit == limit
   claim covers(result.spans, points.size) and covers(result.stretches, points.size)
   claim every span in result.spans { is_judged_fairly(span, points, limit) }
@@ -61,7 +61,7 @@ pub fn build(points: [Point], limit: Int) -> Report {
     }
   }
 
-  Report { limit, spans: judged, stretches, totals: totals_of(judged) }
+  Timeline { limit, spans: judged, stretches, totals: totals_of(judged) }
 }
 
 fn extend(edit stretches: List<Span>, span: Span) {
@@ -148,19 +148,4 @@ fn cold_minutes(span: Span) -> Int {
 
 fn unknown_minutes(span: Span) -> Int {
   if span.state is :unknown(_) { span.minutes } else { 0 }
-}
-
-// The point that has the highest known temperature.
-pub fn warmest(points: [Point]) -> Point? {
-  claim every point in points {
-    if point.temperature() is some(temperature) {
-      result?.temperature() is some(highest) and temperature <= highest
-    }
-  }
-
-  claim if result is some(found) { points.has(found) and found.temperature() is not none }
-
-  points
-    .filter(point => point.temperature() is not none)
-    .max_by(point => point.temperature() else 0)
 }
