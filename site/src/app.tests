@@ -3,7 +3,7 @@ import ./dump_helpers { evening }
 import ./hex
 import ./logger { Logger }
 import ./page_helpers {
-  allow, answer, decided, open_short_night, open_dump, paste_dump, report_lines, short_night,
+  allow, answer, decided, open_dump, open_short_night, paste_dump, report_lines, short_night,
 }
 
 with test_tabs

@@ -1,6 +1,6 @@
 import test_tabs { BoundingBox, BrowserTab, css }
 import ./dump_helpers { at, evening }
-import ./page_helpers { allow, open_short_night, open_dump }
+import ./page_helpers { allow, open_dump, open_short_night }
 
 with test_tabs
 

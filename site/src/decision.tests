@@ -1,5 +1,5 @@
-import ./examples { Example }
 import ./dump_helpers { TestDump, at, dump_of, evening, on_25_october, starting_at, two_spells }
+import ./examples { Example }
 
 fn said(
   dump: TestDump,

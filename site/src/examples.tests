@@ -1,6 +1,6 @@
 import ./dump_helpers { log_of }
-import ./timeline { Totals }
 import ./spans { State }
+import ./timeline { Totals }
 
 fn states(example: Example) -> List<State> {
   timeline.build(log_of(example.bytes()).points, -180).stretches.map(stretch => stretch.state)

@@ -1,11 +1,12 @@
-// The rows of the page's two tables.
+// The rows of the tables "Warm or unknown" and "Every record". Those of "Spells" come from
+// spell_listing.stet.
 import fields
 import ./hex
 import ./meaning
 import ./readings { Point }
 import ./record { slot_size }
-import ./timeline { Timeline }
 import ./spans { Cause, Span }
+import ./timeline { Timeline }
 import ./words
 
 // `position` is the slot that best shows why the row is listed.

@@ -1,13 +1,13 @@
 import ./decision
-import ./experiment
-import ./handover
 import ./dump_helpers {
   TestDump, cold_records, cold_ring, dump_of, full_reading, log_of, with_wrong_check,
 }
+import ./experiment
 import ./logger { Logger }
 import ./record { Counter }
-import ./timeline
+import ./report
 import ./spells
+import ./timeline
 import ./verdict
 import ./words
 
@@ -337,7 +337,7 @@ test "however a memory is cut or damaged, its report gives the time of the last 
   log = log_of(harmed(written, facts, harms))
   last_written =
     facts.map(fact => record.decode(fact.bytes)).last_where(slot => log.slots.has(slot))
-  said = handover.text("", log, timeline.build(log.points, -180), 30, none, false)
+  said = report.text("", log, timeline.build(log.points, -180), 30, none, false)
   time =
     said.cut_text("The last readable record is from ").1.map(rest => Text(rest.cut_text(", by").0))
   expect time == last_written?.record().map(found => words.moment(found.clock))

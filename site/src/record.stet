@@ -60,7 +60,7 @@ pub fn Slot.record(self) -> Record? {
 
 // Reads one slot's bytes. Only the last slot of a dump can have too few.
 pub fn decode(bytes: [u8]) -> Slot {
-  claim every found: Record { (result == :intact(found)) == spells(bytes, found) }
+  claim every found: Record { (result == :intact(found)) == encodes(bytes, found) }
 
   // Only blank memory is left out of the sequence. Anything else is a record or is damage.
   claim (result == :erased) == every byte in bytes { byte == 0xFF }
@@ -81,8 +81,8 @@ pub fn was_written(bytes: [u8]) -> Bool {
   bytes.count(byte => byte != 0xFF) > 1
 }
 
-// The format, as README.md gives it.
-spec fn spells(bytes: [u8], found: Record) -> Bool {
+// Whether these bytes hold this record, in the format that README.md gives.
+spec fn encodes(bytes: [u8], found: Record) -> Bool {
   if bytes.size != 8 { return false }
   (kind, high, low) = (bytes[0] / 16, Int(bytes[5]), Int(bytes[6]))
   found.counter == bytes[0] % 16 * 256 + bytes[1]

@@ -3,9 +3,9 @@ import ./decision { Allowance }
 import ./examples { Example }
 import ./experiment
 import ./log { Log }
+import ./readings
 import ./record { ClockTime, SensorValue }
 import ./timeline
-import ./readings
 
 pub type Source = example(Example) | own(name: Text)
 

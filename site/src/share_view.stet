@@ -2,8 +2,8 @@
 import browser
 import icons { Icon }
 import widgets/toasts
-import ./handover
 import ./hex
+import ./report
 import ./session
 
 pub view ReportButtons() {
@@ -34,7 +34,7 @@ pub view CopyHexButton() {
 }
 
 fn report_text() -> Text {
-  handover.text(
+  report.text(
     session.title, session.dump, session.timeline, session.allowance, session.came_in,
     session.is_altered,
   )

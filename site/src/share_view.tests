@@ -1,6 +1,6 @@
 import test_tabs { css, wait }
 import ./page_helpers {
-  allow, open_rough_night, open_short_night, open_dump, report_lines, short_night, warm_ending,
+  allow, open_dump, open_rough_night, open_short_night, report_lines, short_night, warm_ending,
 }
 
 with test_tabs

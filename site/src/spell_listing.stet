@@ -5,10 +5,8 @@ import ./hex
 import ./listing
 import ./readings { Point }
 import ./record { ClockTime, slot_size }
-import ./timeline
 import ./spells { Spell }
 import ./stock
-import ./words
 
 // `at_most` is none if there's no upper bound, and `warmest` if no reading is above the limit.
 pub data SpellRow {

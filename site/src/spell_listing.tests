@@ -1,6 +1,7 @@
-import ./examples { Example }
-import ./handover
 import ./dump_helpers { TestDump, at, dump_of, evening, full_reading, two_spells }
+import ./examples { Example }
+import ./report
+import ./timeline
 
 // The lines that follow the heading of the report's list of spells.
 fn listed(
@@ -10,7 +11,7 @@ fn listed(
   came_in: ClockTime? = none,
 ) -> List<Text> {
   dump = built.log()
-  said = handover.text("", dump, timeline.build(dump.points, limit), allowance, came_in, false)
+  said = report.text("", dump, timeline.build(dump.points, limit), allowance, came_in, false)
   list = said.cut_text("\n\nSpells, from oldest to newest:\n").1 else return []
   expect not list.is_blank()
   list.lines().map(line => Text(line))

@@ -1,7 +1,7 @@
 import ./helpers { broken, intact, points_of }
 import ./record { Event, Slot }
-import ./timeline
 import ./step_helpers { Step, every_short_log, slots_after }
+import ./timeline
 
 const cold = Event.full(-200)
 const warm = Event.full(-100)
@@ -69,7 +69,7 @@ test "the opening changes are left out only if they run straight into a full rea
   expect spells_in(slots_of([steady, steady]) + [intact(3, 1015, cold)]) == [spell(0, 2, 0, none)]
 }
 
-// The rules in the owner's words, worked slowly from the timeline's stretches.
+// README.md's rules for spells, worked slowly from the timeline's stretches.
 fn slow_spells(points: [Point], limit: Int) -> List<Spell> {
   if points.is_empty() { return [] }
   timeline = timeline.build(points, limit)

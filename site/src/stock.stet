@@ -243,8 +243,8 @@ pub proof fn stop_at_stock_counts(
   claim not is_left_out(spell, points, came_in)
 }
 
-// This is the owner's rule, which holds as it stands unless the clock goes back, may be lost, or
-// stands still at the stock's very minute.
+// A spell is left out just when it ends at or before the stock's time, unless the clock goes back,
+// may be lost, or stands still at the stock's very minute.
 pub proof fn end_time_decides(points: [Point], spell: Spell, came_in: ClockTime) {
   require spell.to < points.size
     and (spell.to == points.size - 1 or points[spell.to].slot is :intact(_))

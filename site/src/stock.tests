@@ -129,7 +129,8 @@ fn has_stop_at(points: [Point], clock: ClockTime) -> Bool {
   false
 }
 
-// This is the rule in the owner's words, but for a clock that stood still at the stock's time.
+// A spell counts if it ends after the stock's time or has no end time, or if the clock stood still
+// at the stock's time before it ended.
 fn expect_end_times_to_decide(steps: [Step]) {
   points = points_of(slots_after(steps.filter(step => match step {
     :trouble(:move_clock(minutes)) => minutes >= 0

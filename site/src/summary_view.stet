@@ -2,14 +2,13 @@
 // within the allowance.
 import icons { Icon }
 import ./decision { Judgment }
+import ./readings
 import ./record { SensorValue }
-import ./timeline
 import ./session
 import ./share_view { ReportButtons }
 import ./stock
 import ./verdict
 import ./words { degrees, duration }
-import ./readings
 
 pub view Summary() {
   live points = session.dump.points

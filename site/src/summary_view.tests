@@ -1,7 +1,7 @@
 import test_tabs { BrowserTab, css, open_blank_tab, open_tab }
 import ./dump_helpers { TestDump, at, evening, two_spells }
 import ./page_helpers {
-  allow, answer, decided, open_rough_night, open_short_night, open_dump, open_text, paste_dump,
+  allow, answer, decided, open_dump, open_rough_night, open_short_night, open_text, paste_dump,
   report_lines, set_stock, warm_ending,
 }
 

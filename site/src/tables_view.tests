@@ -2,7 +2,7 @@ import test_tabs { BrowserTab, css, open_tab }
 import ./dump_helpers { evening, full_reading }
 import ./hex
 import ./logger { Logger }
-import ./page_helpers { allow, decided, open_short_night, open_dump, report_lines, selected }
+import ./page_helpers { allow, decided, open_dump, open_short_night, report_lines, selected }
 
 with test_tabs
 

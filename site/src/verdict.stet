@@ -1,8 +1,8 @@
 // What the timeline comes to, in sentences: the headline, and the lines under it.
 import ./log { Log }
 import ./readings { Point }
-import ./timeline { Timeline, Totals }
 import ./spans
+import ./timeline { Timeline, Totals }
 import ./words { degrees, duration }
 
 part proofs/verdict
@@ -119,11 +119,11 @@ fn unknown_time(totals: Totals) -> Text {
 spec fn is_complete(points: [Point]) -> Bool {
   points.size > 1
     and (every i in 0..points.size - 1 { spans.is_watched(points[i], points[i + 1]) })
-    and minutes_in(points) > 0
+    and log_length(points) > 0
 }
 
 // From the oldest record's clock to the newest's.
-spec fn minutes_in(points: [Point]) -> Int {
+spec fn log_length(points: [Point]) -> Int {
   (:intact(oldest), :intact(newest)) =
     (points.first()?.slot else :erased, points.last()?.slot else :erased) else return 0
   newest.clock - oldest.clock
@@ -137,7 +137,7 @@ pub proof fn all_clear_is_exact(points: [Point], limit: Int) {
   }
 
   claim if timeline.build(points, limit) returns timeline {
-    if finding(points, timeline) == :cold { timeline.totals.cold == minutes_in(points) }
+    if finding(points, timeline) == :cold { timeline.totals.cold == log_length(points) }
   }
 }
 

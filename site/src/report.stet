@@ -2,13 +2,13 @@
 import ./decision { Allowance }
 import ./listing
 import ./log { Log }
+import ./readings
 import ./record { ClockTime }
-import ./timeline { Timeline }
 import ./spell_listing { SpellRow }
 import ./stock
+import ./timeline { Timeline }
 import ./verdict
 import ./words { duration }
-import ./readings
 
 pub fn text(
   title: Str,
