@@ -1,5 +1,11 @@
-import ./dump_helpers { TestDump, at, dump_of, evening, on_25_october, starting_at, two_spells }
+import ./dump_helpers {
+  TestDump, at, dump_of, evening, log_of, on_25_october, starting_at, two_spells,
+}
 import ./examples { Example }
+import ./harm_helpers { Harm, harmed }
+import ./record { Counter }
+import ./room_helpers { Happening, Limit, SlotCount, real_warm_run, run, without_clock_moves }
+import ./spells
 
 fn said(
   dump: TestDump,
@@ -158,4 +164,31 @@ test "a spell after a lost clock is left out once that's set, no later than the 
 test "the door left ajar keeps the spell in which its clock was lost" {
   expect said(dump_of(Example.door_ajar.bytes()), came_in: each(at(23, 20), at(9, 0) + 24 * 60))
     == "Possibly over the allowance of 30 min, in 1 spell."
+}
+
+test "over and within are true of the room, however its memory is damaged" (
+  slot_count: SlotCount,
+  counter: Counter,
+  drawn: List<Happening>,
+  limit: Limit,
+  harms: List<Harm>,
+) {
+  (written, facts) = run(slot_count, counter, without_clock_moves(drawn))
+  for harm_count in [0, 1, 2, harms.size] {
+    log = log_of(harmed(written, facts, harms[..min(harm_count, harms.size)]))
+    judged = log.points[spells.first_judged(log.points)..]
+      .filter(point => point.slot is :intact(_))
+      .filter_map(point => facts.find_where(fact => fact.bytes == log.bytes_at(point.position)))
+    if judged.is_empty() { continue }
+    (at_least, at_most) = real_warm_run(facts[judged[0]..=judged[judged.size - 1]], limit)
+
+    // These are the allowances at which a mistake would show first.
+    if Allowance.of(max(at_least, 1)) is some(enough) {
+      expect decide(log.points, limit, enough, none).judgment != some(:over)
+    }
+
+    if Allowance.of(min(at_most - 1, 1440)) is some(too_little) {
+      expect decide(log.points, limit, too_little, none).judgment != some(:within)
+    }
+  }
 }

@@ -102,15 +102,15 @@ test "added damage is left out of the copied hex, and the notice says so" {
   expect tab.is_visible(left_out)
 }
 
-type Step = add_damage | restore | reopen
+type Trial = add_damage | restore | reopen
 
 test "whatever has been tried out, the copied hex is the dump as it was opened" {
   set_time_limit(120s)
   tab = open_short_night()
 
-  // Damage comes both before and after each kind of step.
-  for step in [Step.add_damage, :add_damage, :restore, :add_damage, :reopen, :add_damage] {
-    match step {
+  // Damage comes both before and after each kind of trial.
+  for trial in [Trial.add_damage, :add_damage, :restore, :add_damage, :reopen, :add_damage] {
+    match trial {
       :add_damage => {
         tab.click("Older record")
         tab.click("What if it were damaged?")
@@ -121,7 +121,7 @@ test "whatever has been tried out, the copied hex is the dump as it was opened" 
 
     tab.click("Copy hex")
     expect tab.copied() == short_night + "\n"
-    expect tab.is_visible(if step == :add_damage { left_out } else { "The hex is copied." })
+    expect tab.is_visible(if trial == :add_damage { left_out } else { "The hex is copied." })
     wait(6s)
     expect not tab.screen().contains("The hex is copied.")
   }

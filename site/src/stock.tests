@@ -1,7 +1,14 @@
-import ./dump_helpers { TestDump, at, evening, starting_at, two_spells }
+import ./decision
+import ./dump_helpers { TestDump, at, evening, log_of, starting_at, two_spells }
+import ./harm_helpers { Harm, harmed }
 import ./helpers { broken, intact, points_of }
-import ./record { Slot }
+import ./record { Counter, Slot }
+import ./room_helpers {
+  Happening, Limit, SlotCount, real_warm_run, record_numbers, run, without_clock_moves,
+}
+import ./spells
 import ./step_helpers { Step, every_short_log, slots_after }
+import ./words
 
 test "a time is read from the first minute of 2020 to the last of 2050" {
   (typed, written) = each(
@@ -205,5 +212,30 @@ test "the note says where judging starts, if that's known to be after the stock 
   for dump in [evening("x....").then_blank(1), TestDump {}.then_blank(1)] {
     expect note(dump.points(), -180, at(19, 0))
       == "Stock came in 7 Jan 2027, 19:00. Earlier spells left out: 0."
+  }
+}
+
+test "within is true of the room since the stock came in, though the clock may be lost" (
+  slot_count: SlotCount,
+  counter: Counter,
+  drawn: List<Happening>,
+  limit: Limit,
+  harms: List<Harm>,
+) {
+  (written, facts) = run(slot_count, counter, without_clock_moves(drawn))
+  for harm_count in [0, 1, harms.size] {
+    log = log_of(harmed(written, facts, harms[..min(harm_count, harms.size)]))
+    number = record_numbers(log, facts)
+    last_intact = log.points.find_last_where(point => point.slot is :intact(_)) else continue
+    newest = number[last_intact] else panic("damaged")
+
+    // The stock comes in just as one of the judged records is written.
+    for index in spells.first_judged(log.points)..log.points.size {
+      (some(came_in), some(arrival)) = (log.points[index].clock(), number[index]) else continue
+      (_, at_most) = real_warm_run(facts[arrival..=newest], limit)
+      if decision.Allowance.of(min(at_most - 1, 1440)) is some(too_little) {
+        expect decision.decide(log.points, limit, too_little, came_in).judgment != some(:within)
+      }
+    }
   }
 }

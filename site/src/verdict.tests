@@ -1,5 +1,10 @@
+import ./dump_helpers { log_of }
 import ./helpers { broken, intact, points_of }
-import ./record { Slot }
+import ./logger { Logger }
+import ./record { Counter, Slot }
+import ./room_helpers { Happening, run }
+import ./step_helpers { Wait }
+import ./timeline
 
 fn said(slots: [Slot]) -> (Text, Text) {
   points = points_of(slots)
@@ -60,4 +65,39 @@ test "cold readings that are all in one minute aren't an all-clear" {
       incomplete,
       "The temperature is unknown for 1 gap of unknown length. The room may have been warm then.",
     )
+}
+
+test "a cold night that fits in the memory gets the all-clear, for all of its length" (
+  counter: Counter,
+  waits: List<Wait>,
+) {
+  // Only a door event can come in the same minute as the reading before it.
+  happenings = waits[..min(waits.size, 38)].map(wait => if wait == 0 {
+    Happening.door(0, 0, true)
+  } else {
+    Happening.sample(wait, 0)
+  }) + [Happening.door(1, 20, true)]
+
+  (memory, facts) = run(40, counter, happenings)
+  log = log_of(memory)
+  timeline = timeline.build(log.points, -180)
+  expect finding(log.points, timeline) == :cold
+  expect timeline.totals.cold == facts[facts.size - 1].minute
+}
+
+test "blanking the warm end of a log doesn't earn it the all-clear" {
+  // The small ring wraps, and loses its newest record. The large one loses its oldest.
+  (slot_count, warm_sample) = each((4, 5), (8, 0))
+  var logger = Logger(slot_count, 0, 3_000_000)
+  for sample in 0..6 {
+    // Swings this large are written in full, so all the records that are left can be read.
+    logger.sample(if sample == warm_sample { 50 } else { -200 - sample % 2 * 150 })
+    logger.clock += 5
+  }
+
+  var memory = copy logger.memory
+  start = warm_sample % slot_count * 8
+  memory[start..start + 8].fill(0xFF)
+  log = log_of(memory)
+  expect finding(log.points, timeline.build(log.points, -180)) == :uncertain
 }
