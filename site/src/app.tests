@@ -55,28 +55,6 @@ test "the latest dump of the person's own can be got back, just as it was opened
   expect tab.count(css(".altered")) == 0 and not tab.is_visible("Back to your dump")
 }
 
-test "the limit can be typed or stepped" {
-  tab = open_tab("/")
-  tab.type("Example", "A quiet night")
-  tab.type("Limit in °C", "-30")
-  expect tab.texts(css("#headline")) == ["Above −30.0 °C for 12 h"]
-  tab.click("Raise the limit")
-  expect tab.value("Limit in °C") == "−29.5"
-  tab.press_in("Limit in °C", "down")
-  tab.click("Lower the limit")
-  expect tab.texts(css("#headline")) == ["Above −30.5 °C for 12 h"]
-}
-
-test "a limit that can't be read leaves the last one in use, and says so" {
-  tab = open_tab("/")
-  tab.type("Limit in °C", "-")
-  expect tab.is_visible("Use −60 to 60, such as −18.5. Still showing −18.0 °C.")
-  tab.type("Limit in °C", "60")
-  tab.click("Raise the limit")
-  expect tab.value("Limit in °C") == "60.0"
-    and tab.texts(css("#limit-hint")).all(it => it.is_empty())
-}
-
 test "the guide takes a record apart, explains spells and the stock, and closes again" {
   tab = open_tab("/")
   tab.click("How it’s read")

@@ -17,8 +17,6 @@ pub table Judgment | label: Str {
 // `judgment` is none if there are too few records to judge.
 pub data Decision { judgment: Judgment?, sentence: Text }
 
-pub fn read_allowance(typed: Str) -> Allowance? { Allowance.of(try typed.trim().to_int()) }
-
 pub fn judge(spell: Spell, allowance: Allowance) -> Judgment {
   claim (result == :over) == (spell.at_least > allowance)
   claim (result == :within)
@@ -216,6 +214,3 @@ pub proof fn early_stock_changes_nothing(
     counted == all
   }
 }
-
-expect ["1", " 30 ", "1440"].map(read_allowance) == [some(1), some(30), some(1440)]
-expect ["", "0", "-5", "1441", "2.5", "30 min"].all(typed => read_allowance(typed) is none)

@@ -1,5 +1,5 @@
 import test_tabs { BrowserTab, css, open_tab }
-import ./dump_helpers { TestDump, cold_ring, full_reading }
+import ./dump_helpers { TestDump, cold_ring, full_reading, two_spells }
 
 // This dump was worked out apart from the page's own encoder. From oldest to newest, it holds:
 //
@@ -116,3 +116,17 @@ pub fn set_stock(tab: BrowserTab, typed: Str) {
 
 // The decision, and the note under it if there is one.
 pub fn answer(tab: BrowserTab) -> List<Text> { tab.texts(css("#decision, #decision + p")) }
+
+// The answers for `two_spells`, with no time for the stock and with 21:05.
+pub const over_for_50 = "Over the allowance of 30 min: above −18.0 °C for at least 50 min in a row."
+
+pub const since_21_05: List<Text> = [
+  "Within the allowance of 30 min, from 7 Jan 2027, 21:05 to 22:55.",
+  "Stock came in 7 Jan 2027, 21:05. Earlier spells left out: 1.",
+]
+
+pub fn open_at_21_05() -> BrowserTab {
+  tab = open_dump(two_spells())
+  tab.type("Stock came in", "2027-01-07 21:05")
+  tab
+}

@@ -1,25 +1,10 @@
 // Leaves out the spells that ended before the stock came in.
-import time
 import ./order { steps_between }
 import ./readings { Point, is_next }
 import ./record { ClockTime, Record, longest_wait }
 import ./spans { are_readings_at_one_time, can_be_timed }
 import ./spells { Spell }
 import ./words
-
-// Reads a time such as "2027-01-07 21:05".
-pub fn read_time(typed: Str) -> ClockTime? {
-  (date, some(time_of_day)) = typed.trim().cut(' ') else return none
-  [_, _, ':', _, _] = time_of_day.bytes else return none
-  day = try time.Date.parse(date)
-  hour = try time_of_day.bytes[..2].parse_digits(10)
-  minute = try time_of_day.bytes[3..].parse_digits(10)
-  if 2020 <= day.year <= 2050 and hour < 24 and minute < 60 {
-    words.clock_at(day, hour, minute)
-  } else {
-    none
-  }
-}
 
 // The spells that count against the stock, from oldest to newest. With no time, they all do.
 pub fn counted_spells(points: [Point], limit: Int, came_in: ClockTime?) -> List<Spell> {

@@ -15,15 +15,6 @@ hgroup p { margin: 0; color: var(--muted-foreground) }
   letter-spacing: -0.02em;
 }
 
-.settings { display: grid; grid-template-columns: repeat(3, minmax(0, 10.5rem)); gap: 0.25rem 0.5rem }
-.limit, .allowance, .stock { display: grid; grid-row: span 3; grid-template-rows: subgrid }
-.settings label { display: block; align-self: end; font-size: 0.8125rem }
-.allowance input, .stock input { width: 100%; text-align: center; font-weight: 600 }
-.stock input::placeholder { font-size: 0.8125rem; font-weight: 400 }
-.stepper { display: flex; gap: 0.25rem }
-.stepper input { flex: 1; width: 0; min-width: 0; text-align: center; font-weight: 600 }
-.stepper button { flex: none }
-
 #decision {
   --judged: var(--unknown);
   display: flex;
@@ -76,8 +67,6 @@ dd { margin: 0; font-size: 1.125rem; font-weight: 600; font-variant-numeric: tab
 }
 
 @media (max-width: 40rem) {
-  .settings { grid-template-columns: repeat(2, minmax(0, 10.5rem)) }
-  .stock { grid-column: span 2 }
   .figures { grid-template-columns: 1fr 1fr }
   dd { font-size: 1rem }
 }

@@ -1,8 +1,8 @@
 import test_tabs { BrowserTab, css, open_blank_tab, open_tab }
 import ./dump_helpers { TestDump, at, evening, two_spells }
 import ./page_helpers {
-  allow, answer, decided, open_dump, open_rough_night, open_short_night, open_text, paste_dump,
-  report_lines, set_stock, warm_ending,
+  allow, answer, decided, open_at_21_05, open_dump, open_rough_night, open_short_night, open_text,
+  over_for_50, paste_dump, report_lines, set_stock, since_21_05, warm_ending,
 }
 
 with test_tabs
@@ -36,14 +36,6 @@ test "each figure has its own label and color" {
   expect ["warm", "unknown", "cold"].map(
     shade => tab.texts(css(".figures dt:has(.{shade})")).join(", ")
   ) == ["Above the limit", "Unknown", "Known cold"]
-}
-
-test "the limit that's shown is still the one in use when another dump is opened" {
-  tab = open_short_night()
-  tab.type("Limit in °C", "-30")
-  tab.type("Example", "A quiet night")
-  expect tab.value("Limit in °C") == "-30"
-  expect tab.texts(css("#headline")) == ["Above −30.0 °C for 12 h"]
 }
 
 test "the summary and the report say when the log stops, in case the dump was cut short" {
@@ -88,36 +80,6 @@ test "the decision follows the allowance, and the headline doesn't" {
   allow(tab, "80")
   expect tab.texts(css("#headline, #decision.possibly_over"))
     == ["Above −18.0 °C for 2 h 10 min", "Possibly over the allowance of 1 h 20 min, in 2 spells."]
-}
-
-test "an allowance that can't be used gets a hint, and leaves the last one in force" {
-  tab = open_dump(evening("..WWWWW....."))
-  field = "Allowed minutes in a row"
-  for typed in ["0", "1441", "2.5", ""] {
-    allow(tab, "19")
-    expect tab.texts(css("#allowance-hint")).all(it => it.is_empty())
-
-    // Typing 1441 a key at a time would pass through 144, which is a good value.
-    tab.press_in(field, "ctrl+a")
-    if typed.is_empty() { tab.press("backspace") } else { tab.paste(field, typed) }
-    expect tab.value(field) == typed
-    expect tab.is_visible("Use a whole number from 1 to 1440. Still showing 19 min.")
-    expect decided(tab)
-      == "Over the allowance of 19 min: above −18.0 °C for at least 20 min in a row."
-  }
-
-  tab.type("Limit in °C", "-10")
-  expect tab.texts(css("#decision.within"))
-    == ["Within the allowance of 19 min, from 7 Jan 2027, 20:00 to 20:55."]
-}
-
-test "opening another dump keeps the allowance" {
-  set_time_limit(120s)
-  tab = open_tab("/")
-  allow(tab, "29")
-  paste_dump(tab, evening("..WWWWW.....").hex())
-  expect tab.value("Allowed minutes in a row") == "29"
-  expect decided(tab) == "Possibly over the allowance of 29 min, in 1 spell."
 }
 
 test "one cold record is too few to judge, and isn't colored as within" {
@@ -168,29 +130,17 @@ test "on a phone, the decision is on the first screen, and the allowance is besi
   expect tab.bounding_box(css("#allowance")).y == tab.bounding_box(css("#limit")).y
 }
 
-const over = "Over the allowance of 30 min: above −18.0 °C for at least 50 min in a row."
-
-const since_21_05: List<Text> = [
-  "Within the allowance of 30 min, from 7 Jan 2027, 21:05 to 22:55.",
-  "Stock came in 7 Jan 2027, 21:05. Earlier spells left out: 1.",
-]
-
-fn open_at_21_05() -> BrowserTab {
-  tab = open_dump(two_spells())
-  tab.type("Stock came in", "2027-01-07 21:05")
-  tab
-}
-
 test "the stock's time changes the decision, the brackets and the spells, and nothing else" {
   set_time_limit(120s)
   tab = open_dump(two_spells())
   unaffected = css("#headline, #caveat, #ending, .figures dd, tbody td")
   (shown, reported) = (tab.texts(unaffected), report_lines(tab))
-  expect tab.value("Stock came in") == "" and answer(tab) == [over]
+  expect tab.value("Stock came in") == "" and answer(tab) == [over_for_50]
   expect shown[0] == "Above −18.0 °C for 1 h 20 min" and tab.count(css("tbody .address")) == 2
 
   set_stock(tab, "2027-01-07 21:04")
-  expect answer(tab) == [over, "Stock came in 7 Jan 2027, 21:04. Earlier spells left out: 0."]
+  expect answer(tab)
+    == [over_for_50, "Stock came in 7 Jan 2027, 21:04. Earlier spells left out: 0."]
   expect tab.count(css(".spells .spell")) == 1
 
   set_stock(tab, "2027-01-07 21:05")
@@ -254,45 +204,4 @@ test "the quiet night is judged from the stock's time, or from its first record 
       "Stock came in 4 Jan 2027, {typed}. {remark}",
     ]
   }
-}
-
-test "a time that can't be used gets a hint, and leaves the last one in force until it's emptied" {
-  tab = open_at_21_05()
-  hint = "Use a real date and time from 2020 to 2050, such as 2027-01-07 21:05."
-  for typed in ["2027-02-30 10:00", "2027-01-07 24:00", "2019-12-31 23:00", "tonight"] {
-    set_stock(tab, typed)
-    expect tab.value("Stock came in") == typed and answer(tab) == since_21_05
-    expect tab.is_visible("{hint} Still showing 7 Jan 2027, 21:05.")
-  }
-
-  set_stock(tab, "")
-  expect answer(tab) == [over] and tab.texts(css("#stock-hint")).all(it => it.is_empty())
-  set_stock(tab, "tonight")
-  expect answer(tab) == [over] and tab.is_visible("{hint} Still showing every spell.")
-}
-
-test "trying out damage keeps the stock's time, and opening another dump clears it" {
-  set_time_limit(120s)
-  tab = open_at_21_05()
-  for button in ["What if it were damaged?", "Restore the dump"] {
-    tab.click(button)
-    expect tab.value("Stock came in") == "2027-01-07 21:05" and answer(tab) == since_21_05
-  }
-
-  tab.type("Example", "A quiet night")
-  expect tab.value("Stock came in") == "" and answer(tab).size == 1
-  set_stock(tab, "2027-01-07 21:05")
-  set_stock(tab, "tonight")
-  tab.click("Back to your dump")
-  expect tab.value("Stock came in") == "" and answer(tab) == [over]
-  expect tab.texts(css("#stock-hint")).all(it => it.is_empty())
-}
-
-test "the stock's field is beside the allowance, and fits a phone with its hint and its note" {
-  tab = open_at_21_05()
-  expect tab.bounding_box(css("#stock")).y == tab.bounding_box(css("#allowance")).y
-  tab.resize(320, 740)
-  expect not tab.overflows_horizontally(css("#stock"))
-  set_stock(tab, "tonight")
-  expect not tab.overflows_horizontally(css("html"))
 }

@@ -2,10 +2,10 @@
 // records.
 import extra/data_table { column }
 import widgets/tabs
+import ./judgment_view { JudgmentIcon }
 import ./listing
 import ./session
 import ./spell_listing
-import ./summary_view { JudgmentIcon }
 import ./words
 
 table Listing | label: Str {

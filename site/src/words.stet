@@ -1,8 +1,6 @@
 // How temperatures, lengths of time and the logger's clock are written.
 import time
-import ./record { ClockTime, SensorValue }
-
-type Celsius = Decimal(1)
+import ./record { ClockTime }
 
 const clock_start = time.Date { year: 2020, month: 1, day: 1 }
 const minutes_a_day = 24 * 60
@@ -10,11 +8,6 @@ const minutes_a_day = 24 * 60
 // Writes tenths of a degree as a number, with a true minus sign.
 pub fn tenths(value: Int) -> Text {
   "{if value < 0 { "−" } else { "" }}{value.abs() / 10}.{value.abs() % 10}"
-}
-
-// Reads a temperature that someone has typed, with either minus sign and either decimal mark.
-pub fn read_tenths(typed: Str) -> SensorValue? {
-  SensorValue.of((try Celsius.read(typed.trim().replace("−", "-").replace(",", "."))).units)
 }
 
 pub fn degrees(value: Int) -> Text { "{tenths(value)} °C" }
@@ -71,12 +64,6 @@ expect [0, 59, 60, 135].map(duration) == ["0 min", "59 min", "1 h", "2 h 15 min"
 expect length(0, 1) == "Can’t be timed" and length(20, 2) == "20 min or more"
 expect moment(0) == "1 Jan 2020, 00:00" and moment(0xFF_FFFF) == "24 Nov 2051, 20:15"
 expect moment(clock_at(time.Date { year: 2028, month: 2, day: 29 }, 23, 59)) == "29 Feb 2028, 23:59"
-expect ["-18", " −0,5 ", "60.0"].map(read_tenths) == [some(-180), some(-5), some(600)]
-expect ["", "-", "-18.55", "60.1", "cold"].all(typed => read_tenths(typed) is none)
-
-test "every temperature that's written reads back" {
-  for value in -600..=600 { expect read_tenths(tenths(value)) == value }
-}
 
 test "a length of time reads back as its minutes" (minutes: ClockTime) {
   var total = 0
