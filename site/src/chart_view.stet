@@ -79,7 +79,7 @@ view Plot(xs: [F64], scale: Scale) {
       temperature = point.temperature() else continue
       <circle
         class="dot"
-        class.warm={temperature > session.limit}
+        class.warm={point.is_warm(session.limit)}
         cx="{xs[index]}%"
         cy="{scale.y(temperature)}%"
         r="2"

@@ -192,11 +192,14 @@ pub fn byte_text(byte: u8) -> Text { byte.hex(2).upper_ascii() }
 
 pub fn address_text(address: Int) -> Text { address.hex(4).upper_ascii() }
 
+// The address of the first byte of the slot at this position, as the page shows it.
+pub fn slot_address(position: Size) -> Text { address_text(position * slot_size) }
+
 // Writes a dump with a record on each line.
 pub fn format(bytes: [u8]) -> Text {
   var text = ""
   for position, slot in bytes.chunks(slot_size) {
-    text.add("{address_text(position * slot_size)}: {slot.map(byte_text).join(" ")}\n")
+    text.add("{slot_address(position)}: {slot.map(byte_text).join(" ")}\n")
   }
 
   text

@@ -3,18 +3,17 @@ import icons { Icon }
 import widgets/toasts
 import ./hex
 import ./meaning
-import ./record { slot_size }
 import ./session
 import ./words
 
 pub view Inspector() {
   live slot = session.dump.slots[session.selected]
-  live temperature = session.selected_index.map(index => session.dump.points[index])?.temperature()
+  live point = session.selected_index.map(index => session.dump.points[index])
 
   <section id="inspector" tabindex="-1" class="panel inspector" aria-label="Selected record">
     <header>
-      <output class="display" class.warm={@temperature is some(it) and it > session.limit}>
-        if @temperature is some(known) { {words.tenths(known)} } else { "--.-" }
+      <output class="display" class.warm={@point is some(it) and it.is_warm(session.limit)}>
+        if @point?.temperature() is some(known) { {words.tenths(known)} } else { "--.-" }
         <small>" °C"</small>
       </output>
       <hgroup>
@@ -25,7 +24,7 @@ pub view Inspector() {
           } else {
             "At "
           }
-          {hex.address_text(session.selected * slot_size)}
+          {hex.slot_address(session.selected)}
         </p>
       </hgroup>
       <Stepper/>

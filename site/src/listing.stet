@@ -1,10 +1,8 @@
 // The rows of the tables "Warm or unknown" and "Every record". Those of "Spells" come from
 // spell_listing.stet.
 import fields
-import ./hex
 import ./meaning
 import ./readings { Point }
-import ./record { slot_size }
 import ./spans { Cause, Span }
 import ./timeline { Timeline }
 import ./words
@@ -17,7 +15,6 @@ pub data StretchRow {
   period: Text,
   length: Text,
   position: Size,
-  address: Text,
 }
 
 pub StretchRow is fields.Fields
@@ -105,8 +102,7 @@ fn is_lone(index: Size, points: [Point], timeline: Timeline) -> Bool {
       if stretch.state == :warm { index < stretch.from or stretch.to < index }
     })
 
-  points[index].temperature() is some(temperature)
-    and temperature > timeline.limit
+  points[index].is_warm(timeline.limit)
     and not timeline.stretches.any(
       stretch => stretch.from <= index <= stretch.to and stretch.state == :warm
     )
@@ -137,7 +133,6 @@ fn stretch_row(number: Int, stretch: Span, points: [Point]) -> StretchRow {
     period: period(points[stretch.from], points[stretch.to]),
     length: words.length(stretch.minutes, stretch.gaps),
     position: evidence.position,
-    address: hex.address_text(evidence.position * slot_size),
   }
 }
 
@@ -152,7 +147,6 @@ fn reading_row(number: Int, point: Point) -> StretchRow {
     period: words.moment(found.clock),
     length: "Can’t be timed",
     position: point.position,
-    address: hex.address_text(point.position * slot_size),
   }
 }
 
@@ -202,7 +196,6 @@ pub data RecordRow {
   kind: Text,
   temperature: Int?,
   position: Size,
-  address: Text,
 }
 
 pub RecordRow is fields.Fields
@@ -224,7 +217,6 @@ pub fn record_rows(points: [Point]) -> List<RecordRow> {
       kind: meaning.title(point.slot),
       temperature: point.temperature(),
       position: point.position,
-      address: hex.address_text(point.position * slot_size),
     }
   })
 }

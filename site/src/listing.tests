@@ -1,10 +1,11 @@
 import ./helpers { broken, intact, points_of }
+import ./hex
 import ./record { Slot }
 
 fn listed(slots: [Slot]) -> List<Text> {
   points = points_of(slots)
   stretch_rows(points, timeline.build(points, -180))
-    .map(row => "{row.finding} | {row.period} | {row.length} | {row.address}")
+    .map(row => "{row.finding} | {row.period} | {row.length} | {hex.slot_address(row.position)}")
 }
 
 test "missing records and a clock's jump link to the record that shows them" {

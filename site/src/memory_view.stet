@@ -3,7 +3,6 @@ import page
 import ./hex
 import ./meaning
 import ./readings { Point }
-import ./record { slot_size }
 import ./session
 import ./share_view { CopyHexButton }
 import ./words
@@ -64,7 +63,7 @@ view Line(position: Size, point: Point?) {
     aria-selected={position == session.selected}
     on.click={session.select(position)}
   >
-    <code class="address">{hex.address_text(position * slot_size)}</code>
+    <code class="address">{hex.slot_address(position)}</code>
     <code class="bytes">
       if @slot is :intact(_) {
         <span class="part-kind">{@bytes[..1]}</span>
@@ -79,12 +78,10 @@ view Line(position: Size, point: Point?) {
     <span class="title" class.routine={@slot.record()?.event is some(:change(_))}>
       {meaning.title(@slot)}
     </span>
-    if point?.temperature() is some(temperature) {
-      <span class="degrees" class.warm={temperature > session.limit}>
-        {words.tenths(temperature)}
+    if point is some(written) {
+      <span class="degrees" class.warm={written.is_warm(session.limit)}>
+        {written.temperature().map(words.tenths) else "?"}
       </span>
-    } else if point is not none {
-      <span class="degrees">"?"</span>
     }
   </div>
 }

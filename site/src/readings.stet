@@ -16,6 +16,15 @@ pub fn Point.temperature(self) -> Int? {
   if @reading is :known(temperature, _) { temperature } else { none }
 }
 
+// A reading that equals the limit is cold. A point with no temperature is neither warm nor cold.
+pub fn Point.is_warm(self, limit: Int) -> Bool {
+  @temperature() is some(temperature) and temperature > limit
+}
+
+pub fn Point.is_cold(self, limit: Int) -> Bool {
+  @temperature() is not none and not @is_warm(limit)
+}
+
 pub fn Point.clock(self) -> ClockTime? {
   claim if @slot is :intact(found) { result == found.clock } else { result is none }
 

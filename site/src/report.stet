@@ -1,5 +1,6 @@
 // The report as plain text, for the next shift or the food safety file.
 import ./decision { Allowance }
+import ./hex
 import ./listing
 import ./log { Log }
 import ./readings
@@ -53,7 +54,7 @@ pub fn text(
 
   for row in rows {
     lines.push(
-      "{row.number}. {row.finding}. {row.period}. {row.length}. See address {row.address}."
+      "{row.number}. {row.finding}. {row.period}. {row.length}. See address {hex.slot_address(row.position)}."
     )
   }
 
@@ -67,5 +68,5 @@ pub fn text(
 fn spell_line(row: SpellRow) -> Text {
   bound = row.at_most.map(minutes => "at most {duration(minutes)}") else "with no upper bound"
   peak = row.warmest.map(warmest => "Up to {words.degrees(warmest)}") else "No warm reading"
-  "{row.number}. {row.judgment.label}. {row.period}. At least {duration(row.at_least)}, {bound}. {peak}. See address {row.address}."
+  "{row.number}. {row.judgment.label}. {row.period}. At least {duration(row.at_least)}, {bound}. {peak}. See address {hex.slot_address(row.position)}."
 }

@@ -1,7 +1,6 @@
 // The memory as the ring that it is, clockwise from address zero at the top.
 import ./hex
 import ./readings { Point }
-import ./record { slot_size }
 import ./session
 
 const inner_radius = 62.0
@@ -76,10 +75,10 @@ view Fact(label: Str, point: Point?) {
       if point is some(found) {
         <button
           class="link address"
-          aria-label="{label}: {hex.address_text(found.position * slot_size)}"
+          aria-label="{label}: {hex.slot_address(found.position)}"
           on.click={session.select(found.position)}
         >
-          {hex.address_text(found.position * slot_size)}
+          {hex.slot_address(found.position)}
         </button>
       } else {
         "None"
@@ -91,8 +90,8 @@ view Fact(label: Str, point: Point?) {
 fn shade(point: Point?) -> Literal {
   found = point else return "erased"
   if found.slot is :damaged(_) { return "damaged" }
-  temperature = found.temperature() else return "unknown"
-  if temperature > session.limit { "warm" } else { "cold" }
+  if found.temperature() is none { return "unknown" }
+  if found.is_warm(session.limit) { "warm" } else { "cold" }
 }
 
 // In degrees, clockwise from the top.

@@ -196,7 +196,7 @@ fn judge(points: [Point], from: Size, to: Size, limit: Int) -> Span {
       (:lost(loss), _) | (_, :lost(loss)) => :unknown(:lost(loss))
       _ if is_stopped(before, after) => :unknown(:clock_stopped)
       _ if minutes is none => :unknown(:clock_jump)
-      (:known(a, _), :known(b, _)) => if max(a, b) > limit { :warm } else { :cold }
+      else => if first.is_warm(limit) or last.is_warm(limit) { :warm } else { :cold }
     }
   }
 

@@ -1,10 +1,9 @@
 // The rows of the list of spells, for the table and the report.
 import fields
 import ./decision { Allowance, Judgment }
-import ./hex
 import ./listing
 import ./readings { Point }
-import ./record { ClockTime, slot_size }
+import ./record { ClockTime }
 import ./spells { Spell }
 import ./stock
 
@@ -17,7 +16,6 @@ pub data SpellRow {
   at_most: Int?,
   warmest: Int?,
   position: Size,
-  address: Text,
 }
 
 pub SpellRow is fields.Fields
@@ -58,14 +56,13 @@ fn row_for(
     at_most: spell.at_most,
     warmest: peak?.temperature(),
     position: evidence.position,
-    address: hex.address_text(evidence.position * slot_size),
   }
 }
 
 // On a tie, this is the oldest.
 fn warmest_above(points: [Point], limit: Int) -> Point? {
   peak = try readings.warmest(points)
-  if peak.temperature() is some(temperature) and temperature > limit { peak } else { none }
+  if peak.is_warm(limit) { peak } else { none }
 }
 
 // A row has its spell's judgment and lengths, and links to the bytes of a point in that spell.

@@ -49,7 +49,7 @@ pub fn find(points: [Point], limit: Int) -> List<Spell> {
   }
 
   start = first_judged(points)
-  if start == points.size - 1 and not is_cold(points[start], limit) {
+  if start == points.size - 1 and not points[start].is_cold(limit) {
     return [Spell { from: start, to: start, at_least: 0, at_most: none }]
   }
 
@@ -63,7 +63,7 @@ pub fn find(points: [Point], limit: Int) -> List<Spell> {
       is_known_cold(points, i, limit) != any spell in found { spell.from <= i < spell.to }
     }
 
-    if is_cold(points[to], limit) or to == points.size - 1 {
+    if points[to].is_cold(limit) or to == points.size - 1 {
       if spell_between(points, from, to, limit) is some(spell) { found.push(spell) }
       from = to
     }
@@ -85,7 +85,7 @@ fn spell_between(points: [Point], from: Size, to: Size, limit: Int) -> Spell? {
   proof cold_spans_are_cold_time(parts, points, from, to, limit)
   if parts.all(span => span.state == :cold) { return none }
 
-  has_cold_ends = is_cold(points[from], limit) and is_cold(points[to], limit)
+  has_cold_ends = points[from].is_cold(limit) and points[to].is_cold(limit)
   at_least = longest_warm_run(inside, parts, limit)
   proof longest_run_carries_over(at_least, points, from, to, limit)
   proof gaps_carry_over(points, from, to)
@@ -112,7 +112,7 @@ fn longest_warm_run(points: [Point], parts: [Span], limit: Int) -> Int {
       }
     }
 
-    has_cold_end = is_cold(points[span.from], limit) or is_cold(points[span.to], limit)
+    has_cold_end = points[span.from].is_cold(limit) or points[span.to].is_cold(limit)
     run = if span.state == :warm and not has_cold_end { run + span.minutes } else { 0 }
     longest = max(longest, run)
   }
@@ -132,10 +132,6 @@ fn measured_minutes(points: [Point]) -> Int? {
 
   proof minutes_add_up(parts, points, 0, parts.size)
   parts.sum(span => span.minutes)
-}
-
-fn is_cold(point: Point, limit: Int) -> Bool {
-  point.temperature() is some(temperature) and temperature <= limit
 }
 
 // Whether the log opens with a stretch of "no earlier full reading" that ends at this full reading.

@@ -2,6 +2,7 @@
 // records.
 import extra/data_table { column }
 import widgets/tabs
+import ./hex
 import ./judgment_view { JudgmentIcon }
 import ./listing
 import ./session
@@ -43,7 +44,7 @@ view Stretches() {
     column("finding", "Stretch", sortable: false),
     column("period", "By the logger’s clock", sortable: false),
     column("length", "Length", sortable: false, numeric: true),
-    column("address", "Bytes", sortable: false),
+    column("position", "Bytes", sortable: false),
   ]
   live table = data_table.table(@rows, row => "{row.number}", @columns)
 
@@ -65,7 +66,7 @@ view Stretches() {
           {row.finding}
         </span>
         "period" => <span class="period">{row.period}</span>
-        "address" => <BytesLink position={row.position} address={row.address}/>
+        "position" => <BytesLink position={row.position}/>
         else => "{@table.cell_text(row, field)}"
       }
     }
@@ -82,7 +83,7 @@ view Spells() {
     column("at_least", "At least", sortable: false, numeric: true),
     column("at_most", "At most", sortable: false, numeric: true),
     column("warmest", "Warmest", sortable: false, numeric: true),
-    column("address", "Bytes", sortable: false),
+    column("position", "Bytes", sortable: false),
   ]
   live table = data_table.table(@rows, row => "{row.number}", @columns)
 
@@ -101,7 +102,7 @@ view Spells() {
         "warmest" => <span class.wraps={row.warmest is none}>
           {row.warmest.map(words.degrees) else "No warm reading"}
         </span>
-        "address" => <BytesLink position={row.position} address={row.address}/>
+        "position" => <BytesLink position={row.position}/>
         else => "{@table.cell_text(row, field)}"
       }
     }
@@ -117,7 +118,7 @@ view Records() {
     column("clock", "Clock", sortable: false, width: 176),
     column("kind", "Record", sortable: false, filter: true, width: 150),
     column("temperature", "°C", width: 90, numeric: true),
-    column("address", "Bytes", sortable: false, width: 80),
+    column("position", "Bytes", sortable: false, width: 80),
   ]
   live table = data_table.table(@rows, row => "{row.number}", @columns, is_paged: false)
 
@@ -137,23 +138,25 @@ view Records() {
         } else {
           "Unknown"
         }
-        "address" => <BytesLink position={row.position} address={row.address}/>
+        "position" => <BytesLink position={row.position}/>
         else => "{@table.cell_text(row, field)}"
       }
     }
   </data_table.Table>
 }
 
-view BytesLink(position: Size, address: Str) {
+view BytesLink(position: Size) {
+  live address = hex.slot_address(position)
+
   <button
     class="link address row-link"
-    aria-label="Show the bytes at {address}"
+    aria-label="Show the bytes at {@address}"
     aria-current={if position == session.selected { "true" } else { none }}
     on.click={
       session.select(position)
       Window.scroll_into_view("inspector")
     }
   >
-    {address}
+    {@address}
   </button>
 }

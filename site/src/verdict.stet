@@ -17,10 +17,7 @@ pub fn finding(points: [Point], timeline: Timeline) -> Finding {
       and timeline.totals.cold > 0
       and every stretch in timeline.stretches { stretch.state == :cold })
 
-  if points.any(point => point.temperature() is some(value) and value > timeline.limit) {
-    return :warm
-  }
-
+  if points.any(point => point.is_warm(timeline.limit)) { return :warm }
   is_all_cold = timeline.stretches.all(stretch => stretch.state == :cold)
   if is_all_cold and timeline.totals.cold > 0 { :cold } else { :uncertain }
 }
