@@ -13,7 +13,7 @@ fn said(
   limit: Int = -180,
   came_in: ClockTime? = none,
 ) -> Text {
-  decide(dump.points(), limit, allowance, came_in).sentence
+  decide(Assessment(dump.points(), limit, allowance, came_in)).sentence
 }
 
 test "the door left ajar is over, unless its whole warm run is allowed" {
@@ -63,7 +63,7 @@ test "less than a minute is too little to judge, unless there's a spell in doubt
   too_few = Decision { judgment: none, sentence: "There are too few records to judge." }
   same_minute = evening(".").then_record(at(20, 0), :door(100, true)).then(at(20, 0), ".")
   for dump in [evening(""), evening("."), evening("cc."), same_minute] {
-    expect decide(dump.points(), -180, 30, none) == too_few
+    expect decide(Assessment(dump.points(), -180, 30, none)) == too_few
   }
 
   expect said(evening(".").then(at(20, 1), "."))
@@ -131,7 +131,8 @@ test "stock that came in while the clock stood still may have been there for all
 
 // The decision, and the end of the note.
 fn said_and_left_out(dump: TestDump, came_in: ClockTime) -> (Text, Text) {
-  (_, count) = stock.note(dump.points(), -180, came_in).cut_text("left out: ")
+  note = Assessment(dump.points(), -180, 30, came_in).note() else panic("there's no note")
+  (_, count) = note.cut_text("left out: ")
   (said(dump, came_in: came_in), count else panic("the note has no count"))
 }
 
@@ -184,11 +185,11 @@ test "over and within are true of the room, however its memory is damaged" (
 
     // These are the allowances at which a mistake would show first.
     if Allowance.of(max(at_least, 1)) is some(enough) {
-      expect decide(log.points, limit, enough, none).judgment != some(:over)
+      expect decide(Assessment(log.points, limit, enough, none)).judgment != some(:over)
     }
 
     if Allowance.of(min(at_most - 1, 1440)) is some(too_little) {
-      expect decide(log.points, limit, too_little, none).judgment != some(:within)
+      expect decide(Assessment(log.points, limit, too_little, none)).judgment != some(:within)
     }
   }
 }

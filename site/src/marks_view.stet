@@ -3,7 +3,6 @@ import icons { Icon }
 import ./decision { Judgment }
 import ./marks { Kind }
 import ./session
-import ./stock
 
 pub view Events(xs: [F64]) {
   live found = marks.find(session.dump.points, session.timeline.spans)
@@ -21,10 +20,8 @@ pub view Events(xs: [F64]) {
 }
 
 pub view SpellMarks(xs: [F64]) {
-  live found = stock.counted_spells(session.dump.points, session.limit, session.came_in)
-
   <div class="spells" aria-hidden="true">
-    for spell in @found key spell.from {
+    for spell in session.assessment.spells key spell.from {
       judgment = decision.judge(spell, session.allowance)
       (left, right) = (xs[spell.from], xs[spell.to])
       if judgment == :within or left > 100.0 { continue }

@@ -1,26 +1,21 @@
 // The report as plain text, for the next shift or the food safety file.
-import ./decision { Allowance }
+import ./assessment { Assessment }
+import ./decision
 import ./hex
 import ./listing
 import ./log { Log }
 import ./readings
-import ./record { ClockTime }
 import ./spell_listing { SpellRow }
-import ./stock
 import ./timeline { Timeline }
 import ./verdict
 import ./words { duration }
 
-pub fn text(
-  title: Str,
-  dump: Log,
-  timeline: Timeline,
-  allowance: Allowance,
-  came_in: ClockTime?,
-  is_altered: Bool,
-) -> Text {
-  var lines: List<Text> = ["Freezer log report", title]
-  if is_altered {
+// Where a dump came from, and whether the person has added damage to it since.
+pub data Origin { title: Text, is_altered: Bool }
+
+pub fn text(origin: Origin, dump: Log, timeline: Timeline, assessed: Assessment) -> Text {
+  var lines: List<Text> = ["Freezer log report", origin.title]
+  if origin.is_altered {
     lines.push("NOT THE ORIGINAL DUMP: damage was added to it as an experiment.")
   }
 
@@ -30,8 +25,8 @@ pub fn text(
     verdict.caveat(dump.points, timeline),
   ])
   if verdict.ending(dump) is some(ending) { lines.push(ending) }
-  lines.push(decision.decide(dump.points, timeline.limit, allowance, came_in).sentence)
-  if came_in is some(clock) { lines.push(stock.note(dump.points, timeline.limit, clock)) }
+  lines.push(decision.decide(assessed).sentence)
+  if assessed.note() is some(note) { lines.push(note) }
 
   totals = timeline.totals
   lines.extend([
@@ -58,7 +53,7 @@ pub fn text(
     )
   }
 
-  spell_rows = spell_listing.rows(dump.points, timeline.limit, allowance, came_in)
+  spell_rows = spell_listing.rows(assessed)
   if not spell_rows.is_empty() { lines.extend(["", "Spells, from oldest to newest:"]) }
   for row in spell_rows { lines.push(spell_line(row)) }
 

@@ -15,7 +15,8 @@ test "however a memory is cut or damaged, its report gives the time of the last 
   log = log_of(harmed(written, facts, harms))
   last_written =
     facts.map(fact => record.decode(fact.bytes)).last_where(slot => log.slots.has(slot))
-  said = text("", log, timeline.build(log.points, -180), 30, none, false)
+  origin = Origin { title: "", is_altered: false }
+  said = text(origin, log, timeline.build(log.points, -180), Assessment(log.points, -180, 30, none))
   time =
     said.cut_text("The last readable record is from ").1.map(rest => Text(rest.cut_text(", by").0))
   expect time == last_written?.record().map(found => words.moment(found.clock))

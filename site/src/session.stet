@@ -1,5 +1,5 @@
 // What the page has open, and what the person has chosen.
-import ./decision { Allowance }
+import ./assessment { Allowance, Assessment }
 import ./examples { Example }
 import ./experiment
 import ./log { Log }
@@ -39,6 +39,7 @@ pub var selected: Size = first_choice(@dump)
 pub live selected_index = @dump.index_of(@selected)
 pub live points_by_position = @dump.points_by_position()
 pub live timeline = timeline.build(@dump.points, @limit)
+pub live assessment = Assessment(@dump.points, @limit, @allowance, @came_in)
 
 pub live title: Text = match @source {
   :example(example) => "Example: {example.title}"

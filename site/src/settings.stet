@@ -1,6 +1,6 @@
 // Reads what's typed into the three settings. Each reader returns none for text that it can't use.
 import time
-import ./decision { Allowance }
+import ./assessment { Allowance }
 import ./record { ClockTime, SensorValue }
 import ./words
 

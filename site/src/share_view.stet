@@ -34,10 +34,8 @@ pub view CopyHexButton() {
 }
 
 fn report_text() -> Text {
-  report.text(
-    session.title, session.dump, session.timeline, session.allowance, session.came_in,
-    session.is_altered,
-  )
+  origin = report.Origin { title: session.title, is_altered: session.is_altered }
+  report.text(origin, session.dump, session.timeline, session.assessment)
 }
 
 fn copy_text(text: Str, notice: Str) {

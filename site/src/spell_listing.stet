@@ -1,11 +1,10 @@
 // The rows of the list of spells, for the table and the report.
 import fields
-import ./decision { Allowance, Judgment }
+import ./assessment { Allowance, Assessment }
+import ./decision { Judgment }
 import ./listing
 import ./readings { Point }
-import ./record { ClockTime }
 import ./spells { Spell }
-import ./stock
 
 // `at_most` is none if there's no upper bound, and `warmest` if no reading is above the limit.
 pub data SpellRow {
@@ -20,29 +19,20 @@ pub data SpellRow {
 
 pub SpellRow is fields.Fields
 
-pub fn rows(
-  points: [Point],
-  limit: Int,
-  allowance: Allowance,
-  came_in: ClockTime?,
-) -> List<SpellRow> {
-  claim if stock.counted_spells(points, limit, came_in) returns all {
-    result.size == all.size and every i, row in result {
-      row.number == i + 1 and stands_for(row, all[i], points, allowance)
-    }
+pub fn rows(assessed: Assessment) -> List<SpellRow> {
+  claim result.size == assessed.spells.size
+  claim every i, row in result {
+    row.number == i + 1 and stands_for(row, assessed.spells[i], assessed.points, assessed.allowance)
   }
 
-  found = stock.counted_spells(points, limit, came_in)
-  List.filled_by(found.size, index => row_for(index + 1, found[index], points, limit, allowance))
+  List.filled_by(
+    assessed.spells.size,
+    index => row_for(index + 1, assessed.spells[index], assessed),
+  )
 }
 
-fn row_for(
-  number: Int,
-  spell: Spell,
-  points: [Point],
-  limit: Int,
-  allowance: Allowance,
-) -> SpellRow {
+fn row_for(number: Int, spell: Spell, assessed: Assessment) -> SpellRow {
+  Assessment { points, limit, allowance, .. } = assessed
   inside = points[spell.from..=spell.to]
   peak = warmest_above(inside, limit)
   evidence =

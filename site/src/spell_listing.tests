@@ -1,5 +1,6 @@
 import ./dump_helpers { TestDump, at, dump_of, evening, full_reading, two_spells }
 import ./examples { Example }
+import ./record { ClockTime }
 import ./report
 import ./timeline
 
@@ -11,7 +12,12 @@ fn listed(
   came_in: ClockTime? = none,
 ) -> List<Text> {
   dump = built.log()
-  said = report.text("", dump, timeline.build(dump.points, limit), allowance, came_in, false)
+  said = report.text(
+    report.Origin { title: "", is_altered: false },
+    dump,
+    timeline.build(dump.points, limit),
+    Assessment(dump.points, limit, allowance, came_in),
+  )
   list = said.cut_text("\n\nSpells, from oldest to newest:\n").1 else return []
   expect not list.is_blank()
   list.lines().map(line => Text(line))

@@ -4,27 +4,22 @@ import ./readings { Point, is_next }
 import ./record { ClockTime, Record, longest_wait }
 import ./spans { are_readings_at_one_time, can_be_timed }
 import ./spells { Spell }
-import ./words
 
-// The spells that count against the stock, from oldest to newest. With no time, they all do.
-pub fn counted_spells(points: [Point], limit: Int, came_in: ClockTime?) -> List<Spell> {
+// Those of the log's spells that count against the stock. With no time, they all do.
+pub fn counted_spells(all: [Spell], points: [Point], came_in: ClockTime?) -> List<Spell> {
   // A spell that counts is just as it would be with no time.
-  claim if spells.find(points, limit) returns all {
-    result == all.filter(spell => not is_left_out(spell, points, came_in))
-  }
+  claim result == all.filter(spell => not is_left_out(spell, points, came_in))
 
   // Time since the stock came in is never left out, whatever the clock did afterward.
-  claim if spells.find(points, limit) returns all {
-    every spell in all {
-      every moment in 0..spell.to {
-        if is_since_stock(points, moment, came_in) { result.has(spell) }
-      }
+  claim every spell in all {
+    every moment in 0..spell.to {
+      if is_since_stock(points, moment, came_in) { result.has(spell) }
     }
   }
 
   // Once the clock is in doubt, no later spell is left out until it's set forward, to no later than
   // the stock's time.
-  claim if spells.find(points, limit) returns all and came_in is some(clock) {
+  claim if came_in is some(clock) {
     every spell in all {
       every doubt in 0..=spell.to {
         if casts_doubt(points, doubt) and not result.has(spell) {
@@ -36,39 +31,8 @@ pub fn counted_spells(points: [Point], limit: Int, came_in: ClockTime?) -> List<
     }
   }
 
-  claim if spells.find(points, limit) returns all {
-    every spell in result { all.has(spell) }
-  }
-
   earlier = if came_in is some(clock) { count_earlier(points, clock) } else { 0 }
-  spells.find(points, limit).filter(spell => spell.to >= earlier)
-}
-
-// The time from which "Within" runs.
-pub fn start_of_period(points: [Point], came_in: ClockTime?) -> ClockTime? {
-  first = points.get(spells.first_judged(points))?.clock()
-  clock = came_in else return first
-  max(clock, first else clock)
-}
-
-// What's said under the decision.
-pub fn note(points: [Point], limit: Int, came_in: ClockTime) -> Text {
-  claim if points.get(spells.first_judged(points))?.clock() is some(first) and came_in < first {
-    result
-      == "Stock came in {words.moment(came_in)}. Nothing before {words.moment(first)} is judged."
-  } else if spells.find(points, limit) returns all {
-    count = all.count(spell => is_left_out(spell, points, came_in))
-    result
-      == "Stock came in {words.moment(came_in)}. Earlier spells left out: {count.with_commas()}."
-  }
-
-  opening = "Stock came in {words.moment(came_in)}."
-  if start_of_period(points, came_in) is some(start) and start > came_in {
-    return "{opening} Nothing before {words.moment(start)} is judged."
-  }
-
-  left_out = spells.find(points, limit).size - counted_spells(points, limit, came_in).size
-  "{opening} Earlier spells left out: {left_out.with_commas()}."
+  all.filter(spell => spell.to >= earlier)
 }
 
 // How many of the oldest points are known to be from no later than the stock. A clock that has gone

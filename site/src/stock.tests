@@ -1,3 +1,4 @@
+import ./assessment { Allowance, Assessment }
 import ./decision
 import ./dump_helpers { TestDump, at, evening, log_of, starting_at, two_spells }
 import ./harm_helpers { Harm, harmed }
@@ -9,9 +10,13 @@ import ./room_helpers {
 import ./spells
 import ./step_helpers { Step, every_short_log, slots_after }
 
+fn counted_in(points: [Point], came_in: ClockTime?) -> List<Spell> {
+  counted_spells(spells.find(points, -180), points, came_in)
+}
+
 // The record at which each spell that counts ends.
 fn ends(dump: TestDump, came_in: ClockTime?) -> List<Size> {
-  counted_spells(dump.points(), -180, came_in).map(spell => spell.to)
+  counted_in(dump.points(), came_in).map(spell => spell.to)
 }
 
 test "a spell is left out from the minute at which it ends" {
@@ -118,7 +123,7 @@ fn expect_end_times_to_decide(steps: [Step]) {
 
   found = spells.find(points, -180)
   for came_in in times_to_try(points) {
-    expect counted_spells(points, -180, came_in) == found.filter(
+    expect counted_spells(found, points, came_in) == found.filter(
       spell => has_stop_at(points[..=spell.to], came_in)
         or not (points[spell.to].clock() is some(end) and end <= came_in)
     )
@@ -141,7 +146,7 @@ test "whatever the clock does, a spell that ends after the stock really came in 
   found = spells.find(points, -180)
   for arrival, point in points {
     came_in = point.clock() else continue
-    counted = counted_spells(points, -180, came_in)
+    counted = counted_spells(found, points, came_in)
     for spell in found.filter(it => it.to > arrival) {
       is_same_minute = points[arrival..=spell.to].all(it => (it.clock() else came_in) == came_in)
       expect counted.has(spell) or is_same_minute
@@ -161,30 +166,7 @@ test "stock can come in at any time in a power cut over which the clock goes bac
   after = [intact(counters[1], 900, :full(-100)), intact(counters[2], 905, :full(-200))]
 
   points = points_of(before + [restart] + after)
-  expect counted_spells(points, -180, last.clock + minutes_off).last()?.to == points.size - 1
-}
-
-test "the note counts the spells that are left out" {
-  (came_in, time_of_day, count) = each(
-    (at(20, 0), "20:00", 0),
-    (at(21, 4), "21:04", 0),
-    (at(21, 5), "21:05", 1),
-    (at(21, 57), "21:57", 2),
-    (at(22, 55), "22:55", 2),
-  )
-
-  expect note(two_spells().points(), -180, came_in)
-    == "Stock came in 7 Jan 2027, {time_of_day}. Earlier spells left out: {count}."
-}
-
-test "the note says where judging starts, if that's known to be after the stock came in" {
-  expect note(evening("cccccccc....").points(), -180, at(20, 39))
-    == "Stock came in 7 Jan 2027, 20:39. Nothing before 7 Jan 2027, 20:40 is judged."
-
-  for dump in [evening("x....").then_blank(1), TestDump {}.then_blank(1)] {
-    expect note(dump.points(), -180, at(19, 0))
-      == "Stock came in 7 Jan 2027, 19:00. Earlier spells left out: 0."
-  }
+  expect counted_in(points, last.clock + minutes_off).last()?.to == points.size - 1
 }
 
 test "within is true of the room since the stock came in, though the clock may be lost" (
@@ -205,8 +187,9 @@ test "within is true of the room since the stock came in, though the clock may b
     for index in spells.first_judged(log.points)..log.points.size {
       (some(came_in), some(arrival)) = (log.points[index].clock(), number[index]) else continue
       (_, at_most) = real_warm_run(facts[arrival..=newest], limit)
-      if decision.Allowance.of(min(at_most - 1, 1440)) is some(too_little) {
-        expect decision.decide(log.points, limit, too_little, came_in).judgment != some(:within)
+      if Allowance.of(min(at_most - 1, 1440)) is some(too_little) {
+        expect decision.decide(Assessment(log.points, limit, too_little, came_in)).judgment
+          != some(:within)
       }
     }
   }

@@ -7,7 +7,6 @@ import ./readings
 import ./session
 import ./settings_view { Settings }
 import ./share_view { ReportButtons }
-import ./stock
 import ./verdict
 import ./words { degrees, duration }
 
@@ -46,16 +45,13 @@ pub view Summary() {
 fn unbroken(sentence: Str) -> Text { sentence.replace(" °C", "\u{A0}°C") }
 
 view Decision() {
-  live decided =
-    decision.decide(session.dump.points, session.limit, session.allowance, session.came_in)
+  live decided = decision.decide(session.assessment)
 
   <p id="decision" class={@decided.judgment?.name} role="status">
     <JudgmentIcon judgment={@decided.judgment}/>
     {unbroken(@decided.sentence)}
   </p>
-  if session.came_in is some(clock) {
-    <p id="stock-note" role="status">{stock.note(session.dump.points, session.limit, clock)}</p>
-  }
+  if session.assessment.note() is some(note) { <p id="stock-note" role="status">{note}</p> }
 }
 
 view Figures() {

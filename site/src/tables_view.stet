@@ -75,8 +75,7 @@ view Stretches() {
 }
 
 view Spells() {
-  live rows =
-    spell_listing.rows(session.dump.points, session.limit, session.allowance, session.came_in)
+  live rows = spell_listing.rows(session.assessment)
   live columns = [
     column("judgment", "Judgment", sortable: false),
     column("period", "By the logger’s clock", sortable: false),
