@@ -1,7 +1,7 @@
 // Divides the log into spans of time, and judges each of them against a limit.
-import ./order { steps_between }
+import ./clock_move { are_readings_at_one_time }
 import ./readings { Loss, Point, is_next }
-import ./record { Record, longest_wait }
+import ./record { Record }
 
 pub type Cause = lost(Loss) | clock_jump | clock_stopped
 pub type State = cold | warm | unknown(Cause)
@@ -10,36 +10,15 @@ pub type State = cold | warm | unknown(Cause)
 // counts the places in it where the time can't be.
 pub data Span { from: Size, to: Size, state: State, minutes: Int, gaps: Int }
 
-// The time between two intact records, or none if their clocks can't be believed. The logger writes
-// a record every few minutes, so any longer wait means that it was off or that its clock was moved.
-pub fn minutes_between(before: Record, after: Record) -> Int? {
+// The time between two intact records, or none if their clocks can't be believed.
+fn minutes_between(before: Record, after: Record) -> Int? {
   claim if result is some(minutes) { minutes >= 0 and minutes == after.clock - before.clock }
   claim (result is not none) == can_be_timed(before, after)
 
   // However plausible a lost clock looks, it measures nothing.
   claim if after.event == :restart(true) { result is none }
 
-  if is_stopped(before, after) { return none }
-  minutes = after.clock - before.clock
-  steps = steps_between(before.counter, after.counter)
-  is_plausible = (after.event == :restart(false) and steps == 1) or minutes <= steps * longest_wait
-  if is_plausible and minutes >= 0 and not may_lose_clock(before, after) { minutes } else { none }
-}
-
-// The logger never writes two readings in one minute, though a door event or a restart can share
-// one with any record.
-pub fn is_stopped(before: Record, after: Record) -> Bool {
-  claim result == are_readings_at_one_time(before, after)
-
-  before.clock == after.clock
-    and before.event is :full(_) | :change(_)
-    and after.event is :full(_) | :change(_)
-}
-
-// One of the records that can't be read may be a restart that sent the clock back to zero.
-pub fn may_lose_clock(before: Record, after: Record) -> Bool {
-  unread = steps_between(before.counter, after.counter) - 1
-  after.event == :restart(true) or (unread > 0 and after.clock <= unread * longest_wait)
+  if clock_move.between(before, after) == :ran { after.clock - before.clock } else { none }
 }
 
 // Time is measured unless the clock goes back, may have been lost, stands still between two
@@ -55,11 +34,6 @@ pub spec fn can_be_timed(before: Record, after: Record) -> Bool {
     and not may_be_lost
     and not are_readings_at_one_time(before, after)
     and (is_power_cut or minutes <= 5 * steps)
-}
-
-pub spec fn are_readings_at_one_time(a: Record, b: Record) -> Bool {
-  a.clock == b.clock
-    and every event in [a.event, b.event] { event is not :door(_, _) | :restart(_) }
 }
 
 // Whether two neighboring points vouch for all of the time between them.
@@ -194,7 +168,7 @@ fn judge(points: [Point], from: Size, to: Size, limit: Int) -> Span {
   } else {
     match (first.reading, last.reading) {
       (:lost(loss), _) | (_, :lost(loss)) => :unknown(:lost(loss))
-      _ if is_stopped(before, after) => :unknown(:clock_stopped)
+      _ if clock_move.between(before, after) == :stopped => :unknown(:clock_stopped)
       _ if minutes is none => :unknown(:clock_jump)
       else => if first.is_warm(limit) or last.is_warm(limit) { :warm } else { :cold }
     }

@@ -1,8 +1,9 @@
 // Leaves out the spells that ended before the stock came in.
+import ./clock_move { ClockMove, are_readings_at_one_time }
 import ./order { steps_between }
 import ./readings { Point, is_next }
-import ./record { ClockTime, Record, longest_wait }
-import ./spans { are_readings_at_one_time, can_be_timed }
+import ./record { ClockTime, Record }
+import ./spans { can_be_timed }
 import ./spells { Spell }
 
 // Those of the log's spells that count against the stock. With no time, they all do.
@@ -36,47 +37,94 @@ pub fn counted_spells(all: [Spell], points: [Point], came_in: ClockTime?) -> Lis
 }
 
 // How many of the oldest points are known to be from no later than the stock. A clock that has gone
-// back can show an early time on a late record, so this goes by the records' order, and stops at
-// the first place where the stock could have come in.
+// back can show an early time on a late record, so this goes by the records' order. The cases are
+// numbered as in README.md, under "When the stock came in".
 fn count_earlier(points: [Point], came_in: ClockTime) -> Size {
   claim result == 0 or is_earlier(points, result - 1, came_in)
   claim every i in result..points.size { not is_earlier(points, i, came_in) }
 
-  var count: Size = 0, previous: Record? = none, lost_at: ClockTime = 0, is_in_doubt = false
-  for index, point in points {
-    invariant previous == record_before(points, index)
+  // A lost clock makes late records look early. `is_in_doubt` waits for it to be set forward, and
+  // `lost_at` for it to get back to where it was. Neither would do alone, since a clock that's lost
+  // near zero soon gets back without being set, and one that's set can still be behind.
+  var count: Size = 0, is_in_doubt = false, lost_at: ClockTime = 0
+  for index in 0..points.size {
     invariant stays_before(points, index, came_in)
-    invariant every clock: ClockTime { is_caught_up(points, index, clock) == (clock >= lost_at) }
     invariant is_in_doubt == not is_settled(points, index)
+    invariant every clock: ClockTime { is_caught_up(points, index, clock) == (clock >= lost_at) }
 
-    :intact(found) = point.slot else continue
-    if found.clock > came_in { break }
-    if previous is some(before) {
-      // A clock that stood still at the stock's time showed it for any length of time.
-      if spans.is_stopped(before, found) and found.clock == came_in { break }
-
-      // Before it went back, the clock may have run on unseen, until the next record was due.
-      may_have_lost = spans.may_lose_clock(before, found)
-      has_gone_back = found.clock < before.clock
-      due = before.clock + steps_between(before.counter, found.counter) * longest_wait
-      if (has_gone_back or may_have_lost) and due > came_in { break }
-      if may_have_lost { lost_at = max(lost_at, before.clock) }
-
-      // In a power cut it may have run on for any time, and a lost record can hide one.
-      may_follow_cut = found.event is :restart(_) or not is_next(points[index - 1].slot, point.slot)
-      if has_gone_back and may_follow_cut { is_in_doubt = true }
-
-      // Only setting the clock forward settles that.
-      if found.clock > due and spans.minutes_between(before, found) is none { is_in_doubt = false }
-    }
-
-    // A lost clock makes every record look early, until it's set again.
-    if found.event == :restart(true) { is_in_doubt = true }
-    if found.clock >= lost_at and not is_in_doubt { count = index + 1 }
-    previous = found
+    leg = leg_to(points, index) else continue  // Case 1: a damaged record has no time.
+    if leg.may_pass(came_in) { break }  // Cases 2 and 3.
+    is_in_doubt = leg.leaves_doubt(is_in_doubt)  // Case 4.
+    if leg.move is :lost | :maybe_lost(_) { lost_at = max(lost_at, leg.from) }  // Case 5.
+    if not is_in_doubt and leg.to >= lost_at { count = index + 1 }
   }
 
   count
+}
+
+// The clock's way to an intact record, from the intact one before it. The oldest has none before
+// it, and gets the defaults.
+data Leg {
+  move: ClockMove,
+  from: ClockTime = 0,
+  to: ClockTime,
+  due: Int = 0,
+  // It ends at a restart, or crosses a damaged or missing record that could be one.
+  may_cross_cut: Bool = false,
+}
+
+fn leg_to(points: [Point], index: Size) -> Leg? {
+  require index < points.size
+
+  after = try points[index].slot.record()
+  before = intact_before(points, index) else return Leg {
+    move: if after.event == :restart(true) { :lost } else { :ran },
+    to: after.clock,
+  }
+
+  Leg {
+    move: clock_move.between(before, after),
+    from: before.clock,
+    to: after.clock,
+    due: clock_move.due(before, after),
+    may_cross_cut: after.event is :restart(_)
+      or not is_next(points[index - 1].slot, points[index].slot),
+  }
+}
+
+fn intact_before(points: [Point], index: Size) -> Record? {
+  require index <= points.size
+  claim result == record_before(points, index)
+
+  for earlier in reverse 0..index {
+    invariant record_before(points, earlier) == record_before(points, index)
+
+    if points[earlier].slot is :intact(found) { return found }
+  }
+
+  none
+}
+
+// Whether some of this leg could be later than the moment at which the stock came in.
+fn Leg.may_pass(self, came_in: ClockTime) -> Bool {
+  @to > came_in or match @move {
+    // Case 2: before it went back, the clock may have run on unseen until the next record was due.
+    :went_back | :lost | :maybe_lost(_) => @due > came_in
+    // Case 3: a clock that stood still at the stock's time showed it for any length of time.
+    :stopped => @to == came_in
+    :ran | :set_forward => false
+  }
+}
+
+// Case 4: in a power cut, the clock may have run on for any time before it went back. Only setting
+// it forward settles that.
+fn Leg.leaves_doubt(self, was_in_doubt: Bool) -> Bool {
+  match @move {
+    :lost => true
+    :went_back | :maybe_lost(true) => @may_cross_cut or was_in_doubt
+    :set_forward => false
+    :ran | :stopped | :maybe_lost(false) => was_in_doubt
+  }
 }
 
 // A spell is left out if its last record, or any after it, is known to be no later than the stock.
