@@ -3,11 +3,12 @@
 import codec
 import ./order { half_range }
 import ./record { slot_size }
+import ./text_column
 
 // The counter can't put more records than this in order.
 pub const largest_dump = half_range * slot_size
 
-const bytes_per_line = 16
+const separators = ascii_set(" \t,")
 
 pub type Mistake =
   | not_hex(word: Text)
@@ -19,7 +20,8 @@ pub type Mistake =
 // Lines count from 1, and `start` and `end` are offsets in the line.
 pub data Problem { mistake: Mistake, line: Size, start: Size, end: Size }
 
-data Word { text: Str, line: Size, start: Size }
+// `gap` is what separates it from the word before, and `onward` is it and the rest of its line.
+data Word { text: Str, line: Size, start: Size, gap: Str, onward: Str }
 
 fn Word.problem(self, take mistake: Mistake) -> Problem {
   Problem { mistake, line: @line, start: @start, end: @start + @text.size }
@@ -29,10 +31,26 @@ fn Word.problem(self, take mistake: Mistake) -> Problem {
 pub fn parse(text: Str) -> List<u8> fails Problem {
   claim if succeeds { result.size <= largest_dump }
 
+  // A browser or a mail program may have turned some spaces into no-break spaces.
+  typed = with_line_feeds(text)
+  plain = typed.replace("\u{A0}", " ")
+  read_lines(plain) catch problem { fail problem.moved(from: plain, to: typed) }
+}
+
+fn read_lines(text: Str) -> List<u8> fails Problem {
+  claim if succeeds { result.size <= largest_dump }
+
   var reader = Reader {}
-  for index, line in with_line_feeds(text).lines() { reader.read_line(line, index + 1) }
+  for index, line in text.lines() { reader.read_line(line, index + 1) }
   if reader.open_repeat is some(problem) { fail problem }
   reader.bytes
+}
+
+// The same place in a text that has as many characters, though some of them take more bytes.
+fn Problem.moved(self, from: Str, to: Str) -> Problem {
+  skipped = from.lines()[@line - 1][..@start].char_count()
+  start = to.lines()[@line - 1].first_chars(skipped).size
+  Problem { ..self, start, end: start + @end - @start }
 }
 
 // A line can also end with a carriage return, or with both.
@@ -62,9 +80,9 @@ fn Reader.read_line(edit self, line: Str, number: Size) {
   if @open_repeat is some(problem) { fail problem }
 
   var row = List<u8>()
-  for index in (if address is none { 0 } else { 1 })..words.size {
-    if address is not none and is_text_column(line, words[index - 1], words[index], row) { break }
-    row.append(bytes_of(words[index]))
+  for word in words[if address is none { 0 } else { 1 }..] {
+    if address is not none and text_column.is_column(word.gap, word.onward, row) { break }
+    row.append(bytes_of(word))
   }
 
   if @bytes.size + row.size > largest_dump { fail first.problem(:too_large) }
@@ -84,27 +102,16 @@ fn Reader.go_to(edit self, address: Int, word: Word) {
   if address != @bytes.size { fail word.problem(:wrong_address(@bytes.size)) }
 }
 
-// A browser or a mail program may have turned some spaces into no-break spaces.
 fn split_words(line: Str, number: Size) -> List<Word> {
-  var words = List<Word>(), start: Size = 0, at: Size = 0
-  for char in line.chars {
-    next = at + "{char}".size
-    if char is ' ' | '\t' | ',' | '\u{A0}' {
-      if start < at {
-        words.push(Word { text: line[start..at], line: number, start })
-      }
-
-      start = next
-    }
-
-    at = next
+  var words = List<Word>(), end: Size = 0
+  loop {
+    start = line.bytes.skip(end, separators)
+    if start == line.size { return words }
+    onward = line[start..]
+    text = onward[..onward.bytes.find_in(separators) else onward.size]
+    words.push(Word { text, line: number, start, gap: line[end..start], onward })
+    end = start + text.size
   }
-
-  if start < at {
-    words.push(Word { text: line[start..], line: number, start })
-  }
-
-  words
 }
 
 // An address may end with a colon. If not, it's followed by single bytes or, on the last line, by
@@ -120,59 +127,6 @@ fn Reader.address_in(self, words: [Word]) -> Int? {
   }
 
   if (first.size == 8 or is_short) and is_address { first.parse_digits(16) } else { none }
-}
-
-// Whether the rest of a line is plainly just its bytes again, as text. That can look like more hex.
-fn is_text_column(line: Str, before: Word, word: Word, row: [u8]) -> Bool {
-  // hexdump's column is between bars.
-  if word.text.starts_with("|")
-      and with_plain_spaces(line[word.start + 1..]).trim().strip_suffix("|") is some(inside)
-      and (shows(inside, row) or mostly_shows(inside, row)) {
-    return true
-  }
-
-  // xxd's column comes after two spaces. It may begin with commas, which aren't part of any word.
-  gap = with_plain_spaces(line[before.start + before.text.size..word.start])
-  (_, some(lead)) = gap.cut_text("  ") else return false
-  column = lead + with_plain_spaces(line[word.start..])
-  rest = column.trim()
-  has_other_text = rest.bytes.any(byte => byte != ' ' and byte.to_digit(16) is none)
-  shows(rest, row) or (row.size == bytes_per_line and has_other_text and mostly_shows(rest, row))
-}
-
-fn with_plain_spaces(text: Str) -> Text { text.replace("\u{A0}", " ") }
-
-fn is_printable(byte: u8) -> Bool { byte is 0x20..=0x7E }
-
-// Spaces may have been trimmed, or run together.
-fn shows(column: Str, row: [u8]) -> Bool {
-  if column.size > row.size { return false }
-  as_text = row.map(byte => if is_printable(byte) { byte } else { '.' })
-  column.bytes.words().list() == as_text.words().list()
-}
-
-// Someone may have changed a few bytes, and left their text alone. It then still has no more than a
-// character for each byte, and is right for most of them.
-fn mostly_shows(column: Str, row: [u8]) -> Bool {
-  if row.size > bytes_per_line { return false }
-  chars = column.chars.list()
-
-  // It may have begun with spaces that were trimmed.
-  for start in 0..=row.size - chars.size {
-    var right = 0
-    for i, char in chars {
-      if stands_for(char, row[start + i]) { right += 1 }
-    }
-
-    if right * 2 > row.size { return true }
-  }
-
-  false
-}
-
-// Tools differ in what they put for a byte that can't be printed.
-fn stands_for(char: Char, byte: u8) -> Bool {
-  if is_printable(byte) { char == Char(byte) } else { char is '.' | '?' or char > '~' }
 }
 
 fn bytes_of(word: Word) -> List<u8> {

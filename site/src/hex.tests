@@ -68,6 +68,15 @@ test "text that isn't plainly a column is refused, though it's where one would b
   }
 }
 
+test "bytes after a full row are read, though they'd mostly match it as text" {
+  row = "0123456789ABCDEF".bytes
+  expect parse("0000: {codec.hex(row)}  0123456789ABCDEE") == row + parse("0123456789ABCDEE")
+}
+
+test "a typo after a short row is refused, though it would mostly match that as text" {
+  expect parse("0000: 41 42 43  ABO") fails Problem { mistake: :not_hex("ABO"), .. }
+}
+
 test "hexdump's column can have other marks for dots, or spaces that have run together" {
   expect parse("00000000  a0 00 38 55 90 ff 38 00  |?.8U·ÿ8.|").size == 8
   expect parse("00000000 41 20 20 20 42 43 |A BC|") == "A   BC".bytes
@@ -106,6 +115,22 @@ test "a mistake is reported where it is" {
 
   expect parse("F3 A 02") fails Problem { mistake: :odd_digits("A"), line: 1, start: 3, end: 4 }
   expect parse("é F3") fails Problem { mistake: :not_hex("é"), line: 1, start: 0, end: 2 }
+}
+
+test "a mistake is reported where it is, among no-break spaces too" {
+  expect parse("F3\u{A0}A2\n\u{A0}00\u{A0} é1\u{A0}02") fails Problem {
+    mistake: :not_hex("é1"),
+    line: 2,
+    start: 7,
+    end: 10,
+  }
+
+  expect parse("0000: 01\n\u{A0}*\u{A0}") fails Problem {
+    mistake: :open_repeat,
+    line: 2,
+    start: 2,
+    end: 3,
+  }
 }
 
 test "a line that's been lost or repeated is noticed" {
