@@ -44,7 +44,7 @@ view Stretches() {
     column("finding", "Stretch", sortable: false),
     column("period", "By the logger’s clock", sortable: false),
     column("length", "Length", sortable: false, numeric: true),
-    column("position", "Bytes", sortable: false),
+    bytes_column(),
   ]
   live table = data_table.table(@rows, row => "{row.number}", @columns)
 
@@ -66,7 +66,7 @@ view Stretches() {
           {row.finding}
         </span>
         "period" => <span class="period">{row.period}</span>
-        "position" => <BytesLink position={row.position}/>
+        "bytes" => <BytesLink position={row.position}/>
         else => "{@table.cell_text(row, field)}"
       }
     }
@@ -82,7 +82,7 @@ view Spells() {
     column("at_least", "At least", sortable: false, numeric: true),
     column("at_most", "At most", sortable: false, numeric: true),
     column("warmest", "Warmest", sortable: false, numeric: true),
-    column("position", "Bytes", sortable: false),
+    bytes_column(),
   ]
   live table = data_table.table(@rows, row => "{row.number}", @columns)
 
@@ -101,7 +101,7 @@ view Spells() {
         "warmest" => <span class.wraps={row.warmest is none}>
           {row.warmest.map(words.degrees) else "No warm reading"}
         </span>
-        "position" => <BytesLink position={row.position}/>
+        "bytes" => <BytesLink position={row.position}/>
         else => "{@table.cell_text(row, field)}"
       }
     }
@@ -117,7 +117,7 @@ view Records() {
     column("clock", "Clock", sortable: false, width: 176),
     column("kind", "Record", sortable: false, filter: true, width: 150),
     column("temperature", "°C", width: 90, numeric: true),
-    column("position", "Bytes", sortable: false, width: 80),
+    bytes_column(width: 80),
   ]
   live table = data_table.table(@rows, row => "{row.number}", @columns, is_paged: false)
 
@@ -137,11 +137,17 @@ view Records() {
         } else {
           "Unknown"
         }
-        "position" => <BytesLink position={row.position}/>
+        "bytes" => <BytesLink position={row.position}/>
         else => "{@table.cell_text(row, field)}"
       }
     }
   </data_table.Table>
+}
+
+// It draws a row's `position` as an address. The table would align a column of that field as
+// numbers.
+fn bytes_column(width: data_table.Width? = none) -> data_table.Column {
+  column("bytes", "Bytes", sortable: false, width: width, has_data: false)
 }
 
 view BytesLink(position: Size) {

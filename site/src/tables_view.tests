@@ -182,3 +182,9 @@ test "no column is cut off on a laptop" {
   (panel, link) = (tab.bounding_box(css(".tables")), tab.bounding_box("Show the bytes at 0788"))
   expect link.x + link.width < panel.x + panel.width
 }
+
+test "an address isn't aligned as a number, though a length or a temperature is" {
+  tab = open_short_night()
+  tab.click(each("Warm or unknown", "Spells", "Every record"))
+  expect tab.count(css("td.numeric")) > 0 and tab.count(css("td.numeric .address")) == 0
+}
