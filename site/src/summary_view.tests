@@ -13,6 +13,21 @@ fn tones(tab: BrowserTab) -> List<Text> {
     .map(tone => Text(tone))
 }
 
+test "the dump in README.md gets the answer that's shown there" {
+  text = """
+    A000385590FF3800 A001385595FF38E9 A00238559AFF9CA0 A00338559FFF9C49
+    A0043855A4FF9C9B A0053855A9FF9C23 A0063855AEFF9C4E A0073855B3FF9C54
+    A0083855B8FF9C28 A0093855BDFF9CC1 A00A3855C2FF38EF A00B3855C7FF3806
+    """
+
+  expect open_text(text).texts(css("#headline, #caveat, #ending, #decision")) == [
+    "Above −18.0 °C for 45 min",
+    "Every minute from the oldest record to the newest is accounted for.",
+    "The last readable record is from 7 Jan 2027, 20:55, by the logger’s clock. Anything later is unknown, and may have been cut off the dump.",
+    "Over the allowance of 30 min: above −18.0 °C for at least 35 min in a row.",
+  ]
+}
+
 test "a log with unknown time isn't worded or colored as an all-clear" {
   tab = open_rough_night()
   expect tab.texts(css("#headline, #caveat")) == [
