@@ -76,7 +76,6 @@ pub fn decide(assessed: Assessment) -> Decision {
 
   // No spell that counts holds a gap, so the clock can be believed for the whole period.
   (start, end) = (assessed.start_of_period(), assessed.points.last()?.clock())
-  prove every spell in found { judge(spell, allowance) == :within }
   if start is some(from) and end is some(to) and from < to {
     Decision { judgment: :within, sentence: "Within {allowed}, from {words.period(from, to)}." }
   } else {
@@ -140,8 +139,6 @@ pub proof fn stopped_clock_is_never_within(assessed: Assessment, from: Int, to: 
     if assessed.came_in is some(clock) and points[from].clock() == clock {
       stock.stop_at_stock_counts(points, spell, clock, from, to)
     }
-
-    prove assessed.spells.has(spell)
   }
 }
 

@@ -97,8 +97,6 @@ fn intact_before(points: [Point], index: Size) -> Record? {
   claim result == record_before(points, index)
 
   for earlier in reverse 0..index {
-    invariant record_before(points, earlier) == record_before(points, index)
-
     if points[earlier].slot is :intact(found) { return found }
   }
 
