@@ -48,6 +48,7 @@ fn read_lines(text: Str) -> List<u8> fails Problem {
 
 // The same place in a text that has as many characters, though some of them take more bytes.
 fn Problem.moved(self, from: Str, to: Str) -> Problem {
+  if from.size == to.size { return self }
   skipped = from.lines()[@line - 1][..@start].char_count()
   start = to.lines()[@line - 1].first_chars(skipped).size
   Problem { ..self, start, end: start + @end - @start }
